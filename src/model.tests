@@ -1,0 +1,42 @@
+// The simplifier as the spec words it, in one go and in memory. It calls none of the program's
+// code, and its arithmetic only suits small coordinates.
+
+// Few values, so that repeated points, straight runs and ties are common.
+pub type Small = Int where -6 <= it <= 6
+pub type Place = (Int, Int)
+
+// Returns the squared distance from the segment as a fraction. The denominator only depends on the
+// segment.
+pub fn squared_distance(place: Place, start: Place, end: Place) -> (i128, i128) {
+  (dx, dy) = (end.0 - start.0, end.1 - start.1)
+  steps = max(dx * dx + dy * dy, 1)
+  step = ((place.0 - start.0) * dx + (place.1 - start.1) * dy).clamp(0, steps)
+  east = i128((start.0 - place.0) * steps + dx * step)
+  north = i128((start.1 - place.1) * steps + dy * step)
+  (east * east + north * north, i128(steps) * steps)
+}
+
+pub fn is_within(tolerance: Int, place: Place, start: Place, end: Place) -> Bool {
+  (numerator, denominator) = squared_distance(place, start, end)
+  numerator <= denominator * tolerance * tolerance
+}
+
+fn kept_between(track: [Place], tolerance: Int, first: Int, last: Int) -> List<Int> {
+  if last - first < 2 { return [] }
+  var farthest = first + 1
+  for index in first + 1..last {
+    if squared_distance(track[index], track[first], track[last]).0
+      > squared_distance(track[farthest], track[first], track[last]).0 { farthest = index }
+  }
+
+  if is_within(tolerance, track[farthest], track[first], track[last]) { return [] }
+  kept_between(track, tolerance, first, farthest) + [farthest]
+    + kept_between(track, tolerance, farthest, last)
+}
+
+// Returns the indexes of the points that stay, in order.
+pub fn kept(track: [Place], tolerance: Int) -> List<Int> {
+  if track.size < 2 { return List.filled(track.size, 0) }
+  last = track.size - 1
+  [0] + kept_between(track, tolerance, 0, last) + [last]
+}

@@ -1,0 +1,81 @@
+// The Douglas-Peucker search, as a small value that can be saved after any point and resumed.
+// It holds no points: the caller reads the ones that it asks for, and records the ones it keeps.
+import ./geometry { Deviation, Point, Segment, Tolerance }
+
+// Two kept points, by their indexes, with at least one undecided point between them.
+pub data Span { first: Size, last: Size } where first + 2 <= last
+
+pub data Candidate { index: Size, deviation: Deviation }
+
+// The search of one span. The points before `next` have been examined, and `farthest` is the first
+// of the farthest among them, or none if they're all within the tolerance.
+pub type Scan {
+  pub readonly span: Span,
+  pub readonly next: Size,
+  pub readonly farthest: Candidate?,
+}
+  claim @span.first < @next <= @span.last
+  claim if @farthest is some(found) { @span.first < found.index < @next }
+
+fn Scan.new(span: Span) -> Scan { Scan { span, next: span.first + 1, farthest: none } }
+
+pub fn Scan.remaining(self) -> Int { @span.last - @next }
+
+fn Scan.examine(edit self, chord: Segment, points: [Point], tolerance: Tolerance) {
+  require points.size <= @remaining()
+
+  var farthest = @farthest
+  var to_beat = farthest?.deviation else chord.allowed_deviation(tolerance)
+  for offset, point in points {
+    deviation = chord.deviation(point)
+    if deviation > to_beat {
+      farthest = Candidate { index: @next + offset, deviation }
+      to_beat = deviation
+    }
+  }
+
+  self = Scan { span: @span, next: @next + points.size, farthest }
+}
+
+// `scan` is none once the search is finished.
+pub type Search { pub readonly scan: Scan?, pub readonly waiting: List<Span> }
+
+// Starts on a track whose two endpoints are kept.
+pub fn Search.new(point_count: Size) -> Search {
+  if point_count < 3 { return Search { scan: none, waiting: [] } }
+  Search { scan: Scan.new(Span { first: 0, last: point_count - 1 }), waiting: [] }
+}
+
+// Examines the next points of the current scan, whose span's ends are `chord`. If that completes
+// the scan, and a point was too far from the chord, it returns the index of the point to keep.
+pub fn Search.examine(edit self, chord: Segment, points: [Point], tolerance: Tolerance) -> Size? {
+  require @scan is some(current) and points.size <= current.remaining()
+
+  var scan = @scan else never
+  scan.examine(chord, points, tolerance)
+  if scan.remaining() > 0 {
+    @scan = scan
+    return none
+  }
+
+  kept = scan.farthest?.index
+  if kept is some(index) { push_halves(edit @waiting, scan.span, index) }
+  @scan = @waiting.pop().map(span => Scan.new(span))
+  kept
+}
+
+// The shorter half goes on top, to be searched first. That keeps the list logarithmic in the
+// track's length, so that saving a search costs about the same however long the track is.
+fn push_halves(edit waiting: List<Span>, span: Span, middle: Size) {
+  if middle - span.first > span.last - middle {
+    push_span(edit waiting, span.first, middle)
+    push_span(edit waiting, middle, span.last)
+  } else {
+    push_span(edit waiting, middle, span.last)
+    push_span(edit waiting, span.first, middle)
+  }
+}
+
+fn push_span(edit waiting: List<Span>, first: Size, last: Size) {
+  if last - first >= 2 { waiting.push(Span { first, last }) }
+}

@@ -1,0 +1,73 @@
+import ./model { Place, Small }
+
+type Piece = Int where 1 <= it <= 5
+type SmallTolerance = Int where 0 <= it <= 8
+
+data Outcome { kept: List<Int>, most_waiting: Int }
+
+// Runs a search, giving it as many points at a time as each of `pieces` says in turn.
+fn search_in_pieces(track: [Place], tolerance: Tolerance, pieces: [Int]) -> Outcome {
+  points = track.map(place => Point { x: place.0, y: place.1 })
+  var search = Search.new(points.size), turn = 0, most_waiting = 0
+  var kept: List<Int> = if points.is_empty() { [] } else { [0, points.size - 1] }
+  while search.scan is some(scan) {
+    count = min(pieces[turn % pieces.size], scan.remaining())
+    chord = Segment { start: points[scan.span.first], end: points[scan.span.last] }
+    if search.examine(chord, points[scan.next..scan.next + count], tolerance) is some(index) {
+      kept.push(index)
+    }
+
+    turn += 1
+    most_waiting = max(most_waiting, search.waiting.size)
+  }
+
+  kept.sort()
+  kept.dedup()
+  Outcome { kept, most_waiting }
+}
+
+fn kept_of(track: [Place], tolerance: Tolerance) -> List<Int> {
+  search_in_pieces(track, tolerance, [1]).kept
+}
+
+test "a point at exactly the tolerance is dropped" {
+  expect kept_of([(0, 0), (5, 3), (10, 0)], 3) == [0, 2]
+  expect kept_of([(0, 0), (5, 3), (10, 0)], 2) == [0, 1, 2]
+}
+
+test "the first of two equally far points is kept" {
+  expect kept_of([(0, 0), (4, 3), (6, 3), (10, 0)], 2) == [0, 1, 3]
+}
+
+test "the far end of a trip out and back stays" {
+  expect kept_of([(0, 0), (100, 0), (10, 0)], 5) == [0, 1, 2]
+  expect kept_of([(0, 0), (50, 0), (100, 0), (0, 0)], 5) == [0, 2, 3]
+}
+
+test "however it's cut up, the search agrees with the model" (
+  small: List<(Small, Small)>,
+  tolerance: SmallTolerance,
+  first_piece: Piece,
+  pieces: List<Piece>,
+) {
+  track: List<Place> = small.map(place => (Int(place.0), Int(place.1)))
+  kept = search_in_pieces(track, tolerance, [Int(first_piece)] + pieces.map(n => Int(n))).kept
+  expect kept == model.kept(track, tolerance)
+
+  for position in 1..kept.size {
+    (first, last) = (kept[position - 1], kept[position])
+    for place in track[first..last] {
+      expect model.is_within(tolerance, place, track[first], track[last])
+    }
+  }
+}
+
+test "few spans wait, even if every split is lopsided" {
+  is_widening = each(true, false)
+  zigzag: List<Place> = List.filled_by(1024, index => {
+    height = if is_widening { index + 9 } else { 2000 - index }
+    (Int(index), if index % 6 < 3 { height } else { -height })
+  })
+
+  expect search_in_pieces(zigzag, 0, [1024]).most_waiting <= 10
+}
