@@ -1,0 +1,83 @@
+// The track's file: a header, and then a line such as `06:00,512340.5,4649776.25` for each point.
+// It's read a line at a time from any offset, so a run never has to get through all of it.
+import crc
+import io
+import system
+import ./geometry { Coordinate, Point }
+
+pub type Metres = Decimal(2)
+
+pub type Problem = bad_header | bad_line(Size) | changed
+
+pub Problem is Shown {
+  fn text(self) -> LogLine {
+    match self {
+      :bad_header => "the track's first line must begin with the columns time,x,y"
+      :bad_line(number) => "line {number}: expected time,x,y in metres from -10000000 to 10000000, with at most two decimals"
+      :changed => "the track isn't the one that this job began with, so use a new folder"
+    }
+  }
+}
+
+// What can be learned about a track without reading it all. A collar may have no clock, which
+// makes its files' times alike, so this also has a checksum of both ends.
+pub data Fingerprint { size: Size, modified: system.FileTime, ends_checksum: u32 }
+
+const sampled_bytes = 4096
+
+pub type Track { file: io.File, pub readonly fingerprint: Fingerprint }
+
+pub fn open(path: Path) -> Track {
+  // Opening a pipe would wait for its writer, and a pipe can't be resumed anyway.
+  if io.stat(path) is some(stat) and stat.kind is not :file { fail io.error(path, :not_file) }
+
+  file = io.open(path)
+  fingerprint = fingerprint_of(file)
+  Track { file, fingerprint }
+}
+
+fn fingerprint_of(file: io.File) -> Fingerprint {
+  size = file.size()
+  sample_size = min(size, sampled_bytes)
+  head = file.read_exact(0, sample_size) else fail Problem.changed
+  tail = file.read_exact(size - sample_size, sample_size) else fail Problem.changed
+  ends_checksum = crc.crc32c(crc.crc32c(0, head), tail)
+  Fingerprint { size, modified: file.stat().modified, ends_checksum }
+}
+
+pub fn Track.check_unchanged(self) {
+  if fingerprint_of(@file) != @fingerprint { fail Problem.changed }
+}
+
+pub fn Track.reader(self, offset: Size) -> io.Reader { @file.reader(at: offset) }
+
+// Returns the header as it's written, without its line feed.
+pub fn read_header(edit reader: io.Reader) -> List<u8> {
+  header = reader.read_until('\n') else fail Problem.bad_header
+  if not is_header(header) { fail Problem.bad_header }
+  header
+}
+
+fn is_header(line: [u8]) -> Bool {
+  fields = first_fields(line.strip_prefix("\u{feff}") else line) else return false
+  fields.time == "time".bytes and fields.x == "x".bytes and fields.y == "y".bytes
+}
+
+data Fields { time: [u8], x: [u8], y: [u8] }
+
+fn first_fields(line: [u8]) -> Fields? {
+  (time, after_time) = line.cut(',')
+  (x, after_x) = (try after_time).cut(',')
+  (y, _) = (try after_x).cut(',')
+  Fields { time: time.trim(), x: x.trim(), y: y.trim() }
+}
+
+fn parse_coordinate(field: [u8]) -> Coordinate? {
+  metres = try Metres.read(try field.utf8())
+  Coordinate.of(metres.units)
+}
+
+pub fn parse_point(line: [u8]) -> Point? {
+  fields = try first_fields(line)
+  Point { x: try parse_coordinate(fields.x), y: try parse_coordinate(fields.y) }
+}

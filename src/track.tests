@@ -1,0 +1,44 @@
+import system { FakeDisk }
+
+expect parse_point("06:00,512340.5,-0.25") == Point { x: 51234050, y: -25 }
+expect parse_point("06:00, 1 , 2\r") == Point { x: 100, y: 200 }
+expect parse_point(",1,2,3.7 V,resting") == Point { x: 100, y: 200 }
+expect parse_point("t,10000000,-10000000") == Point { x: 1_000_000_000, y: -1_000_000_000 }
+
+test "a line with no exact position is refused" {
+  line = each(
+    "",
+    "t",
+    "t,1",
+    "t,1,",
+    "t,,1",
+    "t,a,1",
+    "t,nan,1",
+    "t,1.234,1",
+    "t,1,10000000.01",
+    "t,-10000000.01,1",
+    "t,1e999,1",
+  )
+  expect parse_point(line) is none
+}
+
+test "every point reads back" (point: Point) {
+  expect parse_point("t,{Metres.units(point.x)},{Metres.units(point.y)}") == point
+}
+
+expect is_header(each("time,x,y", "time, x, y\r", "time,x,y,volts", "\u{feff}time,x,y"))
+expect not is_header(each("", "time,lat,lon", "time,y,x", "time,x", "06:00,1,2"))
+
+test "a track that's edited is noticed" with Fs, Disk, FileInfo, FileControl = FakeDisk.new() {
+  io.save("track", "time,x,y\na,1,2\n")
+  track = open("track")
+  track.check_unchanged()
+
+  io.open_to_write("track").write_at(each(11, 15), "7")
+  expect track.check_unchanged() fails Problem.changed
+}
+
+test "a folder isn't a track" with Fs, Disk, FileInfo, FileControl = FakeDisk.new() {
+  io.make_folders("track")
+  expect open("track") fails io.Error { reason: :not_file, .. }
+}
