@@ -1,0 +1,76 @@
+// The job's working copy of the track: a record of fixed size for each point, so that a step can
+// start at any of them. A record is x, y and a mark that says whether the search has kept it.
+import io
+import ./geometry { Coordinate, Point, max_centimetres }
+
+const record_size = 9
+const mark_offset = 8
+
+// Neither mark is 0, so a block that the disk has lost doesn't read as points.
+const unkept_mark: u8 = '-'
+const kept_mark: u8 = 'K'
+
+// One of the job's own files doesn't hold what the job saved in it.
+pub data Damaged { file_name: Text }
+
+pub Damaged is Shown {
+  fn text(self) -> LogLine { "{@file_name} is damaged, so start again in a new folder" }
+}
+
+pub type PointFile { pub readonly file: io.File }
+
+pub fn open(path: Path, create: Bool) -> PointFile {
+  PointFile { file: io.open_to_write(path, create: create) }
+}
+
+pub fn PointFile.write(self, first: Size, points: [Point]) {
+  var records = List<u8>()
+  for point in points {
+    records.put_le32(u32(point.x + max_centimetres))
+    records.put_le32(u32(point.y + max_centimetres))
+    records.push(unkept_mark)
+  }
+
+  @file.write_at(first * record_size, records)
+}
+
+pub fn PointFile.keep(self, index: Size) {
+  @file.write_at(index * record_size + mark_offset, [kept_mark])
+}
+
+pub fn PointFile.read(self, first: Size, count: Size) -> List<Point> {
+  records = @read_records(first, count)
+  var points = List<Point>()
+  points.reserve(count)
+  for record in records.chunks(record_size) { points.push(decode(record) else fail @damaged()) }
+  points
+}
+
+pub fn PointFile.point(self, index: Size) -> Point { @read(index, 1)[0] }
+
+// Returns whether each of these points has been kept.
+pub fn PointFile.read_marks(self, first: Size, count: Size) -> List<Bool> {
+  records = @read_records(first, count)
+  var marks = List<Bool>()
+  for record in records.chunks(record_size) {
+    if decode(record) is none { fail @damaged() }
+    marks.push(record[mark_offset] == kept_mark)
+  }
+
+  marks
+}
+
+fn PointFile.read_records(self, first: Size, count: Size) -> List<u8> {
+  @file.read_exact(first * record_size, count * record_size) else fail @damaged()
+}
+
+fn PointFile.damaged(self) -> Damaged { Damaged { file_name: @file.name } }
+
+fn decode(record: [u8]) -> Point? {
+  mark = record[mark_offset]
+  if mark != unkept_mark and mark != kept_mark { return none }
+  Point {
+    x: try Coordinate.of(Int(try record.le32(0)) - max_centimetres),
+    y: try Coordinate.of(Int(try record.le32(4)) - max_centimetres),
+  }
+}
