@@ -1,5 +1,6 @@
 // The simplifier as the spec words it, in one go and in memory. It calls none of the program's
 // code, and its arithmetic only suits small coordinates.
+import random
 
 // Few values, so that repeated points, straight runs and ties are common.
 pub type Small = Int where -6 <= it <= 6
@@ -39,4 +40,38 @@ pub fn kept(track: [Place], tolerance: Int) -> List<Int> {
   if track.size < 2 { return List.filled(track.size, 0) }
   last = track.size - 1
   [0] + kept_between(track, tolerance, 0, last) + [last]
+}
+
+// Places are in centimetres, and each line's time is its point's index.
+fn csv_of(track: [Place], indexes: [Int]) -> Text {
+  var text = "time,x,y\n"
+  for index in indexes { text.add("{index},{metres(track[index].0)},{metres(track[index].1)}\n") }
+  text
+}
+
+pub fn metres(centimetres: Int) -> Text {
+  sign = if centimetres < 0 { "-" } else { "" }
+  "{sign}{centimetres.abs() / 100}.{(centimetres.abs() % 100).zero_pad(2)}"
+}
+
+pub fn csv(track: [Place]) -> Text { csv_of(track, List.filled_by(track.size, index => Int(index))) }
+
+pub fn simplified_csv(track: [Place], tolerance: Int) -> Text {
+  csv_of(track, kept(track, tolerance))
+}
+
+pub fn places(small: [(Small, Small)]) -> List<Place> {
+  small.map(place => (Int(place.0), Int(place.1)))
+}
+
+// An animal that moves up to a metre each way between positions.
+pub fn wander(count: Size) -> List<Place> {
+  var rng = random.new(7), track = List<Place>(), x = 0, y = 0
+  for _ in 0..count {
+    x += rng.below(201) - 100
+    y += rng.below(201) - 100
+    track.push((x, y))
+  }
+
+  track
 }

@@ -50,7 +50,7 @@ test "however it's cut up, the search agrees with the model" (
   first_piece: Piece,
   pieces: List<Piece>,
 ) {
-  track: List<Place> = small.map(place => (Int(place.0), Int(place.1)))
+  track = model.places(small)
   kept = search_in_pieces(track, tolerance, [Int(first_piece)] + pieces.map(n => Int(n))).kept
   expect kept == model.kept(track, tolerance)
 

@@ -58,6 +58,17 @@ pub fn read_header(edit reader: io.Reader) -> List<u8> {
   header
 }
 
+// Reads `count` points, or fewer if the track ends. `first` is the first one's index.
+pub fn read_points(edit reader: io.Reader, first: Size, count: Size) -> List<Point> {
+  var points = List<Point>()
+  while points.size < count and reader.read_until('\n') is some(line) {
+    line_number = first + points.size + 2  // The header is line 1.
+    points.push(parse_point(line) else fail Problem.bad_line(line_number))
+  }
+
+  points
+}
+
 fn is_header(line: [u8]) -> Bool {
   fields = first_fields(line.strip_prefix("\u{feff}") else line) else return false
   fields.time == "time".bytes and fields.x == "x".bytes and fields.y == "y".bytes
@@ -77,7 +88,7 @@ fn parse_coordinate(field: [u8]) -> Coordinate? {
   Coordinate.of(metres.units)
 }
 
-pub fn parse_point(line: [u8]) -> Point? {
+fn parse_point(line: [u8]) -> Point? {
   fields = try first_fields(line)
   Point { x: try parse_coordinate(fields.x), y: try parse_coordinate(fields.y) }
 }

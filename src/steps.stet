@@ -1,0 +1,149 @@
+// The work itself, cut into steps of at most a given number of points.
+//
+// A step syncs what it wrote before it returns the progress that relies on it. Each byte that it
+// writes depends only on the track and the tolerance, so a step that died can be taken again at any
+// other length, and whatever it left behind is either overwritten or already right.
+import io
+import ./geometry { Point, Segment, Tolerance }
+import ./pace { StepPoints }
+import ./points { Damaged }
+import ./search { Search }
+import ./track { Problem, Track }
+
+// A long step handles this many points at a time, so that it takes no more memory than a short one.
+const block_points = 4096
+
+// A job goes through these in order.
+pub type Stage =
+  | reading(Bookmark)        // checking the track's lines, and storing their points
+  | searching(Search)        // marking the points that stay
+  | writing(Bookmark, Size)  // copying their lines to the draft, which has this many bytes
+  | publishing               // giving the draft its final name
+  | published
+
+// A place in the track: the next point's index, and the offset of its line or of the header.
+pub data Bookmark { index: Size = 0, offset: Size = 0 }
+
+pub data Progress {
+  stage: Stage = :reading(Bookmark {}),
+  point_count: Size = 0,  // points read so far
+  kept_count: Size = 0,   // points written so far
+}
+
+pub data Work { track: Track, tolerance: Tolerance, folder: Path }
+
+pub fn result_path(folder: Path) -> Path { "{folder}/simplified.csv" }
+fn draft_path(folder: Path) -> Path { "{folder}/draft" }
+fn points_path(folder: Path) -> Path { "{folder}/points" }
+
+pub fn Work.take_step(self, progress: Progress, limit: StepPoints) -> Progress {
+  match progress.stage {
+    :reading(from) => @read_points(from, limit)
+    :searching(search) => Progress { ..progress, stage: @search_points(search, limit) }
+    :writing(from, draft_size) => @write_points(progress, from, draft_size, limit)
+    :publishing | :published => {
+      @publish()
+      Progress { ..progress, stage: :published }
+    }
+  }
+}
+
+fn Work.read_points(self, from: Bookmark, limit: StepPoints) -> Progress {
+  stored = points.open(points_path(@folder), create: from.offset == 0)
+  var reader = @track.reader(from.offset), index = from.index
+  if from.offset == 0 { _ = track.read_header(edit reader) }
+
+  end = from.index + limit
+  while index < end and reader.fill(1) > 0 {
+    block = track.read_points(edit reader, index, min(end - index, block_points))
+    stored.write(index, block)
+    index += block.size
+  }
+
+  @track.check_unchanged()
+  stored.file.sync()
+  if reader.fill(1) == 0 {
+    return Progress { stage: :searching(Search.new(index)), point_count: index }
+  }
+
+  Progress { stage: :reading(Bookmark { index, offset: reader.position() }), point_count: index }
+}
+
+fn Work.search_points(self, take search: Search, limit: StepPoints) -> Stage {
+  stored = points.open(points_path(@folder), create: false)
+  var left: Int = limit, has_marked = false
+  while left > 0 and search.scan is some(scan) {
+    chord = Segment { start: stored.point(scan.span.first), end: stored.point(scan.span.last) }
+    block = stored.read(scan.next, min(min(left, block_points), scan.remaining()))
+    left -= block.size
+    if search.examine(chord, block, @tolerance) is some(index) {
+      stored.keep(index)
+      has_marked = true
+    }
+  }
+
+  if has_marked { stored.file.sync() }
+  if search.scan is none { :writing(Bookmark {}, 0) } else { :searching(search) }
+}
+
+fn Work.write_points(
+  self,
+  progress: Progress,
+  from: Bookmark,
+  draft_size: Size,
+  limit: StepPoints,
+) -> Progress {
+  stored = points.open(points_path(@folder), create: false)
+  draft = io.open_to_write(draft_path(@folder), create: from.offset == 0)
+  if draft.size() < draft_size { fail Damaged { file_name: draft.name } }
+
+  var reader = @track.reader(from.offset), size = draft_size, kept_count = progress.kept_count
+  if from.offset == 0 {
+    append(draft, edit size, track.read_header(edit reader) + ['\n'])
+  }
+
+  end = min(from.index + limit, progress.point_count)
+  for first in from.index..end by block_points {
+    var lines = List<u8>()
+    for offset, is_marked in stored.read_marks(first, min(end - first, block_points)) {
+      line = reader.read_until('\n') else fail Problem.changed
+      index = first + offset
+      if is_marked or index == 0 or index == progress.point_count - 1 {
+        lines.extend(line)
+        lines.push('\n')
+        kept_count += 1
+      }
+    }
+
+    append(draft, edit size, lines)
+  }
+
+  @track.check_unchanged()
+  is_complete = end == progress.point_count
+  if is_complete { draft.resize(size) }
+  if is_complete or size > draft_size { draft.sync() }
+
+  next = Bookmark { index: end, offset: reader.position() }
+  Progress {
+    ..progress,
+    stage: if is_complete { :publishing } else { :writing(next, size) },
+    kept_count,
+  }
+}
+
+// Writes at the saved size and not at the file's end, where a step that died may have left more.
+fn append(draft: io.File, edit size: Size, lines: [u8]) {
+  if lines.is_empty() { return }
+  draft.write_at(size, lines)
+  size += lines.size
+}
+
+fn Work.publish(self) {
+  if io.exists(result_path(@folder)) {
+    io.sync(@folder)  // A run died after the rename, perhaps before it was durable.
+  } else {
+    io.rename(draft_path(@folder), result_path(@folder))
+  }
+
+  io.remove(points_path(@folder))
+}

@@ -1,0 +1,88 @@
+import system { FakeDisk }
+import ./model { Small }
+
+with Fs, Disk, FileInfo, FileControl = FakeDisk.new()
+
+fn work_on(csv: Str, tolerance: Tolerance) -> Work {
+  io.save("track", csv)
+  io.make_folders("job")
+  Work { track: track.open("track"), tolerance, folder: "job" }
+}
+
+fn finish(work: Work, take progress: Progress, limit: StepPoints) -> Text {
+  while progress.stage is not :published { progress = work.take_step(progress, limit) }
+  io.read_text("job/simplified.csv")
+}
+
+type Short = Int where 1 <= it <= 9
+data Attempt { limit: Short, is_saved: Bool }
+
+test "the result doesn't depend on the steps' lengths, or on which were lost" (
+  small: List<(Small, Small)>,
+  tolerance: Short,
+  attempts: List<Attempt>,
+  last_limit: Short,
+) {
+  places = model.places(small)
+  work = work_on(model.csv(places), tolerance - 1)
+  var progress = Progress {}
+  for attempt in attempts {
+    next = work.take_step(progress, attempt.limit)
+    if attempt.is_saved { progress = next }
+  }
+
+  expect finish(work, progress, last_limit) == model.simplified_csv(places, tolerance - 1)
+}
+
+test "steps that span several blocks agree with the model" {
+  places = model.wander(2 * block_points + 5)
+  limit = each(block_points, block_points + 1, 1_000_000)
+  expect finish(work_on(model.csv(places), 500), Progress {}, limit)
+    == model.simplified_csv(places, 500)
+}
+
+test "a step of one point handles one point, even in the middle of a search" {
+  work = work_on("time,x,y\na,0,0\nb,1,0\nc,2,0\nd,3,0\ne,4,0\n", 0)
+  var progress = Progress {}, seen = List<Text>()
+  while progress.stage is not :publishing {
+    seen.push(match progress.stage {
+      :reading(from) => "r{from.index}"
+      :searching(search) => "s{search.scan?.next else 0}"
+      :writing(from, _) => "w{from.index}"
+      :publishing | :published => never
+    })
+
+    progress = work.take_step(progress, 1)
+  }
+
+  expect seen.join(" ") == "r0 r1 r2 r3 r4 s1 s2 s3 w0 w1 w2 w3 w4"
+  expect progress.point_count == 5 and progress.kept_count == 2
+}
+
+test "lines are copied as they're written" {
+  work = work_on("time,x,y,volts\r\na, 0,0,3.7\r\nb,1,0,3.6\r\nc,2.0,0,3.5", 0)
+  expect finish(work, Progress {}, each(1, 2, 3, 4))
+    == "time,x,y,volts\r\na, 0,0,3.7\r\nc,2.0,0,3.5\n"
+}
+
+test "a bad line is named, whichever step meets it" {
+  work = work_on("time,x,y\na,0,0\nb,1,0\nc,north,0\n", 0)
+  expect finish(work, Progress {}, each(1, 2, 9)) fails Problem.bad_line(4)
+}
+
+test "a track that changes during a run isn't published" {
+  work = work_on("time,x,y\na,0,0\nb,1,0\nc,2,0\n", 0)
+  var progress = Progress {}
+  for _ in 0..each(0..7) { progress = work.take_step(progress, 1) }
+  io.open_to_write("track").write_at(17, "7")
+  expect finish(work, progress, 1) fails Problem.changed
+  expect not io.exists("job/simplified.csv")
+}
+
+test "a draft that has lost saved lines isn't published" {
+  work = work_on("time,x,y\na,0,0\nb,1,0\n", 0)
+  var progress = Progress {}
+  for _ in 0..4 { progress = work.take_step(progress, 1) }
+  io.open_to_write("job/draft").resize(3)
+  expect finish(work, progress, 1) fails Damaged { .. }
+}
