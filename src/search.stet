@@ -1,5 +1,6 @@
 // The Douglas-Peucker search, as a small value that can be saved after any point and resumed.
 // It holds no points: the caller reads the ones that it asks for, and records the ones it keeps.
+import bytes { Bytes }
 import ./geometry { Deviation, Point, Segment, Tolerance }
 
 // Two kept points, by their indexes, with at least one undecided point between them.
@@ -39,6 +40,9 @@ fn Scan.examine(edit self, chord: Segment, points: [Point], tolerance: Tolerance
 
 // `scan` is none once the search is finished.
 pub type Search { pub readonly scan: Scan?, pub readonly waiting: List<Span> }
+
+pub Scan is Bytes
+pub Search is Bytes
 
 // Starts on a track whose two endpoints are kept.
 pub fn Search.new(point_count: Size) -> Search {

@@ -1,0 +1,108 @@
+// The note that a run leaves before each step. It has all that's needed to carry on, so the write
+// that saves one step also announces the next, and a note that's still open marks a death.
+//
+// The file has two slots, which are written in turn. A power cut can only tear the one that's being
+// written, and the other then has the note before.
+import bytes { Bytes }
+import crc
+import io
+import ./geometry { Tolerance }
+import ./pace { Pace }
+import ./points { Damaged }
+import ./steps { Progress }
+import ./track { Fingerprint }
+
+pub data Note {
+  track: Fingerprint,
+  tolerance: Tolerance,
+  progress: Progress = Progress {},
+  pace: Pace = Pace {},
+  is_step_open: Bool = false,  // a step of `pace.points` is about to start from `progress`
+  saved_steps: Size = 0,
+  deaths: Size = 0,
+}
+
+// What a note means to someone who finds it, once its writer has gone.
+pub fn Note.as_found(self) -> Note {
+  if not @is_step_open { return self }
+  Note { ..self, pace: @pace.after_death(), deaths: @deaths + 1, is_step_open: false }
+}
+
+pub fn Note.opened(self) -> Note {
+  Note { ..self, is_step_open: @progress.stage is not :published }
+}
+
+pub fn Note.after_step(self, progress: Progress) -> Note {
+  Note { ..self, progress, pace: @pace.after_save(), saved_steps: @saved_steps + 1 }.opened()
+}
+
+// For a step that ended in an error. That isn't a death, and says nothing about the power.
+pub fn Note.withdrawn(self) -> Note {
+  Note { ..self, pace: Pace { points: @pace.points }, is_step_open: false }
+}
+
+data Entry { serial: Size, note: Note }
+Entry is Bytes { is_saved = true }
+
+// A slot has a disk block to itself. It holds a checksum, an entry's size and the entry.
+const slot_size = 4096
+const slot_header_size = 6
+
+fn encode_slot(entry: Entry) -> List<u8> {
+  encoded = bytes.encode(entry)
+  if encoded.size > slot_size - slot_header_size { panic("a note has at most 56 waiting spans") }
+  checked = concat([u16(encoded.size).le_bytes(), encoded])
+  concat([crc.crc32c(0, checked).le_bytes(), checked])
+}
+
+// Returns none if the slot is torn or blank.
+fn checked_contents(slot: [u8]) -> [u8]? {
+  checked = try slot.slice(4, slot_header_size + Int(try slot.le16(4)))
+  if slot.le32(0) == crc.crc32c(0, checked) { checked[2..] } else { none }
+}
+
+fn latest_entry(file: io.File) -> Entry {
+  damaged = Damaged { file_name: file.name }
+  slots = file.read_exact(0, 2 * slot_size) else fail damaged
+  var entries = List<Entry>()
+  for slot in slots.chunks(slot_size) {
+    if checked_contents(slot) is some(contents) {
+      entries.push(bytes.try_decode<Entry>(contents) else fail damaged)
+    }
+  }
+
+  entries.max_by(entry => entry.serial) else fail damaged
+}
+
+// The file appears whole or not at all, so one with no good slot is damaged, and never just new.
+pub fn create(path: Path, note: Note) {
+  var slots = encode_slot(Entry { serial: 0, note })
+  slots.grow_to(2 * slot_size, 0)
+  io.save(path, slots)
+}
+
+pub type Notebook { path: Path, file: io.File, serial: Size, pub readonly latest: Note }
+
+pub fn open(path: Path) -> Notebook {
+  file = io.open_to_write(path, create: false)
+  entry = latest_entry(file)
+
+  // The last run may have been killed before it synced this note. If we overwrote the other slot
+  // first, one power cut could take both.
+  file.sync()
+  Notebook { path, file, serial: entry.serial, latest: entry.note }
+}
+
+pub fn Notebook.write(edit self, note: Note) {
+  serial = @serial + 1
+  offset = serial % 2 * slot_size
+  @file.write_at(offset, encode_slot(Entry { serial, note }))
+  @file.sync() catch e {
+    // The note would still read back, though no later sync would save it, so spoil it. That takes
+    // a new handle, since ours now refuses every write.
+    io.open_to_write(@path, create: false).write_at(offset, [0; slot_header_size])
+    fail e
+  }
+
+  (@serial, @latest) = (serial, note)
+}
