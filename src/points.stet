@@ -17,11 +17,21 @@ pub Damaged is Shown {
   fn text(self) -> LogLine { "{@file_name} is damaged, so start again in a new folder" }
 }
 
+// Removes whatever a step that died added to a file. Overwriting it wouldn't do, since space that a
+// file gained before a failed sync can stay lost until it's cut off.
+pub fn cut_back(file: io.File, saved_size: Size) {
+  size = file.size()
+  if size < saved_size { fail Damaged { file_name: file.name } }
+  if size > saved_size { file.resize(saved_size) }
+}
+
 pub type PointFile { pub readonly file: io.File }
 
 pub fn open(path: Path, create: Bool) -> PointFile {
   PointFile { file: io.open_to_write(path, create: create) }
 }
+
+pub fn PointFile.cut_to(self, saved_count: Size) { cut_back(@file, saved_count * record_size) }
 
 pub fn PointFile.write(self, first: Size, points: [Point]) {
   var records = List<u8>()

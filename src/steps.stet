@@ -2,11 +2,11 @@
 //
 // A step syncs what it wrote before it returns the progress that relies on it. Each byte that it
 // writes depends only on the track and the tolerance, so a step that died can be taken again at any
-// other length, and whatever it left behind is either overwritten or already right.
+// other length, and whatever it left behind is either cut off or already right.
 import io
 import ./geometry { Point, Segment, Tolerance }
 import ./pace { StepPoints }
-import ./points { Damaged }
+import ./points
 import ./search { Search }
 import ./track { Problem, Track }
 
@@ -50,6 +50,8 @@ pub fn Work.take_step(self, progress: Progress, limit: StepPoints) -> Progress {
 
 fn Work.read_points(self, from: Bookmark, limit: StepPoints) -> Progress {
   stored = points.open(points_path(@folder), create: from.offset == 0)
+  stored.cut_to(from.index)
+
   var reader = @track.reader(from.offset), index = from.index
   if from.offset == 0 { _ = track.read_header(edit reader) }
 
@@ -95,7 +97,7 @@ fn Work.write_points(
 ) -> Progress {
   stored = points.open(points_path(@folder), create: false)
   draft = io.open_to_write(draft_path(@folder), create: from.offset == 0)
-  if draft.size() < draft_size { fail Damaged { file_name: draft.name } }
+  points.cut_back(draft, draft_size)
 
   var reader = @track.reader(from.offset), size = draft_size, kept_count = progress.kept_count
   if from.offset == 0 {
@@ -120,8 +122,7 @@ fn Work.write_points(
 
   @track.check_unchanged()
   is_complete = end == progress.point_count
-  if is_complete { draft.resize(size) }
-  if is_complete or size > draft_size { draft.sync() }
+  if size > draft_size { draft.sync() }
 
   next = Bookmark { index: end, offset: reader.position() }
   Progress {
@@ -131,7 +132,6 @@ fn Work.write_points(
   }
 }
 
-// Writes at the saved size and not at the file's end, where a step that died may have left more.
 fn append(draft: io.File, edit size: Size, lines: [u8]) {
   if lines.is_empty() { return }
   draft.write_at(size, lines)

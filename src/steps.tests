@@ -84,5 +84,16 @@ test "a draft that has lost saved lines isn't published" {
   var progress = Progress {}
   for _ in 0..4 { progress = work.take_step(progress, 1) }
   io.open_to_write("job/draft").resize(3)
-  expect finish(work, progress, 1) fails Damaged { .. }
+  expect finish(work, progress, 1) fails points.Damaged { .. }
+}
+
+test "what a lost step added is cut off" {
+  work = work_on("time,x,y\na,0,0\nb,1,0\n", 0)
+  var progress = Progress {}
+  for _ in 0..each(1, 4) { progress = work.take_step(progress, 1) }
+  io.open_to_write("job/{if progress.stage is :reading(_) { "points" } else { "draft" }}")
+    .add([0; 99])
+  next = work.take_step(progress, 1)
+  expect Fs.files["job/points"].size == 18
+  expect finish(work, next, 1) == "time,x,y\na,0,0\nb,1,0\n"
 }
