@@ -27,11 +27,14 @@ fn kept_between(track: [Place], tolerance: Int, first: Int, last: Int) -> List<I
   var farthest = first + 1
   for index in first + 1..last {
     if squared_distance(track[index], track[first], track[last]).0
-      > squared_distance(track[farthest], track[first], track[last]).0 { farthest = index }
+        > squared_distance(track[farthest], track[first], track[last]).0 {
+      farthest = index
+    }
   }
 
   if is_within(tolerance, track[farthest], track[first], track[last]) { return [] }
-  kept_between(track, tolerance, first, farthest) + [farthest]
+  kept_between(track, tolerance, first, farthest)
+    + [farthest]
     + kept_between(track, tolerance, farthest, last)
 }
 
@@ -45,7 +48,10 @@ pub fn kept(track: [Place], tolerance: Int) -> List<Int> {
 // Places are in centimetres, and each line's time is its point's index.
 fn csv_of(track: [Place], indexes: [Int]) -> Text {
   var text = "time,x,y\n"
-  for index in indexes { text.add("{index},{metres(track[index].0)},{metres(track[index].1)}\n") }
+  for index in indexes {
+    text.add("{index},{metres(track[index].0)},{metres(track[index].1)}\n")
+  }
+
   text
 }
 
@@ -54,7 +60,9 @@ pub fn metres(centimetres: Int) -> Text {
   "{sign}{centimetres.abs() / 100}.{(centimetres.abs() % 100).zero_pad(2)}"
 }
 
-pub fn csv(track: [Place]) -> Text { csv_of(track, List.filled_by(track.size, index => Int(index))) }
+pub fn csv(track: [Place]) -> Text {
+  csv_of(track, List.filled_by(track.size, index => Int(index)))
+}
 
 pub fn simplified_csv(track: [Place], tolerance: Int) -> Text {
   csv_of(track, kept(track, tolerance))

@@ -1,0 +1,73 @@
+// One run of a job: it finds the last note, and takes steps until the track is published or the
+// power goes.
+import file_trees
+import io
+import ./geometry { Tolerance }
+import ./notes { Note, Notebook }
+import ./steps { Work }
+import ./track { Metres }
+
+pub type Refusal = folder_in_use | other_tolerance(Tolerance) | result_gone
+
+pub Refusal is Shown {
+  fn text(self) -> LogLine {
+    match self {
+      :folder_in_use => "a new job needs an empty folder"
+      :other_tolerance(tolerance) => "this job began with --within {Metres.units(tolerance)}, so keep to that or use a new folder"
+      :result_gone => "this job has been published, but simplified.csv is no longer in its folder"
+    }
+  }
+}
+
+fn notes_path(folder: Path) -> Path { "{folder}/notes" }
+
+// Returns the last note, once the simplified track is in the folder.
+pub fn run(track_path: Path, folder: Path, tolerance: Tolerance) -> Note {
+  work = Work { track: track.open(track_path), tolerance, folder }
+  if not io.exists(notes_path(folder)) { io.make_folders(folder) }
+
+  // The kernel drops this lock when its holder dies. So an open note that's found under the lock
+  // can't belong to a run that's still going.
+  _lock = io.lock("{folder}/")
+  var notebook = open_notebook(work)
+  if notebook.latest.progress.stage is not :published { take_steps(work, edit notebook) }
+  if not io.exists(steps.result_path(folder)) { fail Refusal.result_gone }
+  notebook.latest
+}
+
+fn open_notebook(work: Work) -> Notebook {
+  path = notes_path(work.folder)
+  if not io.exists(path) {
+    // The job overwrites and removes files in its folder, so none may be anyone else's.
+    if not io.list_names(work.folder).all(name => file_trees.is_unfinished(name)) {
+      fail Refusal.folder_in_use
+    }
+
+    notes.create(path, Note { track: work.track.fingerprint, tolerance: work.tolerance })
+  }
+
+  notebook = notes.open(path)
+  if notebook.latest.track != work.track.fingerprint { fail track.Problem.changed }
+  if notebook.latest.tolerance != work.tolerance {
+    fail Refusal.other_tolerance(notebook.latest.tolerance)
+  }
+
+  notebook
+}
+
+fn take_steps(work: Work, edit notebook: Notebook) {
+  var note = notebook.latest.as_found().opened()
+  notebook.write(note)
+  while note.is_step_open {
+    progress = work.take_step(note.progress, note.pace.points) catch e {
+      notebook.write(note.withdrawn()) catch lost {
+        Log.line("brownout: the next run may count this error as a death: {lost}")
+      }
+
+      fail e
+    }
+
+    note = note.after_step(progress)
+    notebook.write(note)
+  }
+}
