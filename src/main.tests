@@ -1,5 +1,7 @@
 // These tests run the real main on a simulated machine.
-import server/scenarios { CommandResult, check_concurrent, read_file, run_command, write_file }
+import server/scenarios {
+  CommandResult, check_concurrent, power_loss, read_file, run_command, write_file,
+}
 import ./model { Small }
 
 const walk = "time,x,y\na,0,0\nb,10,1\nc,20,0\nd,20,30\ne,21,60\n"
@@ -97,4 +99,20 @@ test "a wrong command line starts no job" with scenarios {
 
 test "two runs at once act as if one ran after the other" with scenarios {
   with_track(walk, () => check_concurrent(run_walk, each(run_walk, "run track job --within 50")))
+}
+
+test "after any kill, power cut or disk fault, the next run finishes the same track"
+    with scenarios {
+  // The longer track takes several steps, and fills several disk blocks.
+  places = model.wander(each(8, 1600))
+  expected = model.simplified_csv(places, 100)
+  with_track(model.csv(places), () => {
+    first = simulate(() => run_command("run track job --within 1"))
+    published = read_file("job/simplified.csv")
+    expect published == expected or (published is none and first.exit_code != 0)
+
+    expect run_command("run track job --within 1").exit_code == 0
+    power_loss()
+    expect read_file("job/simplified.csv") == expected
+  })
 }

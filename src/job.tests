@@ -1,0 +1,111 @@
+// These tests cut the power again and again, on a disk that loses or tears what wasn't synced.
+import system { FakeDisk }
+import ./model { Place, Small }
+import ./pace { Pace, StepPoints }
+import ./steps { Progress }
+
+with Fs, Disk, FileInfo, FileControl = FakeDisk.new()
+
+const tolerance = 2
+
+// Makes a job whose first step is short, so that even a small track takes many.
+fn begin(places: [Place], first_step: StepPoints) {
+  io.save("track", model.csv(places))
+  io.make_folders("job")
+  fingerprint = track.open("track").fingerprint
+  notes.create("job/notes", Note {
+    track: fingerprint,
+    tolerance,
+    pace: Pace { points: first_step },
+  })
+}
+
+// Runs with power for this many writes and syncs, and returns whether the job finished.
+fn run_on_power_for(changes: Int, seed: Int) -> Bool {
+  Disk.power_loss_after = changes
+  var has_finished = true
+  _ = run("track", "job", tolerance) catch io.Error(_) { has_finished = false }
+  Disk.restart(seed)
+  Disk.power_loss_after = -1
+  has_finished
+}
+
+fn found_note() -> Note { notes.open("job/notes").latest.as_found() }
+
+type Changes = Int where 0 <= it <= 14
+type Short = Int where 1 <= it <= 6
+data Spell { changes: Changes, seed: u8 }
+
+test "the track is the same wherever the power failed, and is never seen in part" (
+  small: List<(Small, Small)>,
+  first_step: Short,
+  spells: List<Spell>,
+) {
+  places = model.places(small)
+  expected = model.simplified_csv(places, tolerance)
+  begin(places, first_step)
+  for spell in spells {
+    saved_before = found_note().saved_steps
+    has_finished = run_on_power_for(spell.changes, spell.seed)
+    expect found_note().saved_steps >= saved_before
+    if has_finished or io.exists("job/simplified.csv") {
+      expect io.read_text("job/simplified.csv") == expected
+    }
+  }
+
+  _ = run("track", "job", tolerance)
+  expect io.read_text("job/simplified.csv") == expected
+}
+
+// A run's first three changes sync the old note, and write and sync the new one.
+const changes_before_step = 3
+
+test "a step that keeps dying is counted each time, and comes down to a single point" {
+  begin(model.wander(50), 40)
+  seed = each(0..4)
+  for deaths, points in [20, 10, 5, 2, 1, 1] {
+    expect not run_on_power_for(changes_before_step + 1, seed)
+    note = found_note()
+    expect note.deaths == deaths + 1 and note.pace.points == points
+    expect note.progress == Progress {}
+  }
+}
+
+test "no step has begun until its note is safe" {
+  begin(model.wander(5), 4)
+  expect not run_on_power_for(each(0..=changes_before_step), each(0..4))
+  expect not io.exists("job/points")
+}
+
+test "a job finishes though no spell has time for two saves" {
+  places = model.wander(60)
+  begin(places, 1)
+  seed = each(0..4)
+
+  // There's time to create a file, add to it twice, sync it and save the next note. A search that
+  // keeps many points takes more writes than that, so its steps have to be short.
+  var spells = 1
+  while not run_on_power_for(changes_before_step + 7, seed) {
+    spells += 1
+    expect spells < 200
+  }
+
+  expect io.read_text("job/simplified.csv") == model.simplified_csv(places, tolerance)
+}
+
+test "an error isn't a death" {
+  begin(model.wander(50), 40)
+  Fs.denied = ["job/points"]
+  for _ in 0..3 {
+    expect run("track", "job", tolerance) fails io.Error { reason: :denied, .. }
+  }
+
+  expect found_note().deaths == 0 and found_note().pace.points == 40
+}
+
+test "a track isn't published a second time" {
+  begin(model.wander(5), 40)
+  _ = run("track", "job", tolerance)
+  io.remove("job/simplified.csv")
+  expect run("track", "job", tolerance) fails Refusal.result_gone
+}
