@@ -4,14 +4,16 @@ import file_trees
 import io
 import ./geometry { Tolerance }
 import ./notes { Note, Notebook }
+import ./report
 import ./steps { Work }
 import ./track { Metres }
 
-pub type Refusal = folder_in_use | other_tolerance(Tolerance) | result_gone
+pub type Refusal = no_job | folder_in_use | other_tolerance(Tolerance) | result_gone
 
 pub Refusal is Shown {
   fn text(self) -> LogLine {
     match self {
+      :no_job => "no job has begun in that folder"
       :folder_in_use => "a new job needs an empty folder"
       :other_tolerance(tolerance) => "this job began with --within {Metres.units(tolerance)}, so keep to that or use a new folder"
       :result_gone => "this job has been published, but simplified.csv is no longer in its folder"
@@ -22,7 +24,7 @@ pub Refusal is Shown {
 fn notes_path(folder: Path) -> Path { "{folder}/notes" }
 
 // Returns the last note, once the simplified track is in the folder.
-pub fn run(track_path: Path, folder: Path, tolerance: Tolerance) -> Note {
+pub fn run(track_path: Path, folder: Path, tolerance: Tolerance, is_verbose: Bool = false) -> Note {
   work = Work { track: track.open(track_path), tolerance, folder }
   if not io.exists(notes_path(folder)) { io.make_folders(folder) }
 
@@ -30,7 +32,10 @@ pub fn run(track_path: Path, folder: Path, tolerance: Tolerance) -> Note {
   // can't belong to a run that's still going.
   _lock = io.lock("{folder}/")
   var notebook = open_notebook(work)
-  if notebook.latest.progress.stage is not :published { take_steps(work, edit notebook) }
+  if notebook.latest.progress.stage is not :published {
+    take_steps(work, edit notebook, is_verbose)
+  }
+
   if not io.exists(steps.result_path(folder)) { fail Refusal.result_gone }
   notebook.latest
 }
@@ -55,10 +60,11 @@ fn open_notebook(work: Work) -> Notebook {
   notebook
 }
 
-fn take_steps(work: Work, edit notebook: Notebook) {
+fn take_steps(work: Work, edit notebook: Notebook, is_verbose: Bool) {
   var note = notebook.latest.as_found().opened()
   notebook.write(note)
   while note.is_step_open {
+    if is_verbose { io.print_error(report.next_step(note)) }
     progress = work.take_step(note.progress, note.pace.points) catch e {
       notebook.write(note.withdrawn()) catch lost {
         Log.line("brownout: the next run may count this error as a death: {lost}")
@@ -70,4 +76,17 @@ fn take_steps(work: Work, edit notebook: Notebook) {
     note = note.after_step(progress)
     notebook.write(note)
   }
+}
+
+pub data Status { note: Note, is_running: Bool }
+
+// Changes nothing, and doesn't wait for a run to end.
+pub fn status(folder: Path) -> Status {
+  if not io.exists(notes_path(folder)) { fail Refusal.no_job }
+  opened = io.Folder.open_to_read(folder)
+  _lock = opened.lock(0s, shared: true) catch io.Error { reason: :busy, .. } {
+    return Status { note: notes.read_latest(notes_path(folder)), is_running: true }
+  }
+
+  Status { note: notes.read_latest(notes_path(folder)).as_found(), is_running: false }
 }

@@ -109,3 +109,21 @@ test "a track isn't published a second time" {
   io.remove("job/simplified.csv")
   expect run("track", "job", tolerance) fails Refusal.result_gone
 }
+
+test "status counts an open note as a death only if nobody holds the lock" {
+  begin(model.wander(50), 40)
+  expect not run_on_power_for(changes_before_step + 1, 0)
+  for _ in 0..2 {
+    expect status_line()
+      == "stopped after 0 steps and 1 death: up to 20 points, reading from point 1"
+  }
+
+  _lock = io.lock("job/")
+  expect status_line()
+    == "running after 0 steps and 0 deaths: up to 40 points, reading from point 1"
+}
+
+fn status_line() -> Text {
+  found = status("job")
+  report.status(found.note, found.is_running)
+}

@@ -1,4 +1,5 @@
 // These tests run the real main on a simulated machine.
+import tasks
 import server/scenarios {
   CommandResult, check_concurrent, power_loss, read_file, run_command, write_file,
 }
@@ -114,5 +115,39 @@ test "after any kill, power cut or disk fault, the next run finishes the same tr
     expect run_command("run track job --within 1").exit_code == 0
     power_loss()
     expect read_file("job/simplified.csv") == expected
+  })
+}
+
+test "--verbose describes each step" with scenarios {
+  with_track(walk, () => {
+    expect run_command("{run_walk} -v").stderr == """
+      after 0 steps and 0 deaths: up to 1,000 points, reading from point 1
+      after 1 step and 0 deaths: up to 1,502 points, searching between points 1 and 5, from 2
+      after 2 steps and 0 deaths: up to 2,255 points, writing from point 1
+      after 3 steps and 0 deaths: up to 3,384 points, publishing
+
+      """
+  })
+}
+
+test "status says when there's no job, and when it's published" with scenarios {
+  with_track(walk, () => {
+    expect run_command("status job") == refusal("no job has begun in that folder")
+    expect run_command(run_walk).exit_code == 0
+    expect run_command("status job")
+      == CommandResult { stdout: "published: kept 3 of 5 points, after 4 steps and 0 deaths\n" }
+  })
+}
+
+test "a run that's watched, or has a rival, isn't taken for dead" with scenarios {
+  with_track(walk, () => {
+    commands: [Str] = [run_walk, run_walk, "status job"]
+    results = simulate(only: [], () => tasks.map_index(3, index => run_command(commands[index])))
+    for result in results[..2] {
+      expect result == CommandResult { stdout: "kept 3 of 5 points, after 4 steps and 0 deaths\n" }
+    }
+
+    expect results[2].stdout.contains(" 0 deaths")
+      or results[2] == refusal("no job has begun in that folder")
   })
 }

@@ -81,6 +81,8 @@ pub fn create(path: Path, note: Note) {
   io.save(path, slots)
 }
 
+pub fn read_latest(path: Path) -> Note { latest_entry(io.open(path)).note }
+
 pub type Notebook { path: Path, file: io.File, serial: Size, pub readonly latest: Note }
 
 pub fn open(path: Path) -> Notebook {

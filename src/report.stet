@@ -1,9 +1,39 @@
 // What the program says about a job.
 import ./notes { Note }
+import ./steps { Progress }
+
+fn points(count: Int) -> Text { count.with_noun("point", "points") }
+
+fn history(note: Note) -> Text {
+  "after {note.saved_steps.with_noun("step", "steps")} and {note.deaths.with_noun("death", "deaths")}"
+}
+
+fn position(progress: Progress) -> Text {
+  match progress.stage {
+    :reading(from) => "reading from point {number(from.index)}"
+    :searching(search) => if search.scan is some(scan) {
+      "searching between points {number(scan.span.first)} and {number(scan.span.last)}, from {number(scan.next)}"
+    } else {
+      "nothing to search"
+    }
+    :writing(from, _) => "writing from point {number(from.index)}"
+    :publishing => "publishing"
+    :published => "published"
+  }
+}
+
+// People count points from 1.
+fn number(index: Size) -> Text { (index + 1).with_commas() }
+
+pub fn next_step(note: Note) -> Text {
+  "{history(note)}: up to {points(note.pace.points)}, {position(note.progress)}"
+}
 
 pub fn published(note: Note) -> Text {
-  kept = note.progress.kept_count.with_commas()
-  points = note.progress.point_count.with_noun("point", "points")
-  steps = note.saved_steps.with_noun("step", "steps")
-  "kept {kept} of {points}, after {steps} and {note.deaths.with_noun("death", "deaths")}"
+  "kept {note.progress.kept_count.with_commas()} of {points(note.progress.point_count)}, {history(note)}"
+}
+
+pub fn status(note: Note, is_running: Bool) -> Text {
+  if note.progress.stage is :published { return "published: {published(note)}" }
+  "{if is_running { "running" } else { "stopped" }} {next_step(note)}"
 }
