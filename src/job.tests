@@ -127,3 +127,21 @@ fn status_line() -> Text {
   found = status("job")
   report.status(found.note, found.is_running)
 }
+
+fn bytes_read() -> Int {
+  Disk.read_at.calls.sum(call => if call.result is some(:ok(size)) { size } else { 0 })
+    + Disk.read_at_yielding.calls.sum(call => if call.result is some(:ok(size)) { size } else { 0 })
+}
+
+test "a run that saves one point reads only a few blocks, in any stage of a long job" {
+  begin(model.wander(20_000), 1)
+  work = Work { track: track.open("track"), tolerance, folder: "job" }
+  var progress = Progress {}
+  for _ in 0..each(0, 1, 3, 12) { progress = work.take_step(progress, 15_000) }
+  notes.create("job/notes", Note { ..found_note(), progress })
+
+  before = bytes_read()
+  expect not run_on_power_for(changes_before_step + 7, 0)
+  expect 0 < bytes_read() - before < 64_000
+  expect found_note().saved_steps > 0
+}

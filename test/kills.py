@@ -1,0 +1,83 @@
+#!/usr/bin/env python3
+# Kills the built program, $PROGRAM, over and over on a long track at real coordinates. The result
+# has to equal an undisturbed run's, and is measured against the distance in exact fractions.
+import math
+import os
+import random
+import subprocess
+import time
+from fractions import Fraction
+from pathlib import Path
+
+PROGRAM = os.environ["PROGRAM"]
+POINT_COUNT = 200_000
+WITHIN_METRES = 20
+
+rng = random.Random(1)
+
+
+def wander():
+    """Yields positions in centimetres, as on a UTM grid."""
+    x, y, heading = 50_000_000, 460_000_000, 0.0
+    for _ in range(POINT_COUNT):
+        heading += rng.uniform(-0.5, 0.5)
+        x += round(500 * math.cos(heading))
+        y += round(500 * math.sin(heading))
+        yield x, y
+
+
+def command(folder):
+    return [PROGRAM, "run", "track", folder, "--within", str(WITHIN_METRES)]
+
+
+def status():
+    return subprocess.check_output([PROGRAM, "status", "killed"], text=True)
+
+
+def run_and_kill():
+    """Kills a run soon after one of its first steps begins, however fast this machine is."""
+    with subprocess.Popen(command("killed") + ["--verbose"], stderr=subprocess.PIPE) as run:
+        for _ in range(rng.randint(1, 3)):
+            run.stderr.readline()
+        time.sleep(rng.uniform(0, 0.002))
+        run.kill()
+    assert run.returncode in (0, -9), run.returncode
+
+
+def is_within(point, start, end):
+    dx, dy = end[0] - start[0], end[1] - start[1]
+    px, py = point[0] - start[0], point[1] - start[1]
+    share = min(max(Fraction(px * dx + py * dy, dx * dx + dy * dy or 1), 0), 1)
+    return (px - share * dx) ** 2 + (py - share * dy) ** 2 <= (100 * WITHIN_METRES) ** 2
+
+
+points = list(wander())
+lines = [f"{index},{x / 100:.2f},{y / 100:.2f}\n" for index, (x, y) in enumerate(points)]
+Path("track").write_text("time,x,y\n" + "".join(lines))
+
+subprocess.run(command("calm"), check=True)
+expected = Path("calm/simplified.csv").read_text()
+result = Path("killed/simplified.csv")
+
+deaths = 0
+while True:
+    run_and_kill()
+    assert not result.exists() or result.read_text() == expected
+    report = status()
+    if report.startswith("published"):
+        break
+    deaths += 1
+    assert f" and {deaths:,} death" in report, (deaths, report)
+    assert deaths < 5000, "the job isn't advancing"
+
+assert deaths > 0 and result.read_text() == expected
+print(report, end="")
+
+kept_lines = expected.splitlines(keepends=True)[1:]
+kept = [int(line.split(",")[0]) for line in kept_lines]
+assert kept_lines == [lines[index] for index in kept]
+assert kept[0] == 0 and kept[-1] == POINT_COUNT - 1 and len(kept) < POINT_COUNT / 10
+for first, last in zip(kept, kept[1:]):
+    assert first < last
+    for point in points[first + 1 : last]:
+        assert is_within(point, points[first], points[last]), (point, first, last)
