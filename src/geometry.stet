@@ -37,6 +37,72 @@ pub fn Segment.allowed_deviation(self, tolerance: Tolerance) -> Deviation {
   i128(tolerance * tolerance) * @scale()
 }
 
+// Whether the spot that's `part / whole` of the way along the segment is within `tolerance` of the
+// point. This is Pythagoras, with both sides multiplied by `whole` squared.
+pub spec fn is_near_spot(
+  segment: Segment,
+  point: Point,
+  tolerance: Int,
+  part: Int,
+  whole: Int,
+) -> Bool {
+  east = (segment.end.x - segment.start.x) * part - (point.x - segment.start.x) * whole
+  north = (segment.end.y - segment.start.y) * part - (point.y - segment.start.y) * whole
+  0 <= part <= whole and whole > 0 and is_in_circle(east, north, tolerance * whole)
+}
+
+spec fn is_in_circle(x: Int, y: Int, radius: Int) -> Bool { x * x + y * y <= radius * radius }
+
 pub fn Segment.is_near(self, point: Point, tolerance: Tolerance) -> Bool {
+  // A point only counts as near if some spot on the segment is within the tolerance of it.
+  claim if result {
+    any part: Int { is_near_spot(self, point, tolerance, part, @scale()) }
+  }
+
+  proof nearest_spot(self, point, tolerance)
   @deviation(point) <= @allowed_deviation(tolerance)
+}
+
+proof fn nearest_spot(segment: Segment, point: Point, tolerance: Tolerance) {
+  claim if segment.deviation(point) <= segment.allowed_deviation(tolerance) {
+    any part: Int {
+      is_near_spot(segment, point, tolerance, part, segment.scale())
+    }
+  }
+
+  (dx, dy) = (segment.end.x - segment.start.x, segment.end.y - segment.start.y)
+  (px, py) = (point.x - segment.start.x, point.y - segment.start.y)
+  along = px * dx + py * dy
+  scale = segment.scale()
+  if segment.deviation(point) > segment.allowed_deviation(tolerance) { return }
+  if along <= 0 {
+    at_an_end(px, py, tolerance, scale)
+    prove is_near_spot(segment, point, tolerance, 0, scale)
+  } else if along >= scale {
+    at_an_end(px - dx, py - dy, tolerance, scale)
+    prove is_near_spot(segment, point, tolerance, scale, scale)
+  } else {
+    prove scale == dx * dx + dy * dy
+    across = px * dy - py * dx
+    at_a_right_angle(dx, dy, across, tolerance, scale)
+    prove dx * along - px * scale == -dy * across
+    prove dy * along - py * scale == dx * across
+    prove is_in_circle(dx * along - px * scale, dy * along - py * scale, tolerance * scale)
+    prove is_near_spot(segment, point, tolerance, along, scale)
+  }
+}
+
+proof fn at_an_end(x: Int, y: Int, tolerance: Int, scale: Int) {
+  require scale > 0, (x * x + y * y) * scale <= tolerance * tolerance * scale
+
+  claim is_in_circle(-x * scale, -y * scale, tolerance * scale)
+}
+
+proof fn at_a_right_angle(dx: Int, dy: Int, across: Int, tolerance: Int, scale: Int) {
+  require scale == dx * dx + dy * dy, across * across <= tolerance * tolerance * scale
+
+  claim is_in_circle(-dy * across, dx * across, tolerance * scale)
+
+  prove (dy * across) * (dy * across) + (dx * across) * (dx * across) == across * across * scale
+  prove across * across * scale <= tolerance * tolerance * scale * scale
 }
