@@ -1,5 +1,7 @@
 // The Douglas-Peucker search, as a small value that can be saved after any point and resumed.
 // It holds no points: the caller reads the ones that it asks for, and records the ones it keeps.
+part search_proof
+
 import bytes { Bytes }
 import ./geometry { Deviation, Point, Segment, Tolerance }
 
@@ -24,10 +26,24 @@ pub fn Scan.remaining(self) -> Int { @span.last - @next }
 
 fn Scan.examine(edit self, chord: Segment, points: [Point], tolerance: Tolerance) {
   require points.size <= @remaining()
+  claim @span == old @span and @next == old @next + points.size
+  claim every track: List<Point> {
+    if is_fed(old self, chord, points, track) and is_true_of(old self, track, tolerance) {
+      is_true_of(self, track, tolerance)
+    }
+  }
 
   var farthest = @farthest
   var to_beat = farthest?.deviation else chord.allowed_deviation(tolerance)
   for offset, point in points {
+    invariant to_beat == (farthest?.deviation else chord.allowed_deviation(tolerance))
+    invariant if farthest is some(found) { @span.first < found.index < @next + offset }
+    invariant every track: List<Point> {
+      if is_fed(self, chord, points, track) and is_true_of(self, track, tolerance) {
+        is_farthest(farthest, @span, @next + offset, track, tolerance)
+      }
+    }
+
     deviation = chord.deviation(point)
     if deviation > to_beat {
       farthest = Candidate { index: @next + offset, deviation }
