@@ -61,6 +61,14 @@ fn open_notebook(work: Work) -> Notebook {
 }
 
 fn take_steps(work: Work, edit notebook: Notebook, is_verbose: Bool) {
+  // No step starts until a note that announces that very step has been written.
+  claim before Work.take_step(_, progress, limit) {
+    last Notebook.write(_, written) returned _
+      and written.is_step_open
+      and written.progress == progress
+      and written.pace.points == limit
+  }
+
   var note = notebook.latest.as_found().opened()
   notebook.write(note)
   while note.is_step_open {

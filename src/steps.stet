@@ -37,6 +37,10 @@ fn draft_path(folder: Path) -> Path { "{folder}/draft" }
 fn points_path(folder: Path) -> Path { "{folder}/points" }
 
 pub fn Work.take_step(self, progress: Progress, limit: StepPoints) -> Progress {
+  claim if succeeds {
+    after io.File.write_at(_, _, _) returned _ { io.File.sync returned _ }
+  }
+
   match progress.stage {
     :reading(from) => @read_points(from, limit)
     :searching(search) => Progress { ..progress, stage: @search_points(search, limit) }
