@@ -143,7 +143,7 @@ fn append(draft: io.File, edit size: Size, lines: [u8]) {
 }
 
 fn Work.publish(self) {
-  if io.exists(result_path(@folder)) {
+  if not io.exists(draft_path(@folder)) and io.exists(result_path(@folder)) {
     io.sync(@folder)  // A run died after the rename, perhaps before it was durable.
   } else {
     io.rename(draft_path(@folder), result_path(@folder))

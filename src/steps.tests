@@ -97,3 +97,9 @@ test "what a lost step added is cut off" {
   expect Fs.files["job/points"].size == 18
   expect finish(work, next, 1) == "time,x,y\na,0,0\nb,1,0\n"
 }
+
+test "a stray file with the result's name isn't taken for the result" {
+  work = work_on("time,x,y\na,0,0\n", 0)
+  io.save("job/simplified.csv", "stray")
+  expect finish(work, Progress {}, 1) == "time,x,y\na,0,0\n"
+}
