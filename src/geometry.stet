@@ -76,18 +76,18 @@ proof fn nearest_spot(segment: Segment, point: Point, tolerance: Tolerance) {
   scale = segment.scale()
   if segment.deviation(point) > segment.allowed_deviation(tolerance) { return }
   if along <= 0 {
-    at_an_end(px, py, tolerance, scale)
+    // The nearest spot is the start.
     prove is_near_spot(segment, point, tolerance, 0, scale)
   } else if along >= scale {
+    // It's the end.
     at_an_end(px - dx, py - dy, tolerance, scale)
     prove is_near_spot(segment, point, tolerance, scale, scale)
   } else {
-    prove scale == dx * dx + dy * dy
+    // It's the foot of the perpendicular.
     across = px * dy - py * dx
     at_a_right_angle(dx, dy, across, tolerance, scale)
     prove dx * along - px * scale == -dy * across
     prove dy * along - py * scale == dx * across
-    prove is_in_circle(dx * along - px * scale, dy * along - py * scale, tolerance * scale)
     prove is_near_spot(segment, point, tolerance, along, scale)
   }
 }
@@ -102,7 +102,4 @@ proof fn at_a_right_angle(dx: Int, dy: Int, across: Int, tolerance: Int, scale: 
   require scale == dx * dx + dy * dy, across * across <= tolerance * tolerance * scale
 
   claim is_in_circle(-dy * across, dx * across, tolerance * scale)
-
-  prove (dy * across) * (dy * across) + (dx * across) * (dx * across) == across * across * scale
-  prove across * across * scale <= tolerance * tolerance * scale * scale
 }

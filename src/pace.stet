@@ -37,6 +37,4 @@ spec fn after_deaths(pace: Pace, deaths: Int) -> Pace {
   if deaths <= 0 { pace } else { after_deaths(pace, deaths - 1).after_death() }
 }
 
-pub proof fn twenty_deaths_leave_one_point(pace: Pace) {
-  claim after_deaths(pace, 20).points == 1 by { unfold after_deaths(pace, 20) 21 }
-}
+pub proof fn twenty_deaths_leave_one_point(pace: Pace) { claim after_deaths(pace, 20).points == 1 }

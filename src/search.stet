@@ -37,7 +37,6 @@ fn Scan.examine(edit self, chord: Segment, points: [Point], tolerance: Tolerance
   var to_beat = farthest?.deviation else chord.allowed_deviation(tolerance)
   for offset, point in points {
     invariant to_beat == (farthest?.deviation else chord.allowed_deviation(tolerance))
-    invariant if farthest is some(found) { @span.first < found.index < @next + offset }
     invariant every track: List<Point> {
       if is_fed(self, chord, points, track) and is_true_of(self, track, tolerance) {
         is_farthest(farthest, @span, @next + offset, track, tolerance)

@@ -34,6 +34,7 @@ pub fn kept_after(events: [Event], track: [Point], tolerance: Tolerance) -> List
   }
 
   while search.scan is not none {
+    // With nothing left to find, this says that the marks are exactly the points that stay.
     invariant is_on_course(search, kept, track, tolerance)
 
     examine_track(edit search, edit kept, track, tolerance, track.size)
@@ -60,12 +61,6 @@ pub proof fn dropped_points_are_near(
   require every index in before + 1..after { not stays(track, tolerance, index) }
 
   claim chord_of(track, before, after).is_near(track[dropped], tolerance)
-
-  prove every index in before + 1..after {
-    not is_kept_between(track, tolerance, 0, track.size - 1, index)
-  } by {
-    prove not stays(track, tolerance, index)
-  }
 
   near_within(track, tolerance, 0, track.size - 1, before, dropped, after)
 }

@@ -4,7 +4,7 @@
 // writes depends only on the track and the tolerance, so a step that died can be taken again at any
 // other length, and whatever it left behind is either cut off or already right.
 import io
-import ./geometry { Point, Segment, Tolerance }
+import ./geometry { Segment, Tolerance }
 import ./pace { StepPoints }
 import ./points
 import ./search { Search }
