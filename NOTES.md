@@ -17,3 +17,21 @@
    in one go grows with the track, and saved work isn't done again.
 5. No step starts until its note is on the disk, so every death in a step is counted.
 6. Nobody ever sees half a published track, or one that mixes two tracks or two distances.
+
+## Other rules
+- A point at exactly the chosen distance is dropped. Of equally far points, the first is kept.
+- Points are taken in the file's order. The time column is copied, and never read.
+- A bad or blank line stops the job, and its number is reported. No position is rounded or skipped.
+  Quotes mean nothing, so a time can't contain a comma.
+- The last line needn't end in a line feed, and gets one in the result. So a line that the logger
+  left half written is taken as it stands, if it still parses.
+- The track mustn't change, even by growing, until the job is done, so the logger has to move on to
+  a new file first. A change is noticed by the size, the modification time and the first and last
+  4 KB. An edit that keeps all of those is missed.
+- A job's first step is 1,000 points. Every job learns its pace afresh.
+- Any signal that ends a step counts as a death. An error doesn't, unless the disk also refuses the
+  note that says so. A run that dies before its first note isn't counted.
+- A second run in the same folder waits for the first. `status` doesn't wait.
+- Running a published job again changes nothing. If simplified.csv has been taken away, that's an
+  error, and it isn't published again. So upload it after a run has exited with 0.
+- Until it publishes, a job's folder holds 9 bytes for each point, besides the notes and the result.
