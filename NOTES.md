@@ -6,6 +6,8 @@
 - **Which straight line?** Distance is measured to the segment between two kept points, and not to
   the endless line through them. Otherwise the far end of a trip out and back could be dropped,
   though it's nowhere near the finished track.
+- **How long may a line be?** The spec gives no limit, but the shortest step reads a whole line, so
+  rule 4 needs one. A line of more than 65,536 bytes, counting its line feed, stops the job.
 
 ## Rules that must always hold
 1. The finished track is the same, byte for byte, wherever the kills and power cuts fell.

@@ -145,3 +145,10 @@ test "a run that saves one point reads only a few blocks, in any stage of a long
   expect 0 < bytes_read() - before < 64_000
   expect found_note().saved_steps > 0
 }
+
+test "a track that ends in zeros is refused without reading them all" {
+  start = each("", "time,x,y\na,0,0\n", "time,x,y\na,0,0,")
+  io.save("track", concat([start, List.filled(1_000_000, u8(0))]))
+  expect run("track", "job", tolerance) fails track.Problem.long_line(_)
+  expect bytes_read() < 200_000
+}

@@ -112,8 +112,8 @@ fn Work.write_points(
   for first in from.index..end by block_points {
     var lines = List<u8>()
     for offset, is_marked in stored.read_marks(first, min(end - first, block_points)) {
-      line = reader.read_until('\n') else fail Problem.changed
       index = first + offset
+      line = track.read_line(edit reader, index) else fail Problem.changed
       if is_marked or index == 0 or index == progress.point_count - 1 {
         lines.extend(line)
         lines.push('\n')

@@ -103,3 +103,19 @@ test "a stray file with the result's name isn't taken for the result" {
   io.save("job/simplified.csv", "stray")
   expect finish(work, Progress {}, 1) == "time,x,y\na,0,0\n"
 }
+
+// Fills a line out with a further column, to this size with its line feed.
+fn padded(line: Str, size: Size) -> Text { "{line},".pad_end(size - 1, '.') + "\n" }
+
+test "the longest lines are copied whole" {
+  csv = ["time,x,y", "a,0,0", "b,1,0"].map(line => padded(line, track.max_line_bytes)).join("")
+  expect finish(work_on(csv, 0), Progress {}, each(1, 9)) == csv
+}
+
+test "a line that's one byte too long is named" {
+  var lines: List<Text> = ["time,x,y\n", "a,0,0\n", "b,1,0\n"]
+  at = each(0..3)
+  lines[at] = padded(lines[at].trim(), track.max_line_bytes + 1)
+  number = at + 1
+  expect finish(work_on(lines.join(""), 0), Progress {}, each(1, 9)) fails Problem.long_line(number)
+}

@@ -7,13 +7,18 @@ import ./geometry { Coordinate, Point }
 
 pub type Metres = Decimal(2)
 
-pub type Problem = bad_header | bad_line(Size) | changed
+// The shortest step still reads a whole line, so without a limit it might never fit in a spell of
+// power, or in memory. This counts the line feed.
+pub const max_line_bytes = 65_536
+
+pub type Problem = bad_header | bad_line(Size) | long_line(Size) | changed
 
 pub Problem is Shown {
   fn text(self) -> LogLine {
     match self {
       :bad_header => "the track's first line must begin with the columns time,x,y"
       :bad_line(number) => "line {number}: expected time,x,y in metres from -10000000 to 10000000, with at most two decimals"
+      :long_line(number) => "line {number} is longer than {max_line_bytes} bytes"
       :changed => "the track isn't the one that this job began with, so use a new folder"
     }
   }
@@ -53,20 +58,34 @@ pub fn Track.reader(self, offset: Size) -> io.Reader { @file.reader(at: offset) 
 
 // Returns the header as it's written, without its line feed.
 pub fn read_header(edit reader: io.Reader) -> List<u8> {
-  header = reader.read_until('\n') else fail Problem.bad_header
+  header = next_line(edit reader, 1) else fail Problem.bad_header
   if not is_header(header) { fail Problem.bad_header }
   header
+}
+
+// Returns the next line, which is that of the point with this index, or none if the track has
+// ended.
+pub fn read_line(edit reader: io.Reader, index: Size) -> List<u8>? {
+  next_line(edit reader, line_number(index))
 }
 
 // Reads `count` points, or fewer if the track ends. `first` is the first one's index.
 pub fn read_points(edit reader: io.Reader, first: Size, count: Size) -> List<Point> {
   var points = List<Point>()
-  while points.size < count and reader.read_until('\n') is some(line) {
-    line_number = first + points.size + 2  // The header is line 1.
-    points.push(parse_point(line) else fail Problem.bad_line(line_number))
+  for index in first..first + count {
+    line = read_line(edit reader, index) else break
+    points.push(parse_point(line) else fail Problem.bad_line(line_number(index)))
   }
 
   points
+}
+
+fn line_number(index: Size) -> Size { index + 2 }  // The header is line 1.
+
+fn next_line(edit reader: io.Reader, number: Size) -> List<u8>? {
+  reader.read_until('\n', max_line_bytes) catch io.Error { reason: :too_large, .. } {
+    fail Problem.long_line(number)
+  }
 }
 
 fn is_header(line: [u8]) -> Bool {
