@@ -4,6 +4,7 @@
 // writes depends only on the track and the tolerance, so a step that died can be taken again at any
 // other length, and whatever it left behind is either cut off or already right.
 import io
+import ./draft
 import ./geometry { Segment, Tolerance }
 import ./pace { StepPoints }
 import ./points
@@ -100,46 +101,38 @@ fn Work.write_points(
   limit: StepPoints,
 ) -> Progress {
   stored = points.open(points_path(@folder), create: false)
-  draft = io.open_to_write(draft_path(@folder), create: from.offset == 0)
-  points.cut_back(draft, draft_size)
-
-  var reader = @track.reader(from.offset), size = draft_size, kept_count = progress.kept_count
-  if from.offset == 0 {
-    append(draft, edit size, track.read_header(edit reader) + ['\n'])
-  }
+  var output = draft.open(draft_path(@folder), draft_size)
+  var reader = @track.reader(from.offset), kept_count = progress.kept_count
+  if from.offset == 0 { output.add_line(track.read_header(edit reader)) }
 
   end = min(from.index + limit, progress.point_count)
-  for first in from.index..end by block_points {
-    var lines = List<u8>()
-    for offset, is_marked in stored.read_marks(first, min(end - first, block_points)) {
+  var first = from.index
+  while first < end {
+    invariant io.File.write_at never called or not output.pending.is_empty()
+
+    marks = stored.read_marks(first, min(end - first, block_points))
+    for offset, is_marked in marks {
+      invariant io.File.write_at never called or not output.pending.is_empty()
+
       index = first + offset
       line = track.read_line(edit reader, index) else fail Problem.changed
       if is_marked or index == 0 or index == progress.point_count - 1 {
-        lines.extend(line)
-        lines.push('\n')
+        output.add_line(line)
         kept_count += 1
       }
     }
 
-    append(draft, edit size, lines)
+    first += marks.size
   }
 
   @track.check_unchanged()
-  is_complete = end == progress.point_count
-  if size > draft_size { draft.sync() }
-
+  size = output.save()
   next = Bookmark { index: end, offset: reader.position() }
   Progress {
     ..progress,
-    stage: if is_complete { :publishing } else { :writing(next, size) },
+    stage: if end == progress.point_count { :publishing } else { :writing(next, size) },
     kept_count,
   }
-}
-
-fn append(draft: io.File, edit size: Size, lines: [u8]) {
-  if lines.is_empty() { return }
-  draft.write_at(size, lines)
-  size += lines.size
 }
 
 fn Work.publish(self) {

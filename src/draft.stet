@@ -1,0 +1,38 @@
+// The simplified track, while it's being written. Each step opens it, adds lines and saves them.
+import io
+import ./points
+
+// At most this many bytes wait to be written, so that long lines don't pile up in memory.
+const buffer_bytes = 65_536
+
+pub type Draft { file: io.File, size: Size, pub readonly pending: List<u8> = [] }
+
+// Carries on from the last save. A draft starts with its header, so only a new one has no bytes.
+pub fn open(path: Path, saved_size: Size) -> Draft {
+  file = io.open_to_write(path, create: saved_size == 0)
+  points.cut_back(file, saved_size)
+  Draft { file, size: saved_size }
+}
+
+pub fn Draft.add_line(edit self, line: [u8]) {
+  // Flushing first leaves something pending whenever there's something to sync.
+  if @pending.size + line.size >= buffer_bytes { @flush() }
+  @pending.extend(line)
+  @pending.push('\n')
+}
+
+// Makes the lines durable, and returns the draft's size.
+pub fn Draft.save(edit self) -> Size {
+  if not @pending.is_empty() {
+    @flush()
+    @file.sync()
+  }
+
+  @size
+}
+
+fn Draft.flush(edit self) {
+  @file.write_at(@size, @pending)
+  @size += @pending.size
+  @pending.clear()
+}
