@@ -5,13 +5,20 @@ import ./points
 // At most this many bytes wait to be written, so that long lines don't pile up in memory.
 const buffer_bytes = 65_536
 
-pub type Draft { file: io.File, size: Size, pub readonly pending: List<u8> = [] }
+pub type Draft { file: io.File, size: Size, pending: List<u8> = [] }
 
 // Carries on from the last save. A draft starts with its header, so only a new one has no bytes.
 pub fn open(path: Path, saved_size: Size) -> Draft {
   file = io.open_to_write(path, create: saved_size == 0)
   points.cut_back(file, saved_size)
   Draft { file, size: saved_size }
+}
+
+// Every write so far has been to this draft, and `save` won't skip its sync.
+pub spec fn Draft.will_sync_writes(self) -> Bool {
+  every io.File.write_at(file, _, _) returned _ {
+    file.name == @file.name and not @pending.is_empty()
+  }
 }
 
 pub fn Draft.add_line(edit self, line: [u8]) {

@@ -97,9 +97,7 @@ pub fn open(path: Path) -> Notebook {
 
 pub fn Notebook.write(edit self, note: Note) {
   claim if succeeds { io.File.write_at returned _ }
-  claim if succeeds {
-    after io.File.write_at(_, _, _) returned _ { io.File.sync returned _ }
-  }
+  claim if succeeds { points.are_writes_synced() }
 
   serial = @serial + 1
   offset = serial % 2 * slot_size

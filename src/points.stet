@@ -25,6 +25,13 @@ pub fn cut_back(file: io.File, saved_size: Size) {
   if size > saved_size { file.resize(saved_size) }
 }
 
+// Each write so far has been followed by a sync of the file that it went to.
+pub spec fn are_writes_synced() -> Bool {
+  after io.File.write_at(written, _, _) returned _ {
+    any io.File.sync(synced) returned _ { synced.name == written.name }
+  }
+}
+
 pub type PointFile { pub readonly file: io.File }
 
 pub fn open(path: Path, create: Bool) -> PointFile {

@@ -38,9 +38,16 @@ fn draft_path(folder: Path) -> Path { "{folder}/draft" }
 fn points_path(folder: Path) -> Path { "{folder}/points" }
 
 pub fn Work.take_step(self, progress: Progress, limit: StepPoints) -> Progress {
-  claim if succeeds {
-    after io.File.write_at(_, _, _) returned _ { io.File.sync returned _ }
-  }
+  // A step only succeeds after a sync of each file that it wrote, and has no other way to write.
+  claim if succeeds { points.are_writes_synced() }
+  claim never uses files except [
+    files.read,
+    io.open_to_write,
+    io.File.write_at,
+    io.File.sync,
+    points.cut_back,
+    Work.publish,
+  ]
 
   match progress.stage {
     :reading(from) => @read_points(from, limit)
@@ -108,11 +115,11 @@ fn Work.write_points(
   end = min(from.index + limit, progress.point_count)
   var first = from.index
   while first < end {
-    invariant io.File.write_at never called or not output.pending.is_empty()
+    invariant output.will_sync_writes()
 
     marks = stored.read_marks(first, min(end - first, block_points))
     for offset, is_marked in marks {
-      invariant io.File.write_at never called or not output.pending.is_empty()
+      invariant output.will_sync_writes()
 
       index = first + offset
       line = track.read_line(edit reader, index) else fail Problem.changed
