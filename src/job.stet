@@ -25,6 +25,13 @@ fn notes_path(folder: Path) -> Path { "{folder}/notes" }
 
 // Returns the last note, once the simplified track is in the folder.
 pub fn run(track_path: Path, folder: Path, tolerance: Tolerance, is_verbose: Bool = false) -> Note {
+  // No step is taken on a track or a distance other than the one in the job's notes.
+  claim before Work.take_step(work, _, _) {
+    any notes.open(_) returned found {
+      found.latest.track == work.track.fingerprint and found.latest.tolerance == work.tolerance
+    }
+  }
+
   work = Work { track: track.open(track_path), tolerance, folder }
   if not io.exists(notes_path(folder)) { io.make_folders(folder) }
 
@@ -69,9 +76,30 @@ fn take_steps(work: Work, edit notebook: Notebook, is_verbose: Bool) {
       and written.pace.points == limit
   }
 
+  // A run's first note accounts for the one that it found. Each later one saves the progress that
+  // the last step returned, or withdraws a step that failed.
+  claim before Notebook.write(book, next) {
+    if Work.take_step never called {
+      Notebook.write never called and next.resumes((old notebook).latest)
+    } else if Work.take_step failed _ {
+      next.withdraws(book.latest)
+    } else {
+      next.saves(book.latest) and last Work.take_step returned reached and next.progress == reached
+    }
+  }
+
+  // No note changes the job's track or distance, and only an error stops a run before the end.
+  claim before Notebook.write(book, next) {
+    next.track == book.latest.track and next.tolerance == book.latest.tolerance
+  }
+
+  claim if succeeds { notebook.latest.progress.stage is :published }
+
   var note = notebook.latest.as_found().opened()
   notebook.write(note)
   while note.is_step_open {
+    invariant notebook.latest == note and Work.take_step never failed
+
     if is_verbose { io.print_error(report.next_step(note)) }
     progress = work.take_step(note.progress, note.pace.points) catch e {
       notebook.write(note.withdrawn()) catch lost {

@@ -4,7 +4,9 @@ import cli
 import io
 import ./geometry { max_centimetres }
 import ./job
+import ./notes
 import ./report
+import ./steps
 import ./track { Metres }
 
 // Simplifies an animal's track in saved steps. It can be killed at any moment and run again.
@@ -21,6 +23,10 @@ type Distance = Metres where 0 <= it.units <= max_centimetres, "must be from 0 t
 
 Command is cli.Cli
 Run is cli.Cli { within as "--within METRES", verbose as "-v --verbose" }
+
+// Steps are only taken, and notes only written, where the claims about them apply.
+claim never uses steps.Work.take_step except [job.take_steps]
+claim never uses notes.Notebook.write except [job.take_steps]
 
 fn carry_out(command: Command) -> Text {
   match command {

@@ -7,7 +7,7 @@ import bytes { Bytes }
 import crc
 import io
 import ./geometry { Tolerance }
-import ./pace { Pace }
+import ./pace { Pace, max_step_points }
 import ./points { Damaged }
 import ./steps { Progress }
 import ./track { Fingerprint }
@@ -24,6 +24,8 @@ pub data Note {
 
 // What a note means to someone who finds it, once its writer has gone.
 pub fn Note.as_found(self) -> Note {
+  claim result.resumes(self) and not result.is_step_open
+
   if not @is_step_open { return self }
   Note { ..self, pace: @pace.after_death(), deaths: @deaths + 1, is_step_open: false }
 }
@@ -39,6 +41,36 @@ pub fn Note.after_step(self, progress: Progress) -> Note {
 // For a step that ended in an error. That isn't a death, and says nothing about the power.
 pub fn Note.withdrawn(self) -> Note {
   Note { ..self, pace: Pace { points: @pace.points }, is_step_open: false }
+}
+
+// This note carries on from one that a run found. If that was open, it counts exactly one death
+// and has a shorter step. Otherwise it changes neither.
+pub spec fn Note.resumes(self, found: Note) -> Bool {
+  @progress == found.progress
+    and @saved_steps == found.saved_steps
+    and if found.is_step_open {
+      @deaths == found.deaths + 1
+        and @pace == found.pace.after_death()
+        and (@pace.points < found.pace.points or @pace.points == 1)
+    } else {
+      @deaths == found.deaths and @pace == found.pace
+    }
+}
+
+// This note counts the step that the last one announced as saved, and has a longer step.
+pub spec fn Note.saves(self, announced: Note) -> Bool {
+  @saved_steps == announced.saved_steps + 1
+    and @deaths == announced.deaths
+    and (@pace.points > announced.pace.points or @pace.points == max_step_points)
+}
+
+// This note closes the last one, as if its step had never been announced.
+pub spec fn Note.withdraws(self, announced: Note) -> Bool {
+  not @is_step_open
+    and @progress == announced.progress
+    and @saved_steps == announced.saved_steps
+    and @deaths == announced.deaths
+    and @pace.points == announced.pace.points
 }
 
 data Entry { serial: Size, note: Note }
@@ -96,7 +128,7 @@ pub fn open(path: Path) -> Notebook {
 }
 
 pub fn Notebook.write(edit self, note: Note) {
-  claim if succeeds { io.File.write_at returned _ }
+  claim if succeeds { io.File.write_at returned _ and @latest == note }
   claim if succeeds { points.are_writes_synced() }
 
   serial = @serial + 1
