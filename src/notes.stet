@@ -131,6 +131,13 @@ pub fn Notebook.write(edit self, note: Note) {
   claim if succeeds { io.File.write_at returned _ and @latest == note }
   claim if succeeds { points.are_writes_synced() }
 
+  // No write touches the slot that has the latest note.
+  claim before io.File.write_at(_, at, written) {
+    if old @serial % 2 == 0 { at >= slot_size } else { at + written.size <= slot_size }
+  }
+
+  claim @serial == old @serial + if succeeds { 1 } else { 0 }
+
   serial = @serial + 1
   offset = serial % 2 * slot_size
   @file.write_at(offset, encode_slot(Entry { serial, note }))

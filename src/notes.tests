@@ -1,4 +1,6 @@
 import system { FakeDisk }
+import ./geometry { max_centimetres }
+import ./search { Candidate, Search, Span, max_waiting }
 
 with Fs, Disk, FileInfo, FileControl = FakeDisk.new()
 
@@ -52,4 +54,40 @@ test "only a note that was left open counts as a death" {
   expect opened.withdrawn().as_found() == opened.withdrawn()
   expect opened.after_step(Progress {}).as_found().deaths == 1
   expect opened.after_step(Progress { stage: :published }).as_found().deaths == 0
+}
+
+// These are saved just as a Search is, so they can make one that only a vast track would reach.
+data SavedScan { span: Span, next: Size, farthest: Candidate? }
+data SavedSearch { scan: SavedScan?, waiting: List<Span> }
+SavedSearch is Bytes
+
+const most = Size.largest()
+
+fn search_at_far_end(waiting_count: Size) -> Search? {
+  span = Span { first: most - 2, last: most }
+  farthest = Candidate { index: most - 1, deviation: i128.max_value() }
+  bytes.try_decode<Search>(bytes.encode(SavedSearch {
+    scan: SavedScan { span, next: most, farthest },
+    waiting: List.filled(waiting_count, span),
+  }))
+}
+
+test "the largest note fits its slot twice over" {
+  // The span that's being scanned takes the last place.
+  expect search_at_far_end(max_waiting) is none
+  deepest = search_at_far_end(max_waiting - 1) else panic("that many spans can wait")
+  note = Note {
+    track: Fingerprint { ..note_after(0).track, size: most, ends_checksum: u32.max_value() },
+    tolerance: max_centimetres,
+    progress: Progress { stage: :searching(deepest), point_count: most, kept_count: most },
+    pace: Pace { points: max_step_points, follows_save: true },
+    is_step_open: true,
+    saved_steps: most,
+    deaths: most,
+  }
+
+  expect encode_slot(Entry { serial: most, note }).size <= slot_size / 2
+  var notebook = notebook_with(each(0, 1))
+  notebook.write(note)
+  expect open("notes").latest == note
 }

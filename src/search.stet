@@ -55,6 +55,17 @@ fn Scan.examine(edit self, chord: Segment, points: [Point], tolerance: Tolerance
 
 // `scan` is none once the search is finished.
 pub type Search { pub readonly scan: Scan?, pub readonly waiting: List<Span> }
+  // Few spans wait, since each one that does halves the longest span that can come above it.
+  claim @waiting.size <= max_waiting
+  claim every depth, span in @waiting { span.fits_above(depth) }
+  claim if @scan is some(scan) { scan.span.fits_above(@waiting.size) }
+
+// A track has at most 2^56 points, which is the largest Size.
+pub const max_waiting = 56
+
+spec fn Span.fits_above(self, waiting_count: Int) -> Bool {
+  0 <= waiting_count <= max_waiting and @last - @first <= 1 << (max_waiting - waiting_count)
+}
 
 pub Scan is Bytes
 pub Search is Bytes
