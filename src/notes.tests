@@ -63,19 +63,20 @@ SavedSearch is Bytes
 
 const most = Size.largest()
 
-fn search_at_far_end(waiting_count: Size) -> Search? {
-  span = Span { first: most - 2, last: most }
-  farthest = Candidate { index: most - 1, deviation: i128.max_value() }
+fn search_at_far_end(waiting_count: Size, has_found: Bool) -> Search? {
+  span = Span { first: most - if has_found { 3 } else { 2 }, last: most }
+  found = Candidate { index: most - 2, deviation: i128.max_value() }
   bytes.try_decode<Search>(bytes.encode(SavedSearch {
-    scan: SavedScan { span, next: most, farthest },
+    scan: SavedScan { span, next: most - 1, farthest: if has_found { found } else { none } },
     waiting: List.filled(waiting_count, span),
   }))
 }
 
-test "the largest note fits its slot twice over" {
-  // The span that's being scanned takes the last place.
-  expect search_at_far_end(max_waiting) is none
-  deepest = search_at_far_end(max_waiting - 1) else panic("that many spans can wait")
+test "the largest notes fit their slot twice over" {
+  // A scan takes one place, or two if its span is long enough to have a candidate.
+  (count, has_found) = each((max_waiting - 1, false), (max_waiting - 2, true))
+  expect search_at_far_end(count + 1, has_found) is none
+  deepest = search_at_far_end(count, has_found) else panic("that many spans can wait")
   note = Note {
     track: Fingerprint { ..note_after(0).track, size: most, ends_checksum: u32.max_value() },
     tolerance: max_centimetres,

@@ -56,6 +56,8 @@ pub fn PointFile.keep(self, index: Size) {
 }
 
 pub fn PointFile.read(self, first: Size, count: Size) -> List<Point> {
+  claim if succeeds { result.size == count }
+
   records = @read_records(first, count)
   var points = List<Point>()
   points.reserve(count)
@@ -63,10 +65,14 @@ pub fn PointFile.read(self, first: Size, count: Size) -> List<Point> {
   points
 }
 
-pub fn PointFile.point(self, index: Size) -> Point { @read(index, 1)[0] }
+pub fn PointFile.point(self, index: Size) -> Point {
+  decode(@read_records(index, 1)) else fail @damaged()
+}
 
 // Returns whether each of these points has been kept.
 pub fn PointFile.read_marks(self, first: Size, count: Size) -> List<Bool> {
+  claim if succeeds { result.size == count }
+
   records = @read_records(first, count)
   var marks = List<Bool>()
   for record in records.chunks(record_size) {

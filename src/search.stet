@@ -55,6 +55,7 @@ fn Scan.examine(edit self, chord: Segment, points: [Point], tolerance: Tolerance
 
 // `scan` is none once the search is finished.
 pub type Search { pub readonly scan: Scan?, pub readonly waiting: List<Span> }
+  claim if @scan is some(scan) { scan.next < scan.span.last }
   // Few spans wait, since each one that does halves the longest span that can come above it.
   claim @waiting.size <= max_waiting
   claim every depth, span in @waiting { span.fits_above(depth) }
@@ -76,10 +77,23 @@ pub fn Search.new(point_count: Size) -> Search {
   Search { scan: Scan.new(Span { first: 0, last: point_count - 1 }), waiting: [] }
 }
 
+// The search will examine no more points than this.
+pub spec fn Search.work_left(self) -> Int {
+  claim result >= 0
+
+  scan = @scan else return 0
+  most_work_in(@waiting) + scan.span.most_work() - (scan.next - scan.span.first - 1)
+}
+
+spec fn Span.most_work(self) -> Int { (@last - @first) * (@last - @first) }
+
+spec fn most_work_in(spans: [Span]) -> Int { spans.sum(span => span.most_work()) }
+
 // Examines the next points of the current scan, whose span's ends are `chord`. If that completes
 // the scan, and a point was too far from the chord, it returns the index of the point to keep.
 pub fn Search.examine(edit self, chord: Segment, points: [Point], tolerance: Tolerance) -> Size? {
   require @scan is some(current) and points.size <= current.remaining()
+  claim @work_left() <= (old self).work_left() - points.size
 
   var scan = @scan else never
   scan.examine(chord, points, tolerance)
@@ -97,6 +111,11 @@ pub fn Search.examine(edit self, chord: Segment, points: [Point], tolerance: Tol
 // The shorter half goes on top, to be searched first. That keeps the list logarithmic in the
 // track's length, so that saving a search costs about the same however long the track is.
 fn push_halves(edit waiting: List<Span>, span: Span, middle: Size) {
+  proved require span.first < middle < span.last
+  claim most_work_in(waiting)
+    <= most_work_in(old waiting) + span.most_work() - (span.last - span.first)
+
+  proof halves_are_less_work(middle - span.first, span.last - middle)
   if middle - span.first > span.last - middle {
     push_span(edit waiting, span.first, middle)
     push_span(edit waiting, middle, span.last)

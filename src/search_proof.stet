@@ -232,3 +232,9 @@ proof fn near_within(
     none_is_far(track, tolerance, first, last, last, dropped)
   }
 }
+
+proof fn halves_are_less_work(a: Int, b: Int) {
+  require a > 0, b > 0
+
+  claim a * a + b * b <= (a + b) * (a + b) - (a + b)
+}

@@ -7,7 +7,7 @@ import io
 import ./draft
 import ./geometry { Segment, Tolerance }
 import ./pace { StepPoints }
-import ./points
+import ./points { PointFile }
 import ./search { Search }
 import ./track { Problem, Track }
 
@@ -31,13 +31,43 @@ pub data Progress {
   kept_count: Size = 0,   // points written so far
 }
 
+// This is a later stage than `earlier`, or it's `count` points further on in the same one.
+spec fn Stage.is_ahead_of(self, earlier: Stage, count: Int) -> Bool {
+  match (earlier, self) {
+    (:reading(from), :reading(to)) => to.index == from.index + count
+    (:reading(_), :searching(_)) => true
+    (:searching(from), :searching(to)) => to.work_left() <= from.work_left() - count
+    (:searching(_), :writing(_, _)) => true
+    (:writing(from, _), :writing(to, _)) => to.index == from.index + count
+    (:writing(_, _), :publishing) => true
+    (:publishing, :published) => true
+    else => false
+  }
+}
+
 pub data Work { track: Track, tolerance: Tolerance, folder: Path }
 
 pub fn result_path(folder: Path) -> Path { "{folder}/simplified.csv" }
 fn draft_path(folder: Path) -> Path { "{folder}/draft" }
 fn points_path(folder: Path) -> Path { "{folder}/points" }
 
+spec fn points_read() -> Int { PointFile.read.calls.sum(call => call.result?.size else 0) }
+
+spec fn marks_read() -> Int {
+  PointFile.read_marks.calls.sum(call => call.result?.size else 0)
+}
+
 pub fn Work.take_step(self, progress: Progress, limit: StepPoints) -> Progress {
+  // A step that succeeds does all the points that its note announced, or finishes its stage.
+  claim if succeeds and progress.stage is not :published {
+    result.stage.is_ahead_of(progress.stage, limit)
+  }
+
+  // It reads no more than that, besides the header and the two ends of each span that it searches.
+  claim track.read_line.calls.size <= limit and track.read_header.calls.size <= 1
+  claim points_read() + marks_read() <= limit and PointFile.point.calls.size <= 2 * limit
+  claim before io.Reader.read_until(_, _, max_bytes) { max_bytes <= 65_536 }
+
   // A step only succeeds after a sync of each file that it wrote, and has no other way to write.
   claim if succeeds { points.are_writes_synced() }
   claim never uses files except [
@@ -68,15 +98,21 @@ fn Work.read_points(self, from: Bookmark, limit: StepPoints) -> Progress {
   if from.offset == 0 { _ = track.read_header(edit reader) }
 
   end = from.index + limit
-  while index < end and reader.fill(1) > 0 {
-    block = track.read_points(edit reader, index, min(end - index, block_points))
+  var has_ended = false
+  while index < end and not has_ended {
+    invariant track.read_line.calls.size <= (if has_ended { end } else { index }) - from.index
+    invariant from.index <= index <= end
+
+    count = min(end - index, block_points)
+    block = track.read_points(edit reader, index, count)
     stored.write(index, block)
     index += block.size
+    has_ended = block.size < count or reader.fill(1) == 0
   }
 
   @track.check_unchanged()
   stored.file.sync()
-  if reader.fill(1) == 0 {
+  if has_ended {
     return Progress { stage: :searching(Search.new(index)), point_count: index }
   }
 
@@ -87,6 +123,12 @@ fn Work.search_points(self, take search: Search, limit: StepPoints) -> Stage {
   stored = points.open(points_path(@folder), create: false)
   var left: Int = limit, has_marked = false
   while left > 0 and search.scan is some(scan) {
+    invariant left >= 0 and search.work_left() <= (old search).work_left() - (limit - left)
+    invariant points_read() == limit - left and PointFile.point.calls.size <= 2 * (limit - left)
+    invariant every io.File.write_at(file, _, _) returned _ {
+      has_marked and file.name == stored.file.name
+    }
+
     chord = Segment { start: stored.point(scan.span.first), end: stored.point(scan.span.last) }
     block = stored.read(scan.next, min(min(left, block_points), scan.remaining()))
     left -= block.size
@@ -115,10 +157,13 @@ fn Work.write_points(
   end = min(from.index + limit, progress.point_count)
   var first = from.index
   while first < end {
+    invariant first <= from.index + limit
+    invariant track.read_line.calls.size == first - from.index == marks_read()
     invariant output.will_sync_writes()
 
     marks = stored.read_marks(first, min(end - first, block_points))
     for offset, is_marked in marks {
+      invariant track.read_line.calls.size == first + offset - from.index
       invariant output.will_sync_writes()
 
       index = first + offset

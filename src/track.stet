@@ -71,6 +71,9 @@ pub fn read_line(edit reader: io.Reader, index: Size) -> List<u8>? {
 
 // Reads `count` points, or fewer if the track ends. `first` is the first one's index.
 pub fn read_points(edit reader: io.Reader, first: Size, count: Size) -> List<Point> {
+  claim read_line.calls.size <= count
+  claim if succeeds { result.size <= count }
+
   var points = List<Point>()
   for index in first..first + count {
     line = read_line(edit reader, index) else break
