@@ -95,6 +95,19 @@ pub fn Search.examine(edit self, chord: Segment, points: [Point], tolerance: Tol
   require @scan is some(current) and points.size <= current.remaining()
   claim @work_left() <= (old self).work_left() - points.size
 
+  // What was still to be found is either returned or still to be found, and nothing else is.
+  claim every track: List<Point> {
+    if (old self).scan is some(fed)
+        and is_fed(fed, chord, points, track)
+        and is_search_of(old self, track, tolerance) {
+      is_search_of(self, track, tolerance) and every index: Int {
+        is_to_come(old self, track, tolerance, index)
+          == ((result is some(found) and found == index)
+            or is_to_come(self, track, tolerance, index))
+      }
+    }
+  }
+
   var scan = @scan else never
   scan.examine(chord, points, tolerance)
   if scan.remaining() > 0 {

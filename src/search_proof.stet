@@ -1,6 +1,7 @@
 // The proof that the search keeps the same points wherever it's interrupted, and that those points
-// are enough. The program doesn't run this file: it drives the real Search with a list in place of
-// the disk.
+// are enough. It rests on `is_on_course`, which the program's own steps are proved to keep (see
+// `Work.take_step`). `kept_after` isn't run: it strings steps and deaths together, with a list in
+// place of the disk.
 part of search
 
 pub type Event =
@@ -16,7 +17,7 @@ pub fn kept_after(events: [Event], track: [Point], tolerance: Tolerance) -> List
   claim every index in 0..track.size { result[index] == stays(track, tolerance, index) }
 
   var search = Search.new(track.size)
-  var kept = List.filled_by(track.size, index => index == 0 or index == track.size - 1)
+  var kept = List.filled(track.size, false)
   var saved_search = copy search, saved_kept = copy kept
   for event in events {
     invariant is_on_course(search, kept, track, tolerance)
@@ -40,7 +41,29 @@ pub fn kept_after(events: [Event], track: [Point], tolerance: Tolerance) -> List
     examine_track(edit search, edit kept, track, tolerance, track.size)
   }
 
-  kept
+  List.filled_by(track.size, index => index == 0 or index == track.size - 1 or kept[index])
+}
+
+pub proof fn starts_on_course(track: [Point], marks: [Bool], tolerance: Tolerance) {
+  require marks.size == track.size, not marks.has(true)
+
+  claim is_on_course(Search.new(track.size), marks, track, tolerance)
+}
+
+// The saved search is still on course, whichever of a dead step's marks reached the disk.
+pub proof fn early_marks_are_harmless(
+  search: Search,
+  saved: [Bool],
+  found: [Bool],
+  track: [Point],
+  tolerance: Tolerance,
+) {
+  require is_on_course(search, saved, track, tolerance), found.size == saved.size
+  require every index in 0..found.size {
+    found[index] == saved[index] or is_to_come(search, track, tolerance, index)
+  }
+
+  claim is_on_course(search, found, track, tolerance)
 }
 
 // Both endpoints stay.
@@ -65,7 +88,7 @@ pub proof fn dropped_points_are_near(
   near_within(track, tolerance, 0, track.size - 1, before, dropped, after)
 }
 
-spec fn stays(track: [Point], tolerance: Tolerance, index: Int) -> Bool {
+pub spec fn stays(track: [Point], tolerance: Tolerance, index: Int) -> Bool {
   index == 0
     or index == track.size - 1
     or is_kept_between(track, tolerance, 0, track.size - 1, index)
@@ -147,19 +170,34 @@ spec fn will_keep(span: Span, track: [Point], tolerance: Tolerance, index: Int) 
   is_kept_between(track, tolerance, span.first, span.last, index)
 }
 
-spec fn is_to_come(search: Search, track: [Point], tolerance: Tolerance, index: Int) -> Bool {
+pub spec fn is_to_come(search: Search, track: [Point], tolerance: Tolerance, index: Int) -> Bool {
   search.scan is some(scan)
     and (will_keep(scan.span, track, tolerance, index)
       or search.waiting.any(span => will_keep(span, track, tolerance, index)))
 }
 
-// The points that stay are exactly those that are marked, or that the search has still to find.
-spec fn is_on_course(search: Search, kept: [Bool], track: [Point], tolerance: Tolerance) -> Bool {
-  kept.size == track.size
-    and (if search.scan is some(scan) { is_true_of(scan, track, tolerance) })
-    and (every span in search.waiting { span.last < track.size })
+// The endpoints are kept without being marked.
+pub spec fn is_kept(marks: [Bool], index: Int) -> Bool {
+  index == 0 or index == marks.size - 1 or marks.get(index) == true
+}
+
+pub spec fn is_search_of(search: Search, track: [Point], tolerance: Tolerance) -> Bool {
+  (if search.scan is some(scan) { is_true_of(scan, track, tolerance) })
+    and every span in search.waiting { span.last < track.size }
+}
+
+// The points that stay are exactly those that are kept, or that the search has still to find.
+pub spec fn is_on_course(
+  search: Search,
+  marks: [Bool],
+  track: [Point],
+  tolerance: Tolerance,
+) -> Bool {
+  marks.size == track.size
+    and is_search_of(search, track, tolerance)
     and every index in 0..track.size {
-      stays(track, tolerance, index) == (kept[index] or is_to_come(search, track, tolerance, index))
+      stays(track, tolerance, index)
+        == (is_kept(marks, index) or is_to_come(search, track, tolerance, index))
     }
 }
 

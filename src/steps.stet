@@ -3,12 +3,14 @@
 // A step syncs what it wrote before it returns the progress that relies on it. Each byte that it
 // writes depends only on the track and the tolerance, so a step that died can be taken again at any
 // other length, and whatever it left behind is either cut off or already right.
+part steps_proof
+
 import io
 import ./draft
-import ./geometry { Segment, Tolerance }
+import ./geometry { Point, Segment, Tolerance }
 import ./pace { StepPoints }
 import ./points { PointFile }
-import ./search { Search }
+import ./search { Search, is_kept, is_on_course, is_search_of, is_to_come, stays }
 import ./track { Problem, Track }
 
 // A long step handles this many points at a time, so that it takes no more memory than a short one.
@@ -79,6 +81,20 @@ pub fn Work.take_step(self, progress: Progress, limit: StepPoints) -> Progress {
     Work.publish,
   ]
 
+  // A step of the search keeps it on course. Even one that dies only marks points that the saved
+  // search would have gone on to find.
+  claim if succeeds and progress.stage is :searching(from) {
+    has_kept_course(from, result.stage, @tolerance)
+  }
+
+  claim before PointFile.keep(_, index) {
+    progress.stage is :searching(from) and every all: List<Point> {
+      if reads_gave_points(all) and is_search_of(from, all, @tolerance) {
+        is_to_come(from, all, @tolerance, index)
+      }
+    }
+  }
+
   match progress.stage {
     :reading(from) => @read_points(from, limit)
     :searching(search) => Progress { ..progress, stage: @search_points(search, limit) }
@@ -120,9 +136,20 @@ fn Work.read_points(self, from: Bookmark, limit: StepPoints) -> Progress {
 }
 
 fn Work.search_points(self, take search: Search, limit: StepPoints) -> Stage {
+  claim if succeeds { has_kept_course(old search, result, @tolerance) }
+
   stored = points.open(points_path(@folder), create: false)
   var left: Int = limit, has_marked = false
   while left > 0 and search.scan is some(scan) {
+    invariant every all: List<Point> {
+      if reads_gave_points(all) and is_search_of(old search, all, @tolerance) {
+        is_search_of(search, all, @tolerance) and every index: Int {
+          is_to_come(old search, all, @tolerance, index)
+            == (was_marked(index) or is_to_come(search, all, @tolerance, index))
+        }
+      }
+    }
+
     invariant left >= 0 and search.work_left() <= (old search).work_left() - (limit - left)
     invariant points_read() == limit - left and PointFile.point.calls.size <= 2 * (limit - left)
     invariant every io.File.write_at(file, _, _) returned _ {
