@@ -5,13 +5,22 @@ import ./points
 // At most this many bytes wait to be written, so that long lines don't pile up in memory.
 const buffer_bytes = 65_536
 
-pub type Draft { file: io.File, size: Size, pending: List<u8> = [] }
+pub type Draft {
+  file: io.File,
+  size: Size,
+  pending: List<u8> = [],
+  pub readonly start: ProofOnly<Size>,                       // the size when it was opened
+  pub readonly added: ProofOnly<List<u8>> = proof_only([]),  // all that's been added since
+}
+  // What's pending is the part of `added` that `flush` hasn't written.
+  claim @start <= @size and @size + @pending.size == @start + @added.size
+  claim @pending == @added[@size - @start..]
 
 // Carries on from the last save. A draft starts with its header, so only a new one has no bytes.
 pub fn open(path: Path, saved_size: Size) -> Draft {
   file = io.open_to_write(path, create: saved_size == 0)
   points.cut_back(file, saved_size)
-  Draft { file, size: saved_size }
+  Draft { file, size: saved_size, start: proof_only(saved_size) }
 }
 
 // Every write so far has been to this draft, and `save` won't skip its sync.
@@ -22,14 +31,24 @@ pub spec fn Draft.will_sync_writes(self) -> Bool {
 }
 
 pub fn Draft.add_line(edit self, line: [u8]) {
+  claim if succeeds {
+    @start == old @start and @added == old @added + line + ['\n']
+  }
+
+  claim if succeeds and line.size < buffer_bytes { @pending.size <= buffer_bytes }
+
   // Flushing first leaves something pending whenever there's something to sync.
   if @pending.size + line.size >= buffer_bytes { @flush() }
   @pending.extend(line)
   @pending.push('\n')
+  @added = proof_only(@added + line + ['\n'])
 }
 
 // Makes the lines durable, and returns the draft's size.
 pub fn Draft.save(edit self) -> Size {
+  claim if succeeds { result == @size == @start + @added.size }
+  claim @start == old @start and @added == old @added
+
   if not @pending.is_empty() {
     @flush()
     @file.sync()
@@ -39,6 +58,9 @@ pub fn Draft.save(edit self) -> Size {
 }
 
 fn Draft.flush(edit self) {
+  claim before io.File.write_at(_, at, written) { at == old @size and written == old @pending }
+  claim if succeeds { io.File.write_at returned _ }
+
   @file.write_at(@size, @pending)
   @size += @pending.size
   @pending.clear()

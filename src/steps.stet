@@ -6,7 +6,7 @@
 part steps_proof
 
 import io
-import ./draft
+import ./draft { Draft }
 import ./geometry { Point, Segment, Tolerance }
 import ./pace { StepPoints }
 import ./points { PointFile }
@@ -93,6 +93,28 @@ pub fn Work.take_step(self, progress: Progress, limit: StepPoints) -> Progress {
         is_to_come(from, all, @tolerance, index)
       }
     }
+  }
+
+  // A step of writing adds just the header, the endpoints and the marked points, in order, from
+  // where the last one stopped.
+  claim before Draft.save(output) {
+    progress.stage is :writing(from, draft_size)
+      and output.start == draft_size
+      and is_part_of_result(
+        output.added,
+        from,
+        min(from.index + limit, progress.point_count),
+        progress.point_count,
+      )
+  }
+
+  claim if succeeds and progress.stage is :writing(from, _) {
+    last Draft.save returned size
+      and if result.stage is :writing(_, noted_size) {
+        noted_size == size
+      } else {
+        from.index + limit >= progress.point_count
+      }
   }
 
   match progress.stage {
@@ -184,12 +206,16 @@ fn Work.write_points(
   end = min(from.index + limit, progress.point_count)
   var first = from.index
   while first < end {
+    invariant output.start == draft_size and from.index <= first <= max(from.index, end)
+    invariant is_part_of_result(output.added, from, first, progress.point_count)
     invariant first <= from.index + limit
     invariant track.read_line.calls.size == first - from.index == marks_read()
     invariant output.will_sync_writes()
 
     marks = stored.read_marks(first, min(end - first, block_points))
     for offset, is_marked in marks {
+      invariant output.start == draft_size
+      invariant is_part_of_result(output.added, from, first + offset, progress.point_count)
       invariant track.read_line.calls.size == first + offset - from.index
       invariant output.will_sync_writes()
 

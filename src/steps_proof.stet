@@ -40,3 +40,45 @@ spec fn has_kept_course(from: Search, reached: Stage, tolerance: Tolerance) -> B
     }
   }
 }
+
+// `lines` has a line for each point, in order.
+spec fn reads_gave_lines(header: [u8], lines: [List<u8>]) -> Bool {
+  (every track.read_header(_) returned line { line == header })
+    and every track.read_line(_, index) returned line { lines.get(index) == line }
+}
+
+spec fn reads_gave_marks(marks: [Bool]) -> Bool {
+  every PointFile.read_marks(_, first, _) returned block {
+    first + block.size <= marks.size and block == marks[first..first + block.size]
+  }
+}
+
+// The lines of the kept points in `first..end`, each with a line feed.
+spec fn kept_lines(lines: [List<u8>], marks: [Bool], first: Int, end: Int) -> [u8] {
+  decreases max(end - first, 0)
+
+  if end <= first { return [] }
+  earlier = kept_lines(lines, marks, first, end - 1)
+  if is_kept(marks, end - 1) and lines.get(end - 1) is some(line) {
+    earlier + line + ['\n']
+  } else {
+    earlier
+  }
+}
+
+// These bytes are the part of the result that comes from between `from` and the point `end`.
+spec fn is_part_of_result(bytes: [u8], from: Bookmark, end: Int, point_count: Int) -> Bool {
+  every header: List<u8> {
+    every lines: List<List<u8>> {
+      every marks: List<Bool> {
+        if reads_gave_lines(header, lines)
+            and reads_gave_marks(marks)
+            and marks.size == point_count {
+          bytes
+            == (if from.offset == 0 { header + ['\n'] } else { [] })
+              + kept_lines(lines, marks, from.index, end)
+        }
+      }
+    }
+  }
+}
