@@ -32,6 +32,18 @@ pub spec fn are_writes_synced() -> Bool {
   }
 }
 
+// The record at this position in `records` is of this point, whether or not it's been kept.
+spec fn has_point(records: [u8], position: Int, point: Point) -> Bool {
+  records.le32(position * record_size) is some(x)
+    and x == point.x + max_centimetres
+    and records.le32(position * record_size + 4) is some(y)
+    and y == point.y + max_centimetres
+}
+
+spec fn mark_at(records: [u8], position: Int) -> u8? {
+  records.get(position * record_size + mark_offset)
+}
+
 pub type PointFile { pub readonly file: io.File }
 
 pub fn open(path: Path, create: Bool) -> PointFile {
@@ -41,8 +53,22 @@ pub fn open(path: Path, create: Bool) -> PointFile {
 pub fn PointFile.cut_to(self, saved_count: Size) { cut_back(@file, saved_count * record_size) }
 
 pub fn PointFile.write(self, first: Size, points: [Point]) {
+  claim if succeeds { io.File.write_at returned _ }
+  claim before io.File.write_at(_, at, written) {
+    at == first * record_size
+      and written.size == points.size * record_size
+      and every position, point in points {
+        has_point(written, position, point) and mark_at(written, position) == unkept_mark
+      }
+  }
+
   var records = List<u8>()
-  for point in points {
+  for done, point in points {
+    invariant records.size == done * record_size
+    invariant every position in 0..done {
+      has_point(records, position, points[position]) and mark_at(records, position) == unkept_mark
+    }
+
     records.put_le32(u32(point.x + max_centimetres))
     records.put_le32(u32(point.y + max_centimetres))
     records.push(unkept_mark)
@@ -52,11 +78,22 @@ pub fn PointFile.write(self, first: Size, points: [Point]) {
 }
 
 pub fn PointFile.keep(self, index: Size) {
+  // Only the mark is written, so a search never changes the points that it reads.
+  claim if succeeds { io.File.write_at returned _ }
+  claim before io.File.write_at(_, at, written) {
+    at == index * record_size + mark_offset and written == [kept_mark]
+  }
+
   @file.write_at(index * record_size + mark_offset, [kept_mark])
 }
 
 pub fn PointFile.read(self, first: Size, count: Size) -> List<Point> {
   claim if succeeds { result.size == count }
+  claim if succeeds {
+    any PointFile.read_records(_, from, _) returned found {
+      from == first and every position, point in result { has_point(found, position, point) }
+    }
+  }
 
   records = @read_records(first, count)
   var points = List<Point>()
@@ -66,12 +103,25 @@ pub fn PointFile.read(self, first: Size, count: Size) -> List<Point> {
 }
 
 pub fn PointFile.point(self, index: Size) -> Point {
+  claim if succeeds {
+    any PointFile.read_records(_, from, _) returned found {
+      from == index and has_point(found, 0, result)
+    }
+  }
+
   decode(@read_records(index, 1)) else fail @damaged()
 }
 
 // Returns whether each of these points has been kept.
 pub fn PointFile.read_marks(self, first: Size, count: Size) -> List<Bool> {
   claim if succeeds { result.size == count }
+  claim if succeeds {
+    any PointFile.read_records(_, from, _) returned found {
+      from == first and every position, is_marked in result {
+        is_marked == (mark_at(found, position) == kept_mark)
+      }
+    }
+  }
 
   records = @read_records(first, count)
   var marks = List<Bool>()
@@ -84,6 +134,14 @@ pub fn PointFile.read_marks(self, first: Size, count: Size) -> List<Bool> {
 }
 
 fn PointFile.read_records(self, first: Size, count: Size) -> List<u8> {
+  claim never uses files except [files.read]
+  claim every contents: List<u8> {
+    if succeeds and count > 0 and io.holds(@file.name, contents) {
+      (first + count) * record_size <= contents.size
+        and result == contents[first * record_size..(first + count) * record_size]
+    }
+  }
+
   @file.read_exact(first * record_size, count * record_size) else fail @damaged()
 }
 
