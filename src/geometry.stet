@@ -22,6 +22,8 @@ fn squared_distance(a: Point, b: Point) -> Int {
 fn Segment.scale(self) -> Int { max(squared_distance(@start, @end), 1) }
 
 pub fn Segment.deviation(self, point: Point) -> Deviation {
+  claim never panics
+
   (dx, dy) = (@end.x - @start.x, @end.y - @start.y)
   (px, py) = (point.x - @start.x, point.y - @start.y)
   along = px * dx + py * dy
@@ -34,6 +36,8 @@ pub fn Segment.deviation(self, point: Point) -> Deviation {
 
 // The deviation of a point that's exactly `tolerance` from the segment.
 pub fn Segment.allowed_deviation(self, tolerance: Tolerance) -> Deviation {
+  claim never panics
+
   i128(tolerance * tolerance) * @scale()
 }
 

@@ -53,12 +53,6 @@ pub fn result_path(folder: Path) -> Path { "{folder}/simplified.csv" }
 fn draft_path(folder: Path) -> Path { "{folder}/draft" }
 fn points_path(folder: Path) -> Path { "{folder}/points" }
 
-spec fn points_read() -> Int { PointFile.read.calls.sum(call => call.result?.size else 0) }
-
-spec fn marks_read() -> Int {
-  PointFile.read_marks.calls.sum(call => call.result?.size else 0)
-}
-
 pub fn Work.take_step(self, progress: Progress, limit: StepPoints) -> Progress {
   // A step that succeeds does all the points that its note announced, or finishes its stage.
   claim if succeeds and progress.stage is not :published {
@@ -80,6 +74,26 @@ pub fn Work.take_step(self, progress: Progress, limit: StepPoints) -> Progress {
     points.cut_back,
     Work.publish,
   ]
+
+  // Lines are numbered in the order that they're read, from the bookmark on.
+  claim before track.read_line(_, index) {
+    progress.stage is :reading(from) | :writing(from, _)
+      and Track.reader(offset: from.offset) called
+      and index == from.index + track.read_line.calls.size
+  }
+
+  // A step that read the track only succeeds if the track passed its check afterward.
+  claim if succeeds {
+    after io.Reader.read_until(_, _, _) returned _ { Track.check_unchanged returned _ }
+  }
+
+  // Nothing is published until the writing is over.
+  claim before Work.publish(_) { progress.stage is :publishing | :published }
+
+  // Once the track has been read, its length stays as it is.
+  claim if succeeds and progress.stage is not :reading(_) {
+    result.point_count == progress.point_count
+  }
 
   // A step of the search keeps it on course. Even one that dies only marks points that the saved
   // search would have gone on to find.
@@ -129,6 +143,16 @@ pub fn Work.take_step(self, progress: Progress, limit: StepPoints) -> Progress {
 }
 
 fn Work.read_points(self, from: Bookmark, limit: StepPoints) -> Progress {
+  // Each line's point is stored under its index, and the search starts on them all.
+  claim before PointFile.write(_, first, block) {
+    every offset, point in block { track.was_read_as(first + offset, point) }
+  }
+
+  claim if succeeds { has_stored(from.index, result.point_count) }
+  claim if succeeds and result.stage is :searching(search) {
+    search == Search.new(result.point_count)
+  }
+
   stored = points.open(points_path(@folder), create: from.offset == 0)
   stored.cut_to(from.index)
 
@@ -140,6 +164,7 @@ fn Work.read_points(self, from: Bookmark, limit: StepPoints) -> Progress {
   while index < end and not has_ended {
     invariant track.read_line.calls.size <= (if has_ended { end } else { index }) - from.index
     invariant from.index <= index <= end
+    invariant has_stored(from.index, index)
 
     count = min(end - index, block_points)
     block = track.read_points(edit reader, index, count)

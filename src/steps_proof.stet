@@ -2,6 +2,20 @@
 // if its reads agreed with some track, then its writes and its result are right for that track.
 part of steps
 
+spec fn points_read() -> Int { PointFile.read.calls.sum(call => call.result?.size else 0) }
+
+spec fn marks_read() -> Int {
+  PointFile.read_marks.calls.sum(call => call.result?.size else 0)
+}
+
+// The points in `first..end` have been stored, and no line beyond them has been read.
+spec fn has_stored(first: Int, end: Int) -> Bool {
+  (every track.read_line(_, index) returned line { line is none or index < end })
+    and every index in first..end {
+      any PointFile.write(_, start, block) returned _ { start <= index < start + block.size }
+    }
+}
+
 spec fn reads_gave_points(all: [Point]) -> Bool {
   (every PointFile.point(_, index) returned point { all.get(index) == point })
     and every PointFile.read(_, first, _) returned block {

@@ -69,10 +69,24 @@ pub fn read_line(edit reader: io.Reader, index: Size) -> List<u8>? {
   next_line(edit reader, line_number(index))
 }
 
+// The line with this index has been read, and gives this point.
+pub spec fn was_read_as(index: Int, point: Point) -> Bool {
+  any read_line(_, read_index) returned some(line) {
+    read_index == index and parse_point(line) == point
+  }
+}
+
 // Reads `count` points, or fewer if the track ends. `first` is the first one's index.
 pub fn read_points(edit reader: io.Reader, first: Size, count: Size) -> List<Point> {
   claim read_line.calls.size <= count
   claim if succeeds { result.size <= count }
+  claim if succeeds {
+    if result.size == count { read_line.calls.size == count } else { read_line returned none }
+  }
+
+  claim if succeeds {
+    every offset, point in result { was_read_as(first + offset, point) }
+  }
 
   var points = List<Point>()
   for index in first..first + count {
