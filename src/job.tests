@@ -152,3 +152,56 @@ test "a track that ends in zeros is refused without reading them all" {
   expect run("track", "job", tolerance) fails track.Problem.long_line(_)
   expect bytes_read() < 200_000
 }
+
+type ManyChanges = Int where 0 <= it <= 24  // enough for a whole job of four steps
+
+// A run that's killed after `changes`. One change before that may fail, and the power may go next.
+data Mishap { changes: ManyChanges, fault: Changes?, power_cut: u8? }
+
+// Returns the disk that the run leaves.
+fn after_mishap(mishap: Mishap) -> FakeDisk {
+  Disk.snapshot_at = mishap.changes
+  if mishap.fault is some(fault) { Disk.failing_changes = [fault] }
+  _ = run("track", "job", tolerance) catch io.Error(_) { expect mishap.fault is not none }
+
+  var left = Disk.at_snapshot()
+  left.snapshot_at = -1
+  left.failing_changes = []
+  if mishap.power_cut is some(seed) { left.restart(seed) }
+  left
+}
+
+fn expect_recovery(first_step: StepPoints, mishaps: [Mishap]) {
+  places = model.wander(5)
+  expected = model.simplified_csv(places, tolerance)
+  begin(places, first_step)
+  var disk = Disk.at_snapshot()
+  for mishap in mishaps {
+    disk = with Fs, Disk, FileInfo, FileControl = take disk { after_mishap(mishap) }
+    if disk.files.get("job/simplified.csv") is some(published) {
+      expect published == expected.bytes
+    }
+  }
+
+  with Fs, Disk, FileInfo, FileControl = take disk {
+    _ = run("track", "job", tolerance)
+    Disk.restart(0)
+    expect io.read_text("job/simplified.csv") == expected
+  }
+}
+
+// What a killed run didn't sync is still there for the next run to see, and then to lose.
+test "kills, disk faults and power cuts, in any order, leave the same track" (
+  first_step: Short,
+  mishaps: List<Mishap>,
+) {
+  expect_recovery(first_step, mishaps)
+}
+
+test "a kill at any change, and a power cut at any later one, leave the same track" {
+  kill = Mishap { changes: each(0..=24), fault: none, power_cut: none }
+  expect_recovery(6, [
+    kill,
+    Mishap { changes: each(0..=12), fault: none, power_cut: u8(each(0, 1)) },
+  ])
+}

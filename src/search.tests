@@ -71,3 +71,15 @@ test "few spans wait, even if every split is lopsided" {
 
   expect search_in_pieces(zigzag, 0, [1024]).most_waiting <= 10
 }
+
+test "the points that the proof says stay are the model's" (
+  small: List<(Small, Small)>,
+  tolerance: SmallTolerance,
+  events: List<Event>,
+) {
+  track = model.places(small)
+  expected = model.kept(track, tolerance)
+  points = track.map(place => Point { x: place.0, y: place.1 })
+  expect kept_after(events, points, tolerance)
+    == List.filled_by(track.size, index => expected.has(index))
+}

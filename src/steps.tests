@@ -119,3 +119,12 @@ test "a line that's one byte too long is named" {
   number = at + 1
   expect finish(work_on(lines.join(""), 0), Progress {}, each(1, 9)) fails Problem.long_line(number)
 }
+
+test "a track that's cut short during a run isn't published" {
+  work = work_on("time,x,y\na,0,0\nb,1,0\nc,2,0\n", 0)
+  var progress = Progress {}
+  for _ in 0..each(0..7) { progress = work.take_step(progress, 1) }
+  io.open_to_write("track").resize(each(9, 15, 21))
+  expect finish(work, progress, each(1, 9)) fails Problem.changed
+  expect not io.exists("job/simplified.csv")
+}

@@ -1,3 +1,4 @@
+import file_details
 import system { FakeDisk }
 
 expect parse_point("06:00,512340.5,-0.25") == Point { x: 51234050, y: -25 }
@@ -41,4 +42,23 @@ test "a track that's edited is noticed" with Fs, Disk, FileInfo, FileControl = F
 test "a folder isn't a track" with Fs, Disk, FileInfo, FileControl = FakeDisk.new() {
   io.make_folders("track")
   expect open("track") fails io.Error { reason: :not_file, .. }
+}
+
+type Edit = head | tail | size | time
+
+test "each part of the fingerprint notices an edit that the others miss"
+    with Fs, Disk, FileInfo, FileControl = FakeDisk.new() {
+  io.save("track", "0".repeat(20_000))
+  track = open("track")
+  file = io.open_to_write("track")
+  var modified = track.fingerprint.modified
+  match each(Edit.all) {
+    :head => file.write_at(4095, "7")
+    :tail => file.write_at(20_000 - 4096, "7")
+    :size => file.add("0")
+    :time => modified = system.FileTime.from_seconds(1)
+  }
+
+  file_details.set_times("track", modified, modified)
+  expect track.check_unchanged() fails Problem.changed
 }
