@@ -30,7 +30,7 @@ fn run_on_power_for(changes: Int, seed: Int) -> Bool {
   has_finished
 }
 
-fn found_note() -> Note { notes.open("job/notes").latest.as_found() }
+fn found_note() -> Note { notes.read_latest("job/notes").as_found() }
 
 type Changes = Int where 0 <= it <= 14
 type Short = Int where 1 <= it <= 6
@@ -57,8 +57,8 @@ test "the track is the same wherever the power failed, and is never seen in part
   expect io.read_text("job/simplified.csv") == expected
 }
 
-// A run's first three changes sync the old note, and write and sync the new one.
-const changes_before_step = 3
+// A run takes two changes to make the old note durable, and two to write and sync the new one.
+const changes_before_step = 4
 
 test "a step that keeps dying is counted each time, and comes down to a single point" {
   begin(model.wander(50), 40)
@@ -153,7 +153,7 @@ test "a track that ends in zeros is refused without reading them all" {
   expect bytes_read() < 200_000
 }
 
-type ManyChanges = Int where 0 <= it <= 24  // enough for a whole job of four steps
+type ManyChanges = Int where 0 <= it <= 26  // enough for a whole job of four steps
 
 // A run that's killed after `changes`. One change before that may fail, and the power may go next.
 data Mishap { changes: ManyChanges, fault: Changes?, power_cut: u8? }
@@ -171,10 +171,16 @@ fn after_mishap(mishap: Mishap) -> FakeDisk {
   left
 }
 
-fn expect_recovery(first_step: StepPoints, mishaps: [Mishap]) {
+// With no `first_step`, the first run has to make the job itself.
+fn expect_recovery(first_step: Short?, mishaps: [Mishap]) {
   places = model.wander(5)
   expected = model.simplified_csv(places, tolerance)
-  begin(places, first_step)
+  if first_step is some(points) {
+    begin(places, points)
+  } else {
+    io.save("track", model.csv(places))
+  }
+
   var disk = Disk.at_snapshot()
   for mishap in mishaps {
     disk = with Fs, Disk, FileInfo, FileControl = take disk { after_mishap(mishap) }
@@ -192,16 +198,32 @@ fn expect_recovery(first_step: StepPoints, mishaps: [Mishap]) {
 
 // What a killed run didn't sync is still there for the next run to see, and then to lose.
 test "kills, disk faults and power cuts, in any order, leave the same track" (
-  first_step: Short,
+  first_step: Short?,
   mishaps: List<Mishap>,
 ) {
   expect_recovery(first_step, mishaps)
 }
 
 test "a kill at any change, and a power cut at any later one, leave the same track" {
-  kill = Mishap { changes: each(0..=24), fault: none, power_cut: none }
+  kill = Mishap { changes: each(0..=26), fault: none, power_cut: none }
   expect_recovery(6, [
     kill,
     Mishap { changes: each(0..=12), fault: none, power_cut: u8(each(0, 1)) },
+  ])
+}
+
+test "a run that's killed before it can spoil an unsaved note doesn't lose the job" {
+  (first, second) = (each(0..=10), each(0..=4))
+  expect_recovery(1, [
+    Mishap { changes: first, fault: first, power_cut: none },
+    Mishap { changes: second + 1, fault: second, power_cut: u8(each(0, 1, 2, 3, 60)) },
+  ])
+}
+
+test "a kill as the job is made, and then a power cut, don't lose its notes" {
+  kill = Mishap { changes: each(0..=8), fault: none, power_cut: none }
+  expect_recovery(none, [
+    kill,
+    Mishap { changes: each(0..=8), fault: none, power_cut: u8(each(0..12)) },
   ])
 }

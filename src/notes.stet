@@ -80,6 +80,8 @@ Entry is Bytes { is_saved = true }
 const slot_size = 4096
 const slot_header_size = 6
 
+fn slot_offset(serial: Size) -> Size { serial % 2 * slot_size }
+
 fn encode_slot(entry: Entry) -> List<u8> {
   encoded = bytes.encode(entry)
   if encoded.size > slot_size - slot_header_size { panic("a note has at most 56 waiting spans") }
@@ -93,9 +95,12 @@ fn checked_contents(slot: [u8]) -> [u8]? {
   if slot.le32(0) == crc.crc32c(0, checked) { checked[2..] } else { none }
 }
 
-fn latest_entry(file: io.File) -> Entry {
-  damaged = Damaged { file_name: file.name }
-  slots = file.read_exact(0, 2 * slot_size) else fail damaged
+fn read_slots(file: io.File) -> List<u8> {
+  file.read_exact(0, 2 * slot_size) else fail Damaged { file_name: file.name }
+}
+
+fn latest_entry(slots: [u8], file_name: Str) -> Entry {
+  damaged = Damaged { file_name }
   var entries = List<Entry>()
   for slot in slots.chunks(slot_size) {
     if checked_contents(slot) is some(contents) {
@@ -113,16 +118,33 @@ pub fn create(path: Path, note: Note) {
   io.save(path, slots)
 }
 
-pub fn read_latest(path: Path) -> Note { latest_entry(io.open(path)).note }
+pub fn read_latest(path: Path) -> Note {
+  file = io.open(path)
+  latest_entry(read_slots(file), file.name).note
+}
 
 pub type Notebook { path: Path, file: io.File, serial: Size, pub readonly latest: Note }
 
+// Makes the latest note durable. The last run may have been killed before it was, and if we
+// overwrote the other slot first, one power cut could take both.
 pub fn open(path: Path) -> Notebook {
-  file = io.open_to_write(path, create: false)
-  entry = latest_entry(file)
+  claim if succeeds { points.are_writes_synced() }
 
-  // The last run may have been killed before it synced this note. If we overwrote the other slot
-  // first, one power cut could take both.
+  file = io.open_to_write(path, create: false)
+  slots = read_slots(file)
+  entry = latest_entry(slots, file.name)
+
+  // If it was killed in `create`, even the file's name may not be durable.
+  if entry.serial == 0 { io.sync_parent(path) }
+
+  // If it was killed just after a failed sync, no sync saves the note until it's written again.
+  // A bad slot shows that a run got further than that, so the only good note is never put at risk.
+  has_two_notes = slots.chunks(slot_size).all(slot => checked_contents(slot) is not none)
+  if has_two_notes and entry.note.progress.stage is not :published {
+    offset = slot_offset(entry.serial)
+    file.write_at(offset, slots[offset..offset + slot_size])
+  }
+
   file.sync()
   Notebook { path, file, serial: entry.serial, latest: entry.note }
 }
@@ -139,7 +161,7 @@ pub fn Notebook.write(edit self, note: Note) {
   claim @serial == old @serial + if succeeds { 1 } else { 0 }
 
   serial = @serial + 1
-  offset = serial % 2 * slot_size
+  offset = slot_offset(serial)
   @file.write_at(offset, encode_slot(Entry { serial, note }))
   @file.sync() catch e {
     // The note would still read back, though no later sync would save it, so spoil it. That takes

@@ -92,3 +92,16 @@ test "the largest notes fit their slot twice over" {
   notebook.write(note)
   expect open("notes").latest == note
 }
+
+test "opening doesn't write over the only good note, or a published job's" {
+  var notebook = notebook_with(1)
+  if each(true, false) {
+    Fs.files["notes"][0] ^= 0x10
+  } else {
+    notebook.write(Note { ..note_after(2), progress: Progress { stage: :published } })
+  }
+
+  writes = Disk.write_at.calls.size
+  _ = open("notes")
+  expect writes > 0 and Disk.write_at.calls.size == writes
+}
