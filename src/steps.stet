@@ -143,6 +143,8 @@ pub fn Work.take_step(self, progress: Progress, limit: StepPoints) -> Progress {
 }
 
 fn Work.read_points(self, from: Bookmark, limit: StepPoints) -> Progress {
+  claim if succeeds { points.are_writes_synced() }
+
   // Each line's point is stored under its index, and the search starts on them all.
   claim before PointFile.write(_, first, block) {
     every offset, point in block { track.was_read_as(first + offset, point) }
@@ -183,6 +185,7 @@ fn Work.read_points(self, from: Bookmark, limit: StepPoints) -> Progress {
 }
 
 fn Work.search_points(self, take search: Search, limit: StepPoints) -> Stage {
+  claim if succeeds { points.are_writes_synced() }
   claim if succeeds { has_kept_course(old search, result, @tolerance) }
 
   stored = points.open(points_path(@folder), create: false)
@@ -223,6 +226,8 @@ fn Work.write_points(
   draft_size: Size,
   limit: StepPoints,
 ) -> Progress {
+  claim if succeeds { points.are_writes_synced() }
+
   stored = points.open(points_path(@folder), create: false)
   var output = draft.open(draft_path(@folder), draft_size)
   var reader = @track.reader(from.offset), kept_count = progress.kept_count
