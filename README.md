@@ -42,25 +42,45 @@ proportion to the square of its length.
 
 ## What's proved
 
-- The search keeps the same points, however it's cut into steps and wherever it's set back to its
-  last save. Both endpoints stay, and every dropped point is within the distance of the segment
-  between the kept points on either side. This is proved of the real search, with a list in place of
-  the disk (src/search_proof.stet).
-- The rule for a step's length shortens it after every death and lengthens it after every save,
-  between one point and a million. Twenty deaths in a row always leave a single point.
-- No step starts until its note has been written and synced, and a step that writes only succeeds
-  after a sync.
+The proofs are about the calls that the program makes, one step or one run at a time. They can't see
+the disk, so they suppose that reads give back the track's points and lines and the saved marks.
+
+- **The same points stay, wherever the kills fall.** Each step of the search, of any length, keeps
+  it on course for the points that Douglas-Peucker keeps in one go. A step that dies only leaves
+  marks that would have been made anyway. Both endpoints stay, and every dropped point is within the
+  distance of the segment between the kept points on either side.
+- **Those points are the ones that are written.** Reading stores the point of each line that it
+  reads, under that line's index. Writing adds the header, the endpoints' lines and the marked lines
+  to the draft, in order, and no others. Nothing is published until the writing is over.
+- **A saved step advances the job.** It does all the points that its note announced, or finishes its
+  stage. It takes no more lines or points than that, besides the header and the ends of the spans
+  that it searches, and no line of more than 65,536 bytes.
+- **Deaths set the pace.** A run counts an open note as exactly one death, and shortens the next
+  step. A saved step lengthens it, and the note after an error does neither. Steps stay between one
+  point and a million, and twenty deaths in a row leave a single point.
+- **Work is synced before it counts.** No step starts until its note has been written and synced, in
+  the slot that doesn't have the note before. A step only succeeds after a sync of each file that it
+  wrote bytes to.
+- **A note stays small.** At most 56 spans are ever waiting to be searched.
+- **A job has one track and one distance.** No step is taken unless the distance and the track's
+  fingerprint are those in the notes, and a step that reads lines checks the fingerprint afterward.
 
 ## What's only tested
 
-- Parsing the track, storing and reading back points and notes, and copying the kept lines. The whole
+- Parsing the track, finding its end, and resuming at the right byte of it. That a step opens the
+  right files, cuts off what a dead step added, and gets the draft's buffer into its file. The whole
   program is compared with a plain model.
-- That a job finishes, counts its deaths, applies the rule above and publishes the same bytes. Tests
-  cut the power, tear writes and fail the disk on a simulated machine, run two at once, and kill the
-  built program on a track of 200,000 points.
-- That a short run reads little, and that with spells of even length the steps settle where about
-  half of the work that fits gets saved, or more.
+- That notes read back, and that a note with the most waiting spans fits its 4 KB slot. It takes
+  less than half.
+- That the steps add up, across runs, to a job that finishes and publishes the same bytes, whole.
+  Tests mix kills, power cuts, torn writes and disk faults on a simulated machine, run two at once,
+  and kill the built program on a track of 200,000 points.
+- That the fingerprint notices a change to the track's size, time or ends.
+- That a short run reads few bytes, even if the track ends in a long run of zeros, and that with
+  spells of even length the steps settle where about half of the work that fits gets saved, or more.
 
-Each run checks its notes' checksums, and that the track and the distance are the job's own. It
-trusts the disk to keep what was synced, and not to damage the bytes beside a write that's cut off.
-No real collar or real power cut has been tried.
+## What's checked as it runs
+
+Each run checks its notes' checksums, that a note fits its slot, and that the stored points are well
+formed. It trusts the disk to keep what was synced, and to leave each byte either old or new when a
+write is cut off. No real collar or real power cut has been tried.
