@@ -151,3 +151,12 @@ test "a run that's watched, or has a rival, isn't taken for dead" with scenarios
       or results[2] == refusal("no job has begun in that folder")
   })
 }
+
+test "a line with more columns than the header isn't read as some other position" with scenarios {
+  // The time has a comma, the numbers do, or the logger died in a line and went on to the next.
+  line = each("06:00:01,5,0,1000", "1,0,5,900,5", "1,5123502,512360.5,4649776.25")
+  with_track("time,x,y\n0,0,0\n{line}\n3,0,0\n", () => {
+    expect run_command(run_walk) == refusal("line 3 has more columns than the header")
+    expect read_file("job/simplified.csv") is none
+  })
+}
