@@ -128,3 +128,51 @@ test "a track that's cut short during a run isn't published" {
   expect finish(work, progress, each(1, 9)) fails Problem.changed
   expect not io.exists("job/simplified.csv")
 }
+
+// Returns the points that reading stores, or none if it refuses the track.
+fn points_of(csv: Str, limit: StepPoints) -> List<Point>? {
+  work = work_on(csv, 0)
+  var progress = Progress {}
+  while progress.stage is :reading(_) {
+    progress = work.take_step(progress, limit) catch Problem(_) { return none }
+  }
+
+  points.open("job/points", create: false).read(0, progress.point_count)
+}
+
+fn position_text(point: Point) -> Text { "{model.metres(point.x)},{model.metres(point.y)}" }
+
+test "a half-written line that runs into the next never gives a position that wasn't logged" (
+  first: Point,
+  second: Point,
+  has_volts: Bool,
+) {
+  (heading, volts) = if has_volts { (",volts", ",3.7") } else { ("", "") }
+  half_written = "1,{position_text(first)}{volts}".first_bytes(each(0..32))
+  csv = "time,x,y{heading}\n0,{position_text(first)}{volts}\n"
+    + "{half_written}2,{position_text(second)}{volts}\n"
+  if points_of(csv, each(1, 9)) is some(found) {
+    expect found.all(point => point == first or point == second)
+  }
+}
+
+test "commas in other columns never move a position, and are fine in quotes" (
+  point: Point,
+  time: List<Small>,
+  remark: List<Small>,
+  is_quoted: Bool,
+) {
+  (before, after) = (column_of(time, is_quoted), column_of(remark, is_quoted))
+  line = "{before},{position_text(point)},{after}\n"
+  found = points_of("time,x,y,remark\n{line}{line}", each(1, 9))
+  if is_quoted or (time.size <= 1 and remark.size <= 1) {
+    expect found == [point, point]
+  } else {
+    expect found is none
+  }
+}
+
+fn column_of(numbers: [Small], is_quoted: Bool) -> Text {
+  text = numbers.map(number => "{number}").join(",")
+  if is_quoted { "\"{text}\"" } else { text }
+}
