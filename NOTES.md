@@ -24,7 +24,9 @@
 - A point at exactly the chosen distance is dropped. Of equally far points, the first is kept.
 - Points are taken in the file's order. The time column is copied, and never read.
 - A bad or blank line stops the job, and its number is reported. No position is rounded or skipped.
-  Quotes mean nothing, so a time can't contain a comma.
+- A line with more columns than the header is bad, since its x and y may have shifted. It may have
+  fewer. A comma in the time or in another column needs double quotes around that column, and
+  quotes can't hold a line feed.
 - The last line needn't end in a line feed, and gets one in the result. So a line that the logger
   left half written is taken as it stands, if it still parses.
 - The track mustn't change, even by growing, until the job is done, so the logger has to move on to

@@ -22,7 +22,7 @@ and `run --verbose` shows the same before every step:
 
 - **The track** is CSV whose header begins `time,x,y`. x and y are metres on a flat grid such as
   UTM, with up to two decimals and within 10,000 km of zero. `--within` is in metres too.
-  A line can have up to 65,536 bytes.
+  A line can have up to 65,536 bytes, and no more columns than the header.
 - **The result** is `job/simplified.csv`: the header and the lines that stay, with any other columns.
   It appears whole or not at all. Each job needs a new or empty folder.
 - **Exit codes** are 0 once it's published, 1 for an error and 2 for a wrong command line.

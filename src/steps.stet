@@ -158,8 +158,9 @@ fn Work.read_points(self, from: Bookmark, limit: StepPoints) -> Progress {
   stored = points.open(points_path(@folder), create: from.offset == 0)
   stored.cut_to(from.index)
 
-  var reader = @track.reader(from.offset), index = from.index
-  if from.offset == 0 { _ = track.read_header(edit reader) }
+  var reader = @track.reader(0), index = from.index
+  columns = track.column_count(track.read_header(edit reader))
+  if from.offset > 0 { reader = @track.reader(from.offset) }
 
   end = from.index + limit
   var has_ended = false
@@ -169,7 +170,7 @@ fn Work.read_points(self, from: Bookmark, limit: StepPoints) -> Progress {
     invariant has_stored(from.index, index)
 
     count = min(end - index, block_points)
-    block = track.read_points(edit reader, index, count)
+    block = track.read_points(edit reader, index, count, columns)
     stored.write(index, block)
     index += block.size
     has_ended = block.size < count or reader.fill(1) == 0

@@ -11,13 +11,14 @@ pub type Metres = Decimal(2)
 // power, or in memory. This counts the line feed.
 pub const max_line_bytes = 65_536
 
-pub type Problem = bad_header | bad_line(Size) | long_line(Size) | changed
+pub type Problem = bad_header | bad_line(Size) | extra_columns(Size) | long_line(Size) | changed
 
 pub Problem is Shown {
   fn text(self) -> LogLine {
     match self {
       :bad_header => "the track's first line must begin with the columns time,x,y"
       :bad_line(number) => "line {number}: expected time,x,y in metres from -10000000 to 10000000, with at most two decimals"
+      :extra_columns(number) => "line {number} has more columns than the header"
       :long_line(number) => "line {number} is longer than {max_line_bytes} bytes"
       :changed => "the track isn't the one that this job began with, so use a new folder"
     }
@@ -76,8 +77,9 @@ pub spec fn was_read_as(index: Int, point: Point) -> Bool {
   }
 }
 
-// Reads `count` points, or fewer if the track ends. `first` is the first one's index.
-pub fn read_points(edit reader: io.Reader, first: Size, count: Size) -> List<Point> {
+// Reads `count` points, or fewer if the track ends. `first` is the first one's index, and
+// `columns` is how many the header has.
+pub fn read_points(edit reader: io.Reader, first: Size, count: Size, columns: Int) -> List<Point> {
   claim read_line.calls.size <= count
   claim if succeeds { result.size <= count }
   claim if succeeds {
@@ -91,6 +93,9 @@ pub fn read_points(edit reader: io.Reader, first: Size, count: Size) -> List<Poi
   var points = List<Point>()
   for index in first..first + count {
     line = read_line(edit reader, index) else break
+
+    // After a stray comma, the numbers in the places of x and y may not be the position.
+    if column_count(line) > columns { fail Problem.extra_columns(line_number(index)) }
     points.push(parse_point(line) else fail Problem.bad_line(line_number(index)))
   }
 
@@ -113,10 +118,25 @@ fn is_header(line: [u8]) -> Bool {
 data Fields { time: [u8], x: [u8], y: [u8] }
 
 fn first_fields(line: [u8]) -> Fields? {
-  (time, after_time) = line.cut(',')
-  (x, after_x) = (try after_time).cut(',')
-  (y, _) = (try after_x).cut(',')
+  (time, after_time) = cut_column(line)
+  (x, after_x) = cut_column(try after_time)
+  (y, _) = cut_column(try after_x)
   Fields { time: time.trim(), x: x.trim(), y: y.trim() }
+}
+
+pub fn column_count(line: [u8]) -> Int {
+  var count = 1, rest = line
+  while cut_column(rest).1 is some(after) { (count, rest) = (count + 1, after) }
+  count
+}
+
+// Returns the first column, and what follows its comma. A column that begins with a quote runs at
+// least to the closing one, and "" doesn't close it.
+fn cut_column(line: [u8]) -> ([u8], [u8]?) {
+  var at = line.skip(0, " ")
+  while line.get(at) == '"' and line[at + 1..].find('"') is some(quoted) { at += quoted + 2 }
+  comma = at + (line[at..].find(',') else return (line, none))
+  (line[..comma], line[comma + 1..])
 }
 
 fn parse_coordinate(field: [u8]) -> Coordinate? {

@@ -27,6 +27,10 @@ test "every point reads back" (point: Point) {
   expect parse_point("t,{Metres.units(point.x)},{Metres.units(point.y)}") == point
 }
 
+expect parse_point(`"Jan 7, 2027",1,2`) == Point { x: 100, y: 200 }
+expect column_count(each("a,1,2,", `a,1,2,5"`, `5",1,2,6"`, `a,1,2, "b, ""c, d"", e"`)) == 4
+expect column_count(`a,1,2,"never, closed`) == 5
+
 expect is_header(each("time,x,y", "time, x, y\r", "time,x,y,volts", "\u{feff}time,x,y"))
 expect not is_header(each("", "time,lat,lon", "time,y,x", "time,x", "06:00,1,2"))
 
