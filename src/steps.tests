@@ -1,3 +1,4 @@
+import file_details
 import system { FakeDisk }
 import ./model { Small }
 
@@ -175,4 +176,25 @@ test "commas in other columns never move a position, and are fine in quotes" (
 fn column_of(numbers: [Small], is_quoted: Bool) -> Text {
   text = numbers.map(number => "{number}").join(",")
   if is_quoted { "\"{text}\"" } else { text }
+}
+
+// Pads a track with spaces, so that any two have the same size and the same ends.
+fn disguised(csv: Str) -> Text {
+  csv.replace("time,x,y", "time,x,y".pad_end(4096)).trim_end().pad_end(30_000) + "\n"
+}
+
+// Writes over the track as a collar with no clock would, so that its fingerprint stays the same.
+fn overwrite_unnoticed(work: Work, csv: Str) {
+  io.open_to_write("track").write_at(0, disguised(csv))
+  modified = work.track.fingerprint.modified
+  file_details.set_times("track", modified, modified)
+  work.track.check_unchanged()
+}
+
+test "a point that moves after it was read isn't dropped for where it used to be" {
+  work = work_on(disguised("time,x,y\na,0,0\nb,1,0\nc,2,0\n"), 0)
+  progress = work.take_step(Progress {}, 9)
+  overwrite_unnoticed(work, "time,x,y\na,0,0\nb,1,9\nc,2,0\n")
+  expect finish(work, progress, each(1, 9)) fails Problem.changed
+  expect not io.exists("job/simplified.csv")
 }
