@@ -198,3 +198,28 @@ test "a point that moves after it was read isn't dropped for where it used to be
   expect finish(work, progress, each(1, 9)) fails Problem.changed
   expect not io.exists("job/simplified.csv")
 }
+
+type Few = List<(Small, Small)> where it.size <= 12
+type StepCount = Int where 0 <= it <= 20
+
+test "whenever the track is replaced, what's published is all from the old one or the new one" (
+  before: Few,
+  after: Few,
+  limit: Short,
+  steps_before: StepCount,
+) {
+  (old_track, new_track) = (model.places(before), model.places(after))
+  work = work_on(disguised(model.csv(old_track)), 1)
+  var progress = Progress {}
+  for _ in 0..steps_before { progress = work.take_step(progress, limit) }
+  overwrite_unnoticed(work, model.csv(new_track))
+
+  published = finish(work, progress, limit) catch Problem(_) {
+    expect old_track != new_track and not io.exists("job/simplified.csv")
+    return
+  }
+
+  expect [old_track, new_track].any(places => {
+    published.replace(" ", "") == model.simplified_csv(places, 1)
+  })
+}
