@@ -30,8 +30,9 @@
 - The last line needn't end in a line feed, and gets one in the result. So a line that the logger
   left half written is taken as it stands, if it still parses.
 - The track mustn't change, even by growing, until the job is done, so the logger has to move on to
-  a new file first. A change is noticed by the size, the modification time and the first and last
-  4 KB. An edit that keeps all of those is missed.
+  a new file first. A change to its size, its modification time or its first or last 4 KB is
+  noticed at once. Any other is noticed by a checksum when the writing ends, unless it's to lines
+  that were already written, or hadn't yet been read. The result is then one version's, whole.
 - A job's first step is 1,000 points. Every job learns its pace afresh.
 - Any signal that ends a step counts as a death. An error doesn't, unless the disk also refuses the
   note that says so. A run that dies before its first note isn't counted.

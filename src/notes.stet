@@ -74,7 +74,21 @@ pub spec fn Note.withdraws(self, announced: Note) -> Bool {
 }
 
 data Entry { serial: Size, note: Note }
-Entry is Bytes { is_saved = true }
+
+Entry is Bytes {
+  is_saved = true
+  version = 2
+
+  // The first version kept no checksums of the lines, so a job that still needs them starts over.
+  fn upgrade(take old: EntryV1) -> Entry {
+    is_written = old.note.progress.stage is :publishing | :published
+    progress = if is_written { old.note.progress } else { Progress {} }
+    Entry { serial: old.serial, note: Note { ..old.note, progress } }
+  }
+}
+
+data EntryV1 { serial: Size, note: Note }
+EntryV1 is Bytes
 
 // A slot has a disk block to itself. It holds a checksum, an entry's size and the entry.
 const slot_size = 4096

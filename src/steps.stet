@@ -31,6 +31,10 @@ pub data Progress {
   stage: Stage = :reading(Bookmark {}),
   point_count: Size = 0,  // points read so far
   kept_count: Size = 0,   // points written so far
+
+  // Reading and writing each go through every line. They only saw the same track if these agree.
+  reading_checksum: u32 = 0,
+  writing_checksum: u32 = 0,
 }
 
 // This is a later stage than `earlier`, or it's `count` points further on in the same one.
@@ -132,7 +136,7 @@ pub fn Work.take_step(self, progress: Progress, limit: StepPoints) -> Progress {
   }
 
   match progress.stage {
-    :reading(from) => @read_points(from, limit)
+    :reading(from) => @read_points(progress, from, limit)
     :searching(search) => Progress { ..progress, stage: @search_points(search, limit) }
     :writing(from, draft_size) => @write_points(progress, from, draft_size, limit)
     :publishing | :published => {
@@ -142,7 +146,7 @@ pub fn Work.take_step(self, progress: Progress, limit: StepPoints) -> Progress {
   }
 }
 
-fn Work.read_points(self, from: Bookmark, limit: StepPoints) -> Progress {
+fn Work.read_points(self, progress: Progress, from: Bookmark, limit: StepPoints) -> Progress {
   claim if succeeds { points.are_writes_synced() }
 
   // Each line's point is stored under its index, and the search starts on them all.
@@ -158,9 +162,14 @@ fn Work.read_points(self, from: Bookmark, limit: StepPoints) -> Progress {
   stored = points.open(points_path(@folder), create: from.offset == 0)
   stored.cut_to(from.index)
 
-  var reader = @track.reader(0), index = from.index
-  columns = track.column_count(track.read_header(edit reader))
-  if from.offset > 0 { reader = @track.reader(from.offset) }
+  var reader = @track.reader(0), index = from.index, checksum = progress.reading_checksum
+  header = track.read_header(edit reader)
+  columns = track.column_count(header)
+  if from.offset == 0 {
+    track.add_to_checksum(edit checksum, header)
+  } else {
+    reader = @track.reader(from.offset)
+  }
 
   end = from.index + limit
   var has_ended = false
@@ -170,7 +179,7 @@ fn Work.read_points(self, from: Bookmark, limit: StepPoints) -> Progress {
     invariant has_stored(from.index, index)
 
     count = min(end - index, block_points)
-    block = track.read_points(edit reader, index, count, columns)
+    block = track.read_points(edit reader, index, count, columns, edit checksum)
     stored.write(index, block)
     index += block.size
     has_ended = block.size < count or reader.fill(1) == 0
@@ -178,11 +187,13 @@ fn Work.read_points(self, from: Bookmark, limit: StepPoints) -> Progress {
 
   @track.check_unchanged()
   stored.file.sync()
-  if has_ended {
-    return Progress { stage: :searching(Search.new(index)), point_count: index }
+  next = Bookmark { index, offset: reader.position() }
+  Progress {
+    ..progress,
+    stage: if has_ended { :searching(Search.new(index)) } else { :reading(next) },
+    point_count: index,
+    reading_checksum: checksum,
   }
-
-  Progress { stage: :reading(Bookmark { index, offset: reader.position() }), point_count: index }
 }
 
 fn Work.search_points(self, take search: Search, limit: StepPoints) -> Stage {
@@ -232,7 +243,12 @@ fn Work.write_points(
   stored = points.open(points_path(@folder), create: false)
   var output = draft.open(draft_path(@folder), draft_size)
   var reader = @track.reader(from.offset), kept_count = progress.kept_count
-  if from.offset == 0 { output.add_line(track.read_header(edit reader)) }
+  var checksum = progress.writing_checksum
+  if from.offset == 0 {
+    header = track.read_header(edit reader)
+    track.add_to_checksum(edit checksum, header)
+    output.add_line(header)
+  }
 
   end = min(from.index + limit, progress.point_count)
   var first = from.index
@@ -252,6 +268,7 @@ fn Work.write_points(
 
       index = first + offset
       line = track.read_line(edit reader, index) else fail Problem.changed
+      track.add_to_checksum(edit checksum, line)
       if is_marked or index == 0 or index == progress.point_count - 1 {
         output.add_line(line)
         kept_count += 1
@@ -262,12 +279,16 @@ fn Work.write_points(
   }
 
   @track.check_unchanged()
+  has_ended = end == progress.point_count
+  if has_ended and checksum != progress.reading_checksum { fail Problem.changed }
+
   size = output.save()
   next = Bookmark { index: end, offset: reader.position() }
   Progress {
     ..progress,
-    stage: if end == progress.point_count { :publishing } else { :writing(next, size) },
+    stage: if has_ended { :publishing } else { :writing(next, size) },
     kept_count,
+    writing_checksum: checksum,
   }
 }
 

@@ -55,6 +55,11 @@ pub fn Track.check_unchanged(self) {
   if fingerprint_of(@file) != @fingerprint { fail Problem.changed }
 }
 
+// Extends a checksum of the earlier lines by one more.
+pub fn add_to_checksum(edit checksum: u32, line: [u8]) {
+  checksum = crc.crc32c(crc.crc32c(checksum, line), "\n")
+}
+
 pub fn Track.reader(self, offset: Size) -> io.Reader { @file.reader(at: offset) }
 
 // Returns the header as it's written, without its line feed.
@@ -78,8 +83,14 @@ pub spec fn was_read_as(index: Int, point: Point) -> Bool {
 }
 
 // Reads `count` points, or fewer if the track ends. `first` is the first one's index, and
-// `columns` is how many the header has.
-pub fn read_points(edit reader: io.Reader, first: Size, count: Size, columns: Int) -> List<Point> {
+// `columns` is how many the header has. Their lines are added to `checksum`.
+pub fn read_points(
+  edit reader: io.Reader,
+  first: Size,
+  count: Size,
+  columns: Int,
+  edit checksum: u32,
+) -> List<Point> {
   claim read_line.calls.size <= count
   claim if succeeds { result.size <= count }
   claim if succeeds {
@@ -93,6 +104,7 @@ pub fn read_points(edit reader: io.Reader, first: Size, count: Size, columns: In
   var points = List<Point>()
   for index in first..first + count {
     line = read_line(edit reader, index) else break
+    add_to_checksum(edit checksum, line)
 
     // After a stray comma, the numbers in the places of x and y may not be the position.
     if column_count(line) > columns { fail Problem.extra_columns(line_number(index)) }
