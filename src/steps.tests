@@ -88,6 +88,15 @@ test "a draft that has lost saved lines isn't published" {
   expect finish(work, progress, 1) fails points.Damaged { .. }
 }
 
+test "a finished draft that's cut short before its rename isn't published" {
+  work = work_on("time,x,y\na,0,0\nb,1,0\n", 0)
+  var progress = Progress {}
+  while progress.stage is not :publishing { progress = work.take_step(progress, 9) }
+  io.open_to_write("job/draft").resize(15)
+  expect finish(work, progress, 9) fails points.Damaged { .. }
+  expect not io.exists("job/simplified.csv")
+}
+
 test "what a lost step added is cut off" {
   work = work_on("time,x,y\na,0,0\nb,1,0\n", 0)
   var progress = Progress {}
