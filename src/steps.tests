@@ -232,3 +232,26 @@ test "whenever the track is replaced, what's published is all from the old one o
     published.replace(" ", "") == model.simplified_csv(places, 1)
   })
 }
+
+test "whichever working file is cut short at whichever step, no part of a track is published" (
+  small: Few,
+  limit: Short,
+  lost_bytes: Short,
+) {
+  places = model.places(small)
+  work = work_on(model.csv(places), 1)
+  var progress = Progress {}
+  for _ in 0..each(0..12) { progress = work.take_step(progress, limit) }
+
+  path = if each(true, false) { points_path("job") } else { draft_path("job") }
+  if not io.exists(path) { return }
+  file = io.open_to_write(path)
+  file.resize(max(file.size() - lost_bytes, 0))
+
+  published = finish(work, progress, limit) catch points.Damaged(_) {
+    expect not io.exists("job/simplified.csv")
+    return
+  }
+
+  expect published == model.simplified_csv(places, 1)
+}
