@@ -17,12 +17,17 @@ pub Damaged is Shown {
   fn text(self) -> LogLine { "{@file_name} is damaged, so start again in a new folder" }
 }
 
+// Returns the size of a file, which mustn't have lost any of the bytes that were saved in it.
+pub fn checked_size(file: io.File, saved_size: Size) -> Size {
+  size = file.size()
+  if size < saved_size { fail Damaged { file_name: file.name } }
+  size
+}
+
 // Removes whatever a step that died added to a file. Overwriting it wouldn't do, since space that a
 // file gained before a failed sync can stay lost until it's cut off.
 pub fn cut_back(file: io.File, saved_size: Size) {
-  size = file.size()
-  if size < saved_size { fail Damaged { file_name: file.name } }
-  if size > saved_size { file.resize(saved_size) }
+  if checked_size(file, saved_size) > saved_size { file.resize(saved_size) }
 }
 
 // Each write so far has been followed by a sync of the file that it went to.

@@ -31,6 +31,7 @@ pub data Progress {
   stage: Stage = :reading(Bookmark {}),
   point_count: Size = 0,  // points read so far
   kept_count: Size = 0,   // points written so far
+  result_size: Size = 0,  // the draft's bytes, once the writing is over
 
   // Reading and writing each go through every line. They only saw the same track if these agree.
   reading_checksum: u32 = 0,
@@ -92,7 +93,9 @@ pub fn Work.take_step(self, progress: Progress, limit: StepPoints) -> Progress {
   }
 
   // Nothing is published until the writing is over.
-  claim before Work.publish(_) { progress.stage is :publishing | :published }
+  claim before Work.publish(_, size) {
+    progress.stage is :publishing | :published and size == progress.result_size
+  }
 
   // Once the track has been read, its length stays as it is.
   claim if succeeds and progress.stage is not :reading(_) {
@@ -131,7 +134,7 @@ pub fn Work.take_step(self, progress: Progress, limit: StepPoints) -> Progress {
       and if result.stage is :writing(_, noted_size) {
         noted_size == size
       } else {
-        from.index + limit >= progress.point_count
+        from.index + limit >= progress.point_count and result.result_size == size
       }
   }
 
@@ -140,7 +143,7 @@ pub fn Work.take_step(self, progress: Progress, limit: StepPoints) -> Progress {
     :searching(search) => Progress { ..progress, stage: @search_points(search, limit) }
     :writing(from, draft_size) => @write_points(progress, from, draft_size, limit)
     :publishing | :published => {
-      @publish()
+      @publish(progress.result_size)
       Progress { ..progress, stage: :published }
     }
   }
@@ -288,14 +291,16 @@ fn Work.write_points(
     ..progress,
     stage: if has_ended { :publishing } else { :writing(next, size) },
     kept_count,
+    result_size: if has_ended { size } else { 0 },
     writing_checksum: checksum,
   }
 }
 
-fn Work.publish(self) {
+fn Work.publish(self, result_size: Size) {
   if not io.exists(draft_path(@folder)) and io.exists(result_path(@folder)) {
     io.sync(@folder)  // A run died after the rename, perhaps before it was durable.
   } else {
+    _ = points.checked_size(io.open(draft_path(@folder)), result_size)
     io.rename(draft_path(@folder), result_path(@folder))
   }
 
