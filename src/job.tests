@@ -227,3 +227,19 @@ test "a kill as the job is made, and then a power cut, don't lose its notes" {
     Mishap { changes: each(0..=8), fault: none, power_cut: u8(each(0..12)) },
   ])
 }
+
+// Leaves the track as a logger does that closes it without a sync.
+fn log_without_sync(places: [Place]) {
+  io.save("track", "time,x,y\n")
+  io.open_to_write("track").write_at(0, model.csv(places))
+}
+
+test "a power cut doesn't take the track from under a job that has begun" {
+  places = model.wander(5)
+  log_without_sync(places)
+  expect not run_on_power_for(20, 0)
+  expect found_note().saved_steps > 0
+
+  _ = run("track", "job", tolerance)
+  expect io.read_text("job/simplified.csv") == model.simplified_csv(places, tolerance)
+}
