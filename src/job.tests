@@ -243,3 +243,20 @@ test "a power cut doesn't take the track from under a job that has begun" {
   _ = run("track", "job", tolerance)
   expect io.read_text("job/simplified.csv") == model.simplified_csv(places, tolerance)
 }
+
+test "once a job has notes, no power cut stops it, whatever its logger left unsynced" {
+  places = model.wander(5)
+  if each(true, false) {
+    log_without_sync(places)
+  } else {
+    io.save("logging", model.csv(places))
+    io.rename("logging", "track", durable: false)
+  }
+
+  disk = after_mishap(Mishap { changes: each(0..=36), fault: none, power_cut: u8(each(0..6)) })
+  if not disk.files.has("job/notes") { return }
+  with Fs, Disk, FileInfo, FileControl = take disk {
+    _ = run("track", "job", tolerance)
+    expect io.read_text("job/simplified.csv") == model.simplified_csv(places, tolerance)
+  }
+}
