@@ -55,6 +55,8 @@ fn open_notebook(work: Work) -> Notebook {
       fail Refusal.folder_in_use
     }
 
+    // Notes that outlasted their track in a power cut would be refused for ever.
+    work.track.sync()
     notes.create(path, Note { track: work.track.fingerprint, tolerance: work.tolerance })
   }
 

@@ -153,7 +153,7 @@ test "a track that ends in zeros is refused without reading them all" {
   expect bytes_read() < 200_000
 }
 
-type ManyChanges = Int where 0 <= it <= 26  // enough for a whole job of four steps
+type ManyChanges = Int where 0 <= it <= 36  // enough for a whole job of four steps
 
 // A run that's killed after `changes`. One change before that may fail, and the power may go next.
 data Mishap { changes: ManyChanges, fault: Changes?, power_cut: u8? }
@@ -221,10 +221,10 @@ test "a run that's killed before it can spoil an unsaved note doesn't lose the j
 }
 
 test "a kill as the job is made, and then a power cut, don't lose its notes" {
-  kill = Mishap { changes: each(0..=8), fault: none, power_cut: none }
+  kill = Mishap { changes: each(0..=10), fault: none, power_cut: none }
   expect_recovery(none, [
     kill,
-    Mishap { changes: each(0..=8), fault: none, power_cut: u8(each(0..12)) },
+    Mishap { changes: each(0..=10), fault: none, power_cut: u8(each(0..12)) },
   ])
 }
 

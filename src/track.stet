@@ -31,7 +31,7 @@ pub data Fingerprint { size: Size, modified: system.FileTime, ends_checksum: u32
 
 const sampled_bytes = 4096
 
-pub type Track { file: io.File, pub readonly fingerprint: Fingerprint }
+pub type Track { path: Path, file: io.File, pub readonly fingerprint: Fingerprint }
 
 pub fn open(path: Path) -> Track {
   // Opening a pipe would wait for its writer, and a pipe can't be resumed anyway.
@@ -39,7 +39,7 @@ pub fn open(path: Path) -> Track {
 
   file = io.open(path)
   fingerprint = fingerprint_of(file)
-  Track { file, fingerprint }
+  Track { path, file, fingerprint }
 }
 
 fn fingerprint_of(file: io.File) -> Fingerprint {
@@ -49,6 +49,13 @@ fn fingerprint_of(file: io.File) -> Fingerprint {
   tail = file.read_exact(size - sample_size, sample_size) else fail Problem.changed
   ends_checksum = crc.crc32c(crc.crc32c(0, head), tail)
   Fingerprint { size, modified: file.stat().modified, ends_checksum }
+}
+
+// Makes the track's bytes and its name durable, which its logger may not have done.
+pub fn Track.sync(self) {
+  // A disk that's read-only, or that has no syncs, has nothing waiting to be saved.
+  io.sync(@path) catch io.Error { reason: :read_only | :invalid | :unsupported, .. } { return }
+  io.sync_parent(@path)
 }
 
 pub fn Track.check_unchanged(self) {

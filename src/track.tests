@@ -66,3 +66,24 @@ test "each part of the fingerprint notices an edit that the others miss"
   file_details.set_times("track", modified, modified)
   expect track.check_unchanged() fails Problem.changed
 }
+
+test "a track on a disk that takes no syncs is fine, but one on a failing disk isn't"
+    with Fs, Disk, FileInfo, FileControl = FakeDisk.new() {
+  io.save("track", "time,x,y\n")
+  track = open("track")
+  Disk.sync_yielding.answer_next(:failed(each(:read_only, :invalid, :unsupported)))
+  track.sync()
+
+  Disk.failing_syncs = 1
+  expect track.sync() fails io.Error { reason: :other, .. }
+}
+
+test "a synced track keeps its name, in a folder that the job never touches"
+    with Fs, Disk, FileInfo, FileControl = FakeDisk.new() {
+  io.make_folders("logs")
+  io.save("logs/current", "time,x,y\n")
+  io.rename("logs/current", "logs/monday", durable: false)
+  open("logs/monday").sync()
+  Disk.restart(0)
+  expect io.exists("logs/monday")
+}
