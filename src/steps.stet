@@ -180,6 +180,7 @@ fn Work.read_points(self, progress: Progress, from: Bookmark, limit: StepPoints)
     invariant track.read_line.calls.size <= (if has_ended { end } else { index }) - from.index
     invariant from.index <= index <= end
     invariant has_stored(from.index, index)
+    invariant every io.File.write_at(file, _, _) returned _ { file.name == stored.file.name }
 
     count = min(end - index, block_points)
     block = track.read_points(edit reader, index, count, columns, edit checksum)

@@ -101,6 +101,10 @@ pub fn read_points(
   claim read_line.calls.size <= count
   claim if succeeds { result.size <= count }
   claim if succeeds {
+    every read_line(_, index) returned line { line is none or index < first + result.size }
+  }
+
+  claim if succeeds {
     if result.size == count { read_line.calls.size == count } else { read_line returned none }
   }
 
