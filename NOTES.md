@@ -33,8 +33,8 @@
   a new file first. A change to its size, its modification time or its first or last 4 KB is
   noticed at once. Any other is noticed by a checksum when the writing ends, unless it's to lines
   that were already written, or hadn't yet been read. The result is then one version's, whole.
-- A new job first syncs the track and its name, so that no power cut can leave notes without it. One
-  that comes before that may lose what the logger hadn't synced.
+- A new job first syncs the track's bytes, so that its notes can't outlast them. A power cut before
+  that may lose what the logger hadn't synced. The logger has to sync the track's name itself.
 - A job's first step is 1,000 points. Every job learns its pace afresh.
 - Any signal that ends a step counts as a death. An error doesn't, unless the disk also refuses the
   note that says so. A run that dies before its first note isn't counted.

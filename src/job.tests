@@ -249,6 +249,7 @@ test "once a job has notes, no power cut stops it, whatever its logger left unsy
   if each(true, false) {
     log_without_sync(places)
   } else {
+    // This name is beside the job's folder, so it's synced when that's made.
     io.save("logging", model.csv(places))
     io.rename("logging", "track", durable: false)
   }

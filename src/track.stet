@@ -51,11 +51,11 @@ fn fingerprint_of(file: io.File) -> Fingerprint {
   Fingerprint { size, modified: file.stat().modified, ends_checksum }
 }
 
-// Makes the track's bytes and its name durable, which its logger may not have done.
+// Makes the track's bytes durable, which its logger may not have done. Its name is left to the
+// logger, since the program's limits don't reach the track's folder.
 pub fn Track.sync(self) {
   // A disk that's read-only, or that has no syncs, has nothing waiting to be saved.
-  io.sync(@path) catch io.Error { reason: :read_only | :invalid | :unsupported, .. } { return }
-  io.sync_parent(@path)
+  io.sync(@path) catch io.Error { reason: :read_only | :invalid | :unsupported, .. } {}
 }
 
 pub fn Track.check_unchanged(self) {

@@ -77,13 +77,3 @@ test "a track on a disk that takes no syncs is fine, but one on a failing disk i
   Disk.failing_syncs = 1
   expect track.sync() fails io.Error { reason: :other, .. }
 }
-
-test "a synced track keeps its name, in a folder that the job never touches"
-    with Fs, Disk, FileInfo, FileControl = FakeDisk.new() {
-  io.make_folders("logs")
-  io.save("logs/current", "time,x,y\n")
-  io.rename("logs/current", "logs/monday", durable: false)
-  open("logs/monday").sync()
-  Disk.restart(0)
-  expect io.exists("logs/monday")
-}
