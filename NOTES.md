@@ -8,6 +8,22 @@
   though it's nowhere near the finished track.
 - **How long may a line be?** The spec gives no limit, but the shortest step reads a whole line, so
   rule 4 needs one. A line of more than 65,536 bytes, counting its line feed, stops the job.
+- **Should a last line with no line feed be trusted?** It's valid CSV, so it's taken as it stands.
+  But if the logger died in it, `3,512360.5,46` still parses, and the track then ends 4,650 km from
+  the animal, with no warning. If your logger always ends its lines, it's safer to skip or refuse it.
+- **May the collar's disk damage what it has saved?** The job trusts it not to. A working file that's
+  cut short stops the job, but changed bytes in the stored points or the draft can be published
+  with no warning. A card that garbles the write that a power cut interrupts can leave a job stuck
+  as damaged, and on FAT a cut during the rename can lose the result. Guarding against those would
+  take a checksum for each block, a way to start over, and a file system with a journal.
+- **Which of several equally far points should stay?** The first does, so a resting animal whose
+  positions hop about a coarse grid, wider than the distance, takes time in proportion to the square
+  of their number: 3 s for 100,000 points, and 80 s for 400,000. Keeping the one nearest the middle
+  should help with such ties, but would change the finished tracks.
+- **Does rule 4 cover the file system's own work?** The first sync of the track and the removal of
+  the stored points are single calls that grow with the track. The removal took 9 ms for ten million
+  points. A kill doesn't undo either, but a power cut may undo the removal, and although the result
+  is already there, no run exits with 0 until one has had time for it.
 
 ## Rules that must always hold
 1. The finished track is the same, byte for byte, wherever the kills and power cuts fell.
@@ -27,8 +43,7 @@
 - A line with more columns than the header is bad, since its x and y may have shifted. It may have
   fewer. A comma in the time or in another column needs double quotes around that column, and
   quotes can't hold a line feed.
-- The last line needn't end in a line feed, and gets one in the result. So a line that the logger
-  left half written is taken as it stands, if it still parses.
+- The last line needn't end in a line feed, and gets one in the result.
 - The track mustn't change, even by growing, until the job is done, so the logger has to move on to
   a new file first. A change to its size, its modification time or its first or last 4 KB is
   noticed at once. Any other is noticed by a checksum when the writing ends, unless it's to lines
@@ -36,8 +51,8 @@
 - A new job first syncs the track's bytes, so that its notes can't outlast them. A power cut before
   that may lose what the logger hadn't synced. The logger has to sync the track's name itself.
 - A job's first step is 1,000 points. Every job learns its pace afresh.
-- Any signal that ends a step counts as a death. An error doesn't, unless the disk also refuses the
-  note that says so. A run that dies before its first note isn't counted.
+- Any signal that ends a step counts as a death. An error doesn't, unless it's in writing a note,
+  which can leave the one before open. A run that dies before its first note isn't counted.
 - A second run in the same folder waits for the first. `status` doesn't wait.
 - Running a published job again changes nothing. If simplified.csv has been taken away, that's an
   error, and it isn't published again. So upload it after a run has exited with 0.

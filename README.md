@@ -62,25 +62,36 @@ the disk, so they suppose that reads give back the track's points and lines and 
   the slot that doesn't have the note before. A step only succeeds after a sync of each file that it
   wrote bytes to.
 - **A note stays small.** At most 56 spans are ever waiting to be searched.
-- **A job has one track and one distance.** No step is taken unless the distance and the track's
+- **A job keeps to its notes' track and distance.** No step is taken unless the distance and the track's
   fingerprint are those in the notes, and a step that reads lines checks the fingerprint afterward.
+  The fingerprint is only the track's size, time and ends, so the rest is tested, as below.
 
 ## What's only tested
 
 - Parsing the track, finding its end, and resuming at the right byte of it. That a step opens the
   right files, cuts off what a dead step added, and gets the draft's buffer into its file. The whole
   program is compared with a plain model.
+- That a line with a stray comma, or a half-written one that runs into the next, never gives a
+  position that wasn't logged.
+- That the point that stays is really the farthest, and that no near one stays. The proofs use the
+  program's own measure of distance, which is only proved never to call a far point near.
 - That notes read back, and that a note with the most waiting spans fits its 4 KB slot. It takes
   less than half.
 - That the steps add up, across runs, to a job that finishes and publishes the same bytes, whole.
   Tests mix kills, power cuts, torn writes and disk faults on a simulated machine, run two at once,
   and kill the built program on a track of 200,000 points.
-- That the fingerprint notices a change to the track's size, time or ends.
+- That the fingerprint notices a change to the track's size, time or ends, and that whatever else
+  changes in it, the result never mixes two versions.
+- That a job's notes never outlast its track's bytes in a power cut, and that no part of a result is
+  published if a working file is cut short.
 - That a short run reads few bytes, even if the track ends in a long run of zeros, and that with
   spells of even length the steps settle where about half of the work that fits gets saved, or more.
 
 ## What's checked as it runs
 
 Each run checks its notes' checksums, that a note fits its slot, and that the stored points are well
-formed. It trusts the disk to keep what was synced, and to leave each byte either old or new when a
-write is cut off. No real collar or real power cut has been tried.
+formed. Before it publishes, it checks that reading and writing saw lines with the same checksum,
+and that the draft hasn't been cut short.
+
+It trusts the disk to keep what was synced, to leave each byte either old or new when a write is cut
+off, and to rename a file safely, which FAT doesn't. No real collar or real power cut has been tried.
