@@ -1,29 +1,13 @@
 # Notes
 
 ## Open questions
-- **What is a position?** The spec gives no format. Here it's metres east and north on a flat grid,
-  such as UTM, so that distances are exact. Latitude and longitude have to be projected first.
-- **Which straight line?** Distance is measured to the segment between two kept points, and not to
-  the endless line through them. Otherwise the far end of a trip out and back could be dropped,
-  though it's nowhere near the finished track.
-- **How long may a line be?** The spec gives no limit, but the shortest step reads a whole line, so
-  rule 4 needs one. A line of more than 65,536 bytes, counting its line feed, stops the job.
 - **Should a last line with no line feed be trusted?** It's valid CSV, so it's taken as it stands.
   But if the logger died in it, `3,512360.5,46` still parses, and the track then ends 4,650 km from
   the animal, with no warning. If your logger always ends its lines, it's safer to skip or refuse it.
-- **May the collar's disk damage what it has saved?** The job trusts it not to. A working file that's
-  cut short stops the job, but changed bytes in the stored points or the draft can be published
-  with no warning. A card that garbles the write that a power cut interrupts can leave a job stuck
-  as damaged, and on FAT a cut during the rename can lose the result. Guarding against those would
-  take a checksum for each block, a way to start over, and a file system with a journal.
 - **Which of several equally far points should stay?** The first does, so a resting animal whose
   positions hop about a coarse grid, wider than the distance, takes time in proportion to the square
   of their number: 3 s for 100,000 points, and 80 s for 400,000. Keeping the one nearest the middle
   should help with such ties, but would change the finished tracks.
-- **Does rule 4 cover the file system's own work?** The first sync of the track and the removal of
-  the stored points are single calls that grow with the track. The removal took 9 ms for ten million
-  points. A kill doesn't undo either, but a power cut may undo the removal, and although the result
-  is already there, no run exits with 0 until one has had time for it.
 
 ## Rules that must always hold
 1. The finished track is the same, byte for byte, wherever the kills and power cuts fell.
@@ -32,11 +16,17 @@
 3. A step that keeps dying gets shorter, down to a single point, and a saved step makes the next
    one longer.
 4. If the power lasts long enough for one point, the job advances. Nothing that a run has to do
-   in one go grows with the track, and saved work isn't done again.
+   in one go grows with the track, and saved work isn't done again. That doesn't cover the file
+   system's own work in first syncing the track, or in removing working files.
 5. No step starts until its note is on the disk, so every death in a step is counted.
 6. Nobody ever sees half a published track, or one that mixes two tracks or two distances.
 
 ## Other rules
+- Positions are metres on a flat grid, so latitude and longitude have to be projected first.
+- Distance is to the segment between two kept points, and not to the endless line through them.
+- A line of more than 65,536 bytes, counting its line feed, stops the job.
+- The disk is trusted as README.md says, so changed bytes in a working file can go unnoticed. FAT
+  isn't supported.
 - A point at exactly the chosen distance is dropped. Of equally far points, the first is kept.
 - Points are taken in the file's order. The time column is copied, and never read.
 - A bad or blank line stops the job, and its number is reported. No position is rounded or skipped.

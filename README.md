@@ -94,4 +94,5 @@ formed. Before it publishes, it checks that reading and writing saw lines with t
 and that the draft hasn't been cut short.
 
 It trusts the disk to keep what was synced, to leave each byte either old or new when a write is cut
-off, and to rename a file safely, which FAT doesn't. No real collar or real power cut has been tried.
+off, and to rename a file safely. FAT doesn't, so it isn't supported. No real collar or real power
+cut has been tried.
