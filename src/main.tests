@@ -160,3 +160,24 @@ test "a line with more columns than the header isn't read as some other position
     expect read_file("job/simplified.csv") is none
   })
 }
+
+test "a half-written last line doesn't move the animal" with scenarios {
+  whole_lines = "time,x,y\n1,512340.5,4649776.25\n2,512350.5,4649780\n"
+  summary = "kept 2 of 2 points, after 4 steps and 0 deaths; ignored unfinished line 4\n"
+  with_track("{whole_lines}3,512360.5,46", () => {
+    for _ in 0..2 {
+      ran = run_command("run track job --within 10")
+      expect read_file("job/simplified.csv") == whole_lines
+      expect ran == CommandResult { stdout: summary }
+      expect run_command("status job") == CommandResult { stdout: "published: {summary}" }
+    }
+  })
+}
+
+test "a track with no line feed at all is refused" with scenarios {
+  with_track(each("time,x,y,v\ra,0,0,1\rb,1,1,1\r", "time,x,y", "tim", "\u{0}"), () => {
+    expect run_command(run_walk)
+      == refusal("the track has no line feed, and every line must end in one")
+    expect read_file("job/simplified.csv") is none
+  })
+}
