@@ -181,3 +181,28 @@ test "a track with no line feed at all is refused" with scenarios {
     expect read_file("job/simplified.csv") is none
   })
 }
+
+test "whatever follows the last line feed is ignored, and its line is named" (
+  small: List<(Small, Small)>,
+  rubbish: List<u8>,
+) with scenarios {
+  (places, tail) = (model.places(small), rubbish.filter(byte => byte != '\n'))
+  remark = if tail.is_empty() { "" } else { "; ignored unfinished line {places.size + 2}" }
+  with_track(model.csv(places), () => {
+    summary = run_command("run track whole --within 0.01").stdout
+    write_file("torn", concat([model.csv(places), tail]))
+    expect run_command("run torn job --within 0.01")
+      == CommandResult { stdout: "{summary.trim_end()}{remark}\n" }
+    expect read_file("job/simplified.csv") == model.simplified_csv(places, 1)
+  })
+}
+
+test "a track with no line feed is refused in those words, however long it is" with scenarios {
+  size = each(1, 8, 9, 4096, 65_535, 65_536, 65_537, 100_000)
+  csv = "time,x,y,v\r" + "a,0,0,1\r".repeat(20_000)
+  with_track(csv.first_bytes(size), () => {
+    ran = run_command(run_walk)
+    expect ran.exit_code == 1 and ran.stderr.contains("line feed")
+    expect read_file("job/simplified.csv") is none
+  })
+}

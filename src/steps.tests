@@ -255,3 +255,15 @@ test "whichever working file is cut short at whichever step, no part of a track 
 
   expect published == model.simplified_csv(places, 1)
 }
+
+test "wherever after its header a track is cut off, the result is that of its whole lines" (
+  small: Few,
+  limit: Short,
+  has_returns: Bool,
+) {
+  (places, ending) = (model.places(small), if has_returns { "\r\n" } else { "\n" })
+  csv = model.csv(places).replace("\n", ending)
+  cut = csv.first_bytes(each("time,x,y{ending}".size..=csv.size))
+  expect finish(work_on(cut, 1), Progress {}, limit)
+    == model.simplified_csv(places[..cut.count("\n") - 1], 1).replace("\n", ending)
+}
