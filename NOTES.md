@@ -1,9 +1,6 @@
 # Notes
 
 ## Open questions
-- **Should a last line with no line feed be trusted?** It's valid CSV, so it's taken as it stands.
-  But if the logger died in it, `3,512360.5,46` still parses, and the track then ends 4,650 km from
-  the animal, with no warning. If your logger always ends its lines, it's safer to skip or refuse it.
 - **Which of several equally far points should stay?** The first does, so a resting animal whose
   positions hop about a coarse grid, wider than the distance, takes time in proportion to the square
   of their number: 3 s for 100,000 points, and 80 s for 400,000. Keeping the one nearest the middle
@@ -20,11 +17,12 @@
    system's own work in first syncing the track, or in removing working files.
 5. No step starts until its note is on the disk, so every death in a step is counted.
 6. Nobody ever sees half a published track, or one that mixes two tracks or two distances.
+7. Wherever after its header a good track is cut off, the result is that of its whole lines alone.
 
 ## Other rules
 - Positions are metres on a flat grid, so latitude and longitude have to be projected first.
 - Distance is to the segment between two kept points, and not to the endless line through them.
-- A line of more than 65,536 bytes, counting its line feed, stops the job.
+- A line of more than 65,536 bytes, counting any line feed, stops the job, finished or not.
 - The disk is trusted as README.md says, so changed bytes in a working file can go unnoticed. FAT
   isn't supported.
 - A point at exactly the chosen distance is dropped. Of equally far points, the first is kept.
@@ -33,7 +31,9 @@
 - A line with more columns than the header is bad, since its x and y may have shifted. It may have
   fewer. A comma in the time or in another column needs double quotes around that column, and
   quotes can't hold a line feed.
-- The last line needn't end in a line feed, and gets one in the result.
+- A track that isn't empty but has no line feed is refused. Only 65,536 bytes are searched for one,
+  so the message for any overlong first line mentions the line feed too.
+- Line numbers have no commas, even in the summary.
 - The track mustn't change, even by growing, until the job is done, so the logger has to move on to
   a new file first. A change to its size, its modification time or its first or last 4 KB is
   noticed at once. Any other is noticed by a checksum when the writing ends, unless it's to lines

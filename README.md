@@ -23,6 +23,8 @@ and `run --verbose` shows the same before every step:
 - **The track** is CSV whose header begins `time,x,y`. x and y are metres on a flat grid such as
   UTM, with up to two decimals and within 10,000 km of zero. `--within` is in metres too.
   A line can have up to 65,536 bytes, and no more columns than the header.
+- **The logger has to end every line** with a line feed. Whatever follows the last one is ignored,
+  even if it looks whole, and the summary then ends with `; ignored unfinished line 4`, say.
 - **The result** is `job/simplified.csv`: the header and the lines that stay, with any other columns.
   It appears whole or not at all. Each job needs a new or empty folder.
 - **Exit codes** are 0 once it's published, 1 for an error and 2 for a wrong command line.
@@ -71,6 +73,8 @@ the disk, so they suppose that reads give back the track's points and lines and 
 - Parsing the track, finding its end, and resuming at the right byte of it. That a step opens the
   right files, cuts off what a dead step added, and gets the draft's buffer into its file. The whole
   program is compared with a plain model.
+- That a track that's cut off anywhere after its header, or ends in rubbish, gives the result of its
+  whole lines alone, and that one with no line feed is refused.
 - That a line with a stray comma, or a half-written one that runs into the next, never gives a
   position that wasn't logged.
 - That the point that stays is really the farthest, and that no near one stays. The proofs use the

@@ -9,8 +9,8 @@ with Fs, Disk, FileInfo, FileControl = FakeDisk.new()
 const tolerance = 2
 
 // Makes a job whose first step is short, so that even a small track takes many.
-fn begin(places: [Place], first_step: StepPoints) {
-  io.save("track", model.csv(places))
+fn begin(places: [Place], first_step: StepPoints, unfinished: Str = "") {
+  io.save("track", model.csv(places) + unfinished)
   io.make_folders("job")
   fingerprint = track.open("track").fingerprint
   notes.create("job/notes", Note {
@@ -40,10 +40,11 @@ test "the track is the same wherever the power failed, and is never seen in part
   small: List<(Small, Small)>,
   first_step: Short,
   spells: List<Spell>,
+  is_torn: Bool,
 ) {
   places = model.places(small)
   expected = model.simplified_csv(places, tolerance)
-  begin(places, first_step)
+  begin(places, first_step, unfinished: if is_torn { "t,9,9" } else { "" })
   for spell in spells {
     saved_before = found_note().saved_steps
     has_finished = run_on_power_for(spell.changes, spell.seed)
@@ -55,6 +56,7 @@ test "the track is the same wherever the power failed, and is never seen in part
 
   _ = run("track", "job", tolerance)
   expect io.read_text("job/simplified.csv") == expected
+  expect found_note().progress.unfinished_line == if is_torn { places.size + 2 } else { none }
 }
 
 // A run takes two changes to make the old note durable, and two to write and sync the new one.

@@ -174,6 +174,18 @@ test "a half-written last line doesn't move the animal" with scenarios {
   })
 }
 
+test "an unfinished line isn't a point, whether it's cut short or looks whole" with scenarios {
+  (csv, kept, line) = each(
+    ("time,x,y\r\n1,0,0\r\n2,50,1\r\n3,100,0\r\n4,-", "2 of 3", 5),
+    ("time,x,y\n1,5,5", "0 of 0", 2),
+  )
+  with_track(csv, () => {
+    expect run_command("run track job --within 10") == CommandResult {
+      stdout: "kept {kept} points, after 4 steps and 0 deaths; ignored unfinished line {line}\n",
+    }
+  })
+}
+
 test "a track with no line feed at all is refused" with scenarios {
   with_track(each("time,x,y,v\ra,0,0,1\rb,1,1,1\r", "time,x,y", "tim", "\u{0}"), () => {
     expect run_command(run_walk)

@@ -80,7 +80,12 @@ test "the largest notes fit their slot twice over" {
   note = Note {
     track: Fingerprint { ..note_after(0).track, size: most, ends_checksum: u32.max_value() },
     tolerance: max_centimetres,
-    progress: Progress { stage: :searching(deepest), point_count: most, kept_count: most },
+    progress: Progress {
+      stage: :searching(deepest),
+      point_count: most,
+      kept_count: most,
+      unfinished_line: most,
+    },
     pace: Pace { points: max_step_points, follows_save: true },
     is_step_open: true,
     saved_steps: most,

@@ -30,7 +30,9 @@ pub fn next_step(note: Note) -> Text {
 }
 
 pub fn published(note: Note) -> Text {
-  "kept {note.progress.kept_count.with_commas()} of {points(note.progress.point_count)}, {history(note)}"
+  summary = "kept {note.progress.kept_count.with_commas()} of {points(note.progress.point_count)}, {history(note)}"
+  line = note.progress.unfinished_line else return summary
+  "{summary}; ignored unfinished line {line}"
 }
 
 pub fn status(note: Note, is_running: Bool) -> Text {

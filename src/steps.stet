@@ -29,9 +29,10 @@ pub data Bookmark { index: Size = 0, offset: Size = 0 }
 
 pub data Progress {
   stage: Stage = :reading(Bookmark {}),
-  point_count: Size = 0,  // points read so far
-  kept_count: Size = 0,   // points written so far
-  result_size: Size = 0,  // the draft's bytes, once the writing is over
+  point_count: Size = 0,          // points read so far
+  kept_count: Size = 0,           // points written so far
+  result_size: Size = 0,          // the draft's bytes, once the writing is over
+  unfinished_line: Size? = none,  // the number of a last line that reading ignored
 
   // Reading and writing each go through every line. They only saw the same track if these agree.
   reading_checksum: u32 = 0,
@@ -189,6 +190,7 @@ fn Work.read_points(self, progress: Progress, from: Bookmark, limit: StepPoints)
     has_ended = block.size < count or reader.fill(1) == 0
   }
 
+  unfinished_line = if has_ended { @track.unfinished_line(index) } else { none }
   @track.check_unchanged()
   stored.file.sync()
   next = Bookmark { index, offset: reader.position() }
@@ -196,6 +198,7 @@ fn Work.read_points(self, progress: Progress, from: Bookmark, limit: StepPoints)
     ..progress,
     stage: if has_ended { :searching(Search.new(index)) } else { :reading(next) },
     point_count: index,
+    unfinished_line,
     reading_checksum: checksum,
   }
 }

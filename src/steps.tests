@@ -61,7 +61,7 @@ test "a step of one point handles one point, even in the middle of a search" {
 }
 
 test "lines are copied as they're written" {
-  work = work_on("time,x,y,volts\r\na, 0,0,3.7\r\nb,1,0,3.6\r\nc,2.0,0,3.5", 0)
+  work = work_on("time,x,y,volts\r\na, 0,0,3.7\r\nb,1,0,3.6\r\nc,2.0,0,3.5\n", 0)
   expect finish(work, Progress {}, each(1, 2, 3, 4))
     == "time,x,y,volts\r\na, 0,0,3.7\r\nc,2.0,0,3.5\n"
 }
@@ -128,6 +128,28 @@ test "a line that's one byte too long is named" {
   lines[at] = padded(lines[at].trim(), track.max_line_bytes + 1)
   number = at + 1
   expect finish(work_on(lines.join(""), 0), Progress {}, each(1, 9)) fails Problem.long_line(number)
+}
+
+test "an unfinished line is only ignored if it isn't too long" {
+  whole_lines = "time,x,y\na,0,0\n"
+  csv = whole_lines + "b,1,0".pad_end(track.max_line_bytes)
+  limit = each(1, 9)
+  expect finish(work_on("{csv} ", 0), Progress {}, limit) fails Problem.long_line(3)
+  expect finish(work_on(csv, 0), Progress {}, limit) == whole_lines
+}
+
+test "a whole line that's bad or blank stops the job, even just before an unfinished one" {
+  work = work_on("time,x,y\na,0,0\n{each("", "\r", "b,1")}\n{each("", "c,2")}", 0)
+  expect finish(work, Progress {}, each(1, 9)) fails Problem.bad_line(3)
+}
+
+test "a track whose last line is finished during a run isn't published" {
+  work = work_on("time,x,y\na,0,0\nb,1,0\nc,2,0", 0)
+  var progress = Progress {}
+  for _ in 0..each(0..6) { progress = work.take_step(progress, 1) }
+  io.open_to_write("track").add("\n")
+  expect finish(work, progress, 1) fails Problem.changed
+  expect not io.exists("job/simplified.csv")
 }
 
 test "a track that's cut short during a run isn't published" {

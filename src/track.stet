@@ -1,5 +1,6 @@
 // The track's file: a header, and then a line such as `06:00,512340.5,4649776.25` for each point.
 // It's read a line at a time from any offset, so a run never has to get through all of it.
+// A line only counts if it ends in a line feed, since its logger may have died in the middle of it.
 import crc
 import io
 import system
@@ -11,14 +12,22 @@ pub type Metres = Decimal(2)
 // power, or in memory. This counts the line feed.
 pub const max_line_bytes = 65_536
 
-pub type Problem = bad_header | bad_line(Size) | extra_columns(Size) | long_line(Size) | changed
+pub type Problem =
+  | no_line_feed
+  | bad_header
+  | bad_line(Size)
+  | extra_columns(Size)
+  | long_line(Size)
+  | changed
 
 pub Problem is Shown {
   fn text(self) -> LogLine {
     match self {
+      :no_line_feed => "the track has no line feed, and every line must end in one"
       :bad_header => "the track's first line must begin with the columns time,x,y"
       :bad_line(number) => "line {number}: expected time,x,y in metres from -10000000 to 10000000, with at most two decimals"
       :extra_columns(number) => "line {number} has more columns than the header"
+      :long_line(1) => "line 1 is longer than {max_line_bytes} bytes, and may lack its line feed"
       :long_line(number) => "line {number} is longer than {max_line_bytes} bytes"
       :changed => "the track isn't the one that this job began with, so use a new folder"
     }
@@ -69,15 +78,23 @@ pub fn add_to_checksum(edit checksum: u32, line: [u8]) {
 
 pub fn Track.reader(self, offset: Size) -> io.Reader { @file.reader(at: offset) }
 
+// The number of the line that follows all the track's points, if it was left without a line feed.
+pub fn Track.unfinished_line(self, point_count: Size) -> Size? {
+  if @fingerprint.size == 0 { return none }
+  last_byte = @file.read_exact(@fingerprint.size - 1, 1) else fail Problem.changed
+  if last_byte == ['\n'] { none } else { line_number(point_count) }
+}
+
 // Returns the header as it's written, without its line feed.
 pub fn read_header(edit reader: io.Reader) -> List<u8> {
-  header = next_line(edit reader, 1) else fail Problem.bad_header
+  if reader.fill(1) == 0 { fail Problem.bad_header }
+  header = next_line(edit reader, 1) else fail Problem.no_line_feed
   if not is_header(header) { fail Problem.bad_header }
   header
 }
 
-// Returns the next line, which is that of the point with this index, or none if the track has
-// ended.
+// Returns the next line, which is that of the point with this index, or none if no whole line is
+// left.
 pub fn read_line(edit reader: io.Reader, index: Size) -> List<u8>? {
   next_line(edit reader, line_number(index))
 }
@@ -128,9 +145,14 @@ pub fn read_points(
 fn line_number(index: Size) -> Size { index + 2 }  // The header is line 1.
 
 fn next_line(edit reader: io.Reader, number: Size) -> List<u8>? {
-  reader.read_until('\n', max_line_bytes) catch io.Error { reason: :too_large, .. } {
+  start = reader.position()
+  found = reader.read_until('\n', max_line_bytes) catch io.Error { reason: :too_large, .. } {
     fail Problem.long_line(number)
   }
+
+  line = try found
+  has_line_feed = reader.position() > start + line.size
+  if has_line_feed { line } else { none }
 }
 
 fn is_header(line: [u8]) -> Bool {

@@ -5,10 +5,13 @@ import os
 import subprocess
 from pathlib import Path
 
-for number, start in [(1, ""), (4, "time,x,y\na,0,0\nb,1,1\n")]:
+for number, start, hint in [
+    (1, "", ", and may lack its line feed"),
+    (4, "time,x,y\na,0,0\nb,1,1\n", ""),
+]:
     Path("track").write_text(start)
     os.truncate("track", 1 << 30)
     command = [os.environ["PROGRAM"], "run", "track", f"job{number}", "--within", "1"]
     run = subprocess.run(command, capture_output=True, text=True)
     assert run.returncode == 1, run
-    assert run.stderr == f"brownout: line {number} is longer than 65536 bytes\n", run
+    assert run.stderr == f"brownout: line {number} is longer than 65536 bytes{hint}\n", run
