@@ -218,3 +218,18 @@ test "a track with no line feed is refused in those words, however long it is" w
     expect read_file("job/simplified.csv") is none
   })
 }
+
+test "of equally far points the one nearest the middle stays, but a farther one wins"
+    with scenarios {
+  (between, within, kept) = each(
+    ("2,10,10\n3,50,10\n4,90,10\n", 8, "3,50,10\n"),
+    ("2,10,10.01\n3,50,10\n4,90,10\n", 8, "2,10,10.01\n4,90,10\n"),
+    ("2,10,10\n3,50,10\n", 6, "2,10,10\n"),
+  )
+  with_track("time,x,y\n1,0,0\n{between}5,100,0\n", () => {
+    counts = "{kept.count("\n") + 2} of {between.count("\n") + 2}"
+    expect run_command("run track job --within {within}")
+      == CommandResult { stdout: "kept {counts} points, after 4 steps and 0 deaths\n" }
+    expect read_file("job/simplified.csv") == "time,x,y\n1,0,0\n{kept}5,100,0\n"
+  })
+}

@@ -83,3 +83,10 @@ pub fn wander(count: Size) -> List<Place> {
 
   track
 }
+
+// An animal whose positions hop at random about a grid of 10 m, which has `side` of them each way.
+pub fn rest(count: Size, side: Int, seed: u8) -> List<Place> {
+  var rng = random.new(seed), track = List<Place>()
+  for _ in 0..count { track.push((rng.below(side) * 1000, rng.below(side) * 1000)) }
+  track
+}

@@ -3,12 +3,12 @@ import ./model { Place, Small }
 type Piece = Int where 1 <= it <= 5
 type SmallTolerance = Int where 0 <= it <= 8
 
-data Outcome { kept: List<Int>, most_waiting: Int }
+data Outcome { kept: List<Int>, most_waiting: Int, examined: Int }
 
 // Runs a search, giving it as many points at a time as each of `pieces` says in turn.
 fn search_in_pieces(track: [Place], tolerance: Tolerance, pieces: [Int]) -> Outcome {
   points = track.map(place => Point { x: place.0, y: place.1 })
-  var search = Search.new(points.size), turn = 0, most_waiting = 0
+  var search = Search.new(points.size), turn = 0, most_waiting = 0, examined = 0
   var kept: List<Int> = if points.is_empty() { [] } else { [0, points.size - 1] }
   while search.scan is some(scan) {
     count = min(pieces[turn % pieces.size], scan.remaining())
@@ -18,12 +18,13 @@ fn search_in_pieces(track: [Place], tolerance: Tolerance, pieces: [Int]) -> Outc
     }
 
     turn += 1
+    examined += count
     most_waiting = max(most_waiting, search.waiting.size)
   }
 
   kept.sort()
   kept.dedup()
-  Outcome { kept, most_waiting }
+  Outcome { kept, most_waiting, examined }
 }
 
 fn kept_of(track: [Place], tolerance: Tolerance) -> List<Int> {
@@ -35,7 +36,7 @@ test "a point at exactly the tolerance is dropped" {
   expect kept_of([(0, 0), (5, 3), (10, 0)], 2) == [0, 1, 2]
 }
 
-test "the first of two equally far points is kept" {
+test "of two equally far points that are equally near the middle, the earlier is kept" {
   expect kept_of([(0, 0), (4, 3), (6, 3), (10, 0)], 2) == [0, 1, 3]
 }
 
@@ -82,4 +83,10 @@ test "the points that the proof says stay are the model's" (
   points = track.map(place => Point { x: place.0, y: place.1 })
   expect kept_after(events, points, tolerance)
     == List.filled_by(track.size, index => expected.has(index))
+}
+
+test "a rest that's four times as long takes nowhere near sixteen times the work" {
+  short = search_in_pieces(model.rest(5000, side: 3, seed: 7), 500, [4096])
+  long = search_in_pieces(model.rest(20_000, side: 3, seed: 7), 500, [4096])
+  expect long.examined < 6 * short.examined
 }
