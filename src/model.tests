@@ -24,13 +24,13 @@ pub fn is_within(tolerance: Int, place: Place, start: Place, end: Place) -> Bool
 
 fn kept_between(track: [Place], tolerance: Int, first: Int, last: Int) -> List<Int> {
   if last - first < 2 { return [] }
-  var farthest = first + 1
-  for index in first + 1..last {
-    if squared_distance(track[index], track[first], track[last]).0
-        > squared_distance(track[farthest], track[first], track[last]).0 {
-      farthest = index
-    }
-  }
+
+  // The farthest, then the nearest to halfway, then the earliest.
+  between = List.filled_by(last - first - 1, offset => first + 1 + offset)
+  farthest = between.min_by(index => {
+    distance = squared_distance(track[index], track[first], track[last]).0
+    (-distance, ((index - first) - (last - index)).abs(), index)
+  }) else never
 
   if is_within(tolerance, track[farthest], track[first], track[last]) { return [] }
   kept_between(track, tolerance, first, farthest)

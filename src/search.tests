@@ -90,3 +90,16 @@ test "a rest that's four times as long takes nowhere near sixteen times the work
   long = search_in_pieces(model.rest(20_000, side: 3, seed: 7), 500, [4096])
   expect long.examined < 6 * short.examined
 }
+
+type Side = Int where 2 <= it <= 5
+type RestTolerance = Int where 0 <= it <= 3000
+
+test "any rest on a coarse grid takes work in proportion to n log n" (
+  side: Side,
+  seed: u8,
+  tolerance: RestTolerance,
+) {
+  // Halving every span would take n log n.
+  (n, log_n) = (4096, 12)
+  expect search_in_pieces(model.rest(n, side, seed), tolerance, [n]).examined <= 2 * n * log_n
+}

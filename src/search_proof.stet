@@ -88,6 +88,43 @@ pub proof fn dropped_points_are_near(
   near_within(track, tolerance, 0, track.size - 1, before, dropped, after)
 }
 
+// No point is farther than the one that a search keeps. Of those that are as far, none is nearer to
+// the middle of the span, or as near and earlier.
+pub proof fn best_point_is_kept(
+  track: [Point],
+  tolerance: Tolerance,
+  span: Span,
+  next: Int,
+  kept: Int,
+  other: Int,
+) {
+  require farthest_before(track, tolerance, span.first, span.last, next) == kept
+  require span.first < other < next
+  decreases next - span.first
+
+  claim is_as_good(track, span, kept, other)
+
+  if other == next - 1 { return }
+  if farthest_before(track, tolerance, span.first, span.last, next - 1) is some(earlier) {
+    best_point_is_kept(track, tolerance, span, next - 1, earlier, other)
+  } else {
+    none_is_far(track, tolerance, span.first, span.last, next - 1, other)
+  }
+}
+
+spec fn is_as_good(track: [Point], span: Span, kept: Int, other: Int) -> Bool {
+  require span.first < kept < span.last < track.size, span.first < other < span.last
+
+  chord = chord_of(track, span.first, span.last)
+  lead = chord.deviation(track[kept]) - chord.deviation(track[other])
+  if lead != 0 { return lead > 0 }
+
+  // The nearer a point is to the middle, the shorter its longer side is.
+  kept_side = max(kept - span.first, span.last - kept)
+  other_side = max(other - span.first, span.last - other)
+  kept_side < other_side or (kept_side == other_side and kept <= other)
+}
+
 pub spec fn stays(track: [Point], tolerance: Tolerance, index: Int) -> Bool {
   index == 0
     or index == track.size - 1
