@@ -1,13 +1,11 @@
 # Notes
 
 ## Open questions
-- **Which of several equally far points should stay?** The first does, so a resting animal whose
-  positions hop about a coarse grid, wider than the distance, takes time in proportion to the square
-  of their number: 3 s for 100,000 points, and 80 s for 400,000. Keeping the one nearest the middle
-  should help with such ties, but would change the finished tracks.
+None.
 
 ## Rules that must always hold
-1. The finished track is the same, byte for byte, wherever the kills and power cuts fell.
+1. The finished track is the same, ties included, byte for byte, wherever the kills and power cuts
+   fell.
 2. Every dropped point lies within the chosen distance of the finished track, and both endpoints
    stay.
 3. A step that keeps dying gets shorter, down to a single point, and a saved step makes the next
@@ -25,7 +23,9 @@
 - A line of more than 65,536 bytes, counting any line feed, stops the job, finished or not.
 - The disk is trusted as README.md says, so changed bytes in a working file can go unnoticed. FAT
   isn't supported.
-- A point at exactly the chosen distance is dropped. Of equally far points, the first is kept.
+- A point at exactly the chosen distance is dropped.
+- Of equally far points, the one whose place in the file is nearest to halfway between those of the
+  segment's ends is kept, or the earlier of two. A point that's farther by any amount wins.
 - Points are taken in the file's order. The time column is copied, and never read.
 - A bad or blank line stops the job, and its number is reported. No position is rounded or skipped.
 - A line with more columns than the header is bad, since its x and y may have shifted. It may have

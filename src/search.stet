@@ -8,10 +8,15 @@ import ./geometry { Deviation, Point, Segment, Tolerance }
 // Two kept points, by their indexes, with at least one undecided point between them.
 pub data Span { first: Size, last: Size } where first + 2 <= last
 
+// Twice the number of places from this index to halfway between the span's ends.
+fn Span.off_middle(self, index: Size) -> Int { (2 * index - @first - @last).abs() }
+
 pub data Candidate { index: Size, deviation: Deviation }
 
-// The search of one span. The points before `next` have been examined, and `farthest` is the first
-// of the farthest among them, or none if they're all within the tolerance.
+// The search of one span. The points before `next` have been examined, and `farthest` is the
+// farthest of them, or none if they're all within the tolerance. Of equally far points it's the one
+// nearest the middle, or the earlier of two. That way a span with many ties is about halved, and
+// doesn't just lose a few points at one end.
 pub type Scan {
   pub readonly span: Span,
   pub readonly next: Size,
@@ -43,9 +48,12 @@ fn Scan.examine(edit self, chord: Segment, points: [Point], tolerance: Tolerance
       }
     }
 
-    deviation = chord.deviation(point)
-    if deviation > to_beat {
-      farthest = Candidate { index: @next + offset, deviation }
+    (index, deviation) = (@next + offset, chord.deviation(point))
+    wins_tie = deviation == to_beat
+      and farthest is some(rival)
+      and @span.off_middle(index) < @span.off_middle(rival.index)
+    if deviation > to_beat or wins_tie {
+      farthest = Candidate { index, deviation }
       to_beat = deviation
     }
   }

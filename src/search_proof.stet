@@ -148,7 +148,8 @@ spec fn is_kept_between(
     or is_kept_between(track, tolerance, middle, last, index)
 }
 
-// The first of the farthest points before `next`, or none if they're all within the tolerance.
+// The farthest point before `next`, or none if they're all within the tolerance. A tie goes to the
+// point nearer the middle, and then to the earlier.
 spec fn farthest_before(
   track: [Point],
   tolerance: Tolerance,
@@ -168,7 +169,11 @@ spec fn farthest_before(
     chord.allowed_deviation(tolerance)
   }
 
-  if chord.deviation(track[next - 1]) > to_beat { next - 1 } else { earlier }
+  deviation = chord.deviation(track[next - 1])
+  wins_tie = deviation == to_beat
+    and earlier is some(rival)
+    and (2 * (next - 1) - first - last).abs() < (2 * rival - first - last).abs()
+  if deviation > to_beat or wins_tie { next - 1 } else { earlier }
 }
 
 spec fn chord_of(track: [Point], first: Int, last: Int) -> Segment {
