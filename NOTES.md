@@ -46,4 +46,6 @@ None.
 - A second run in the same folder waits for the first. `status` doesn't wait.
 - Running a published job again changes nothing. If simplified.csv has been taken away, that's an
   error, and it isn't published again. So upload it after a run has exited with 0.
+- A job from a build with other rules for ties and unfinished lines starts over by itself, and keeps
+  its counts of steps and deaths. If its writing was over, its result and summary stay the old ones.
 - Until it publishes, a job's folder holds 9 bytes for each point, besides the notes and the result.

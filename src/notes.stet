@@ -77,18 +77,34 @@ data Entry { serial: Size, note: Note }
 
 Entry is Bytes {
   is_saved = true
+  version = 3
+
+  // The second version read an unfinished last line as a point, and kept the first of equally far
+  // points. No result may mix those rules with today's.
+  fn upgrade(take old: EntryV2) -> Entry {
+    Entry { serial: old.serial, note: old.note.restarted_unless_written() }
+  }
+}
+
+data EntryV2 { serial: Size, note: Note }
+
+EntryV2 is Bytes {
   version = 2
 
-  // The first version kept no checksums of the lines, so a job that still needs them starts over.
-  fn upgrade(take old: EntryV1) -> Entry {
-    is_written = old.note.progress.stage is :publishing | :published
-    progress = if is_written { old.note.progress } else { Progress {} }
-    Entry { serial: old.serial, note: Note { ..old.note, progress } }
+  // The first version kept no checksums of the lines.
+  fn upgrade(take old: EntryV1) -> EntryV2 {
+    EntryV2 { serial: old.serial, note: old.note.restarted_unless_written() }
   }
 }
 
 data EntryV1 { serial: Size, note: Note }
 EntryV1 is Bytes
+
+// A finished draft stands, since it may have been published already.
+fn Note.restarted_unless_written(self) -> Note {
+  if @progress.stage is :publishing | :published { return self }
+  Note { ..self, progress: Progress {} }
+}
 
 // A slot has a disk block to itself. It holds a checksum, an entry's size and the entry.
 const slot_size = 4096

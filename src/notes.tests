@@ -111,11 +111,10 @@ test "opening doesn't write over the only good note, or a published job's" {
   expect writes > 0 and Disk.write_at.calls.size == writes
 }
 
-test "a job from before the lines had checksums starts over, unless it's been written" (
-  progress: Progress,
-) {
+test "a job from an earlier version starts over, unless it's been written" (progress: Progress) {
   note = Note { ..note_after(7), progress }
-  found = bytes.try_decode<Entry>(bytes.encode(EntryV1 { serial: 9, note }))
+  saved = each(bytes.encode(EntryV1 { serial: 9, note }), bytes.encode(EntryV2 { serial: 9, note }))
+  found = bytes.try_decode<Entry>(saved)
   expected = match progress.stage {
     :reading(_) | :searching(_) | :writing(_, _) => note_after(7)
     :publishing | :published => note

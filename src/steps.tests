@@ -289,3 +289,20 @@ test "wherever after its header a track is cut off, the result is that of its wh
   expect finish(work_on(cut, 1), Progress {}, limit)
     == model.simplified_csv(places[..cut.count("\n") - 1], 1).replace("\n", ending)
 }
+
+test "a job that starts over keeps nothing that it marked or wrote by other rules" (
+  small: Few,
+  limit: Short,
+  steps_before: StepCount,
+) {
+  // A smaller distance stands in for the other rules, since it marks other points.
+  places = model.places(small)
+  earlier = work_on(model.csv(places), 0)
+  var progress = Progress {}
+  for _ in 0..steps_before {
+    if progress.stage is not :publishing { progress = earlier.take_step(progress, limit) }
+  }
+
+  work = Work { track: track.open("track"), tolerance: 4, folder: "job" }
+  expect finish(work, Progress {}, limit) == model.simplified_csv(places, 4)
+}
