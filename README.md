@@ -39,8 +39,10 @@ Reading the track and writing the result are done in steps too, and a run starts
 few blocks. So a spell of power only has to cover a start, one point and about five syncs.
 
 On a development machine, ten million points took 4 s and 14 MB of memory, or 7 s when killed every
-20 ms. As with any Douglas-Peucker, a long, even zigzag that's wider than the distance takes time in
-proportion to the square of its length.
+20 ms. Of equally far points it keeps the one nearest the middle, so a resting animal whose positions
+hop about a coarse grid is quick too: 0.2 s for 200,000 points, and 10 s for ten million. As with any
+Douglas-Peucker, a track whose farthest point is always near one end, such as a widening zigzag,
+takes time in proportion to the square of its length.
 
 ## What's proved
 
@@ -51,7 +53,9 @@ the disk, so they suppose that reads give back the track's points and lines and 
   it on course for the points that Douglas-Peucker keeps in one go. A step that dies only leaves
   marks that would have been made anyway. Both endpoints stay, and every dropped point is within the
   distance of the segment between the kept points on either side.
-- **Those points are the ones that are written.** Reading stores the point of each line that it
+- **Ties go to the middle.** By the program's own measure of distance, no point in a span is farther
+  than the one that's kept. Of those that are as far, none is nearer the middle, or as near and earlier.
+- **The kept points are the ones that are written.** Reading stores the point of each line that it
   reads, under that line's index. Writing adds the header, the endpoints' lines and the marked lines
   to the draft, in order, and no others. Nothing is published until the writing is over.
 - **A saved step advances the job.** It does all the points that its note announced, or finishes its
@@ -79,6 +83,9 @@ the disk, so they suppose that reads give back the track's points and lines and 
   position that wasn't logged.
 - That the point that stays is really the farthest, and that no near one stays. The proofs use the
   program's own measure of distance, which is only proved never to call a far point near.
+- That the work for n positions that hop at random about a small grid only grows as n log n.
+- That a job from an earlier build starts over unless its writing was done, and that a job that
+  starts over keeps none of its old marks or lines.
 - That notes read back, and that a note with the most waiting spans fits its 4 KB slot. It takes
   less than half.
 - That the steps add up, across runs, to a job that finishes and publishes the same bytes, whole.
