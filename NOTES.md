@@ -37,7 +37,8 @@ None.
 - The track mustn't change, even by growing, until the job is done, so the logger has to move on to
   a new file first. A change to its size, its modification time or its first or last 4 KB is
   noticed at once. Any other is noticed by a checksum when the writing ends, unless it's to lines
-  that were already written, or hadn't yet been read. The result is then one version's, whole.
+  that were already written or ignored, or hadn't yet been read. The result is then one version's,
+  whole.
 - A new job first syncs the track's bytes, so that its notes can't outlast them. A power cut before
   that may lose what the logger hadn't synced. The logger has to sync the track's name itself.
 - A job's first step is 1,000 points. Every job learns its pace afresh.
