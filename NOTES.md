@@ -5,17 +5,19 @@ None.
 
 ## Rules that must always hold
 1. The finished track is the same, ties included, byte for byte, wherever the kills and power cuts
-   fell.
+   fell. So are the distance that a job chooses for `--max-bytes`, and its refusal if nothing fits.
 2. Every dropped point lies within the chosen distance of the finished track, and both endpoints
-   stay.
+   stay. With `--max-bytes`, that's the distance in the summary.
 3. A step that keeps dying gets shorter, down to a single point, and a saved step makes the next
    one longer.
 4. If the power lasts long enough for one point, the job advances. Nothing that a run has to do
-   in one go grows with the track, and saved work isn't done again. That doesn't cover the file
-   system's own work in first syncing the track, or in removing working files.
+   in one go grows with the track or with `--max-bytes`, and saved work isn't done again. That
+   doesn't cover the file system's own work in first syncing the track, or in removing working files.
 5. No step starts until its note is on the disk, so every death in a step is counted.
 6. Nobody ever sees half a published track, or one that mixes two tracks or two distances.
 7. Wherever after its header a good track is cut off, the result is that of its whole lines alone.
+8. A published track never has more bytes than `--max-bytes`, and no smaller allowed distance would
+   have fitted. It's exactly what a plain job with the chosen distance would publish.
 
 ## Other rules
 - Positions are metres on a flat grid, so latitude and longitude have to be projected first.
@@ -49,4 +51,10 @@ None.
   error, and it isn't published again. So upload it after a run has exited with 0.
 - A job from a build with other rules for ties and unfinished lines starts over by itself, and keeps
   its counts of steps and deaths. If its writing was over, its result and summary stay the old ones.
-- Until it publishes, a job's folder holds 9 bytes for each point, besides the notes and the result.
+- A job keeps to its `--max-bytes`, `--finest` and `--within`. A run that changes one, or adds or
+  drops the limit, is refused. Giving a default outright is no change, and the refusal names the
+  defaults too.
+- A job that's too big removes its working files and keeps its notes, so that later runs can say the
+  same. The size that it needs has commas, like other counts.
+- On a wandering track of a million points, a job with `--max-bytes` takes at most four times as
+  long as a plain one with `--within 0`.
