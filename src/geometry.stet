@@ -7,6 +7,10 @@ pub const max_centimetres = 1_000_000_000
 pub type Coordinate = Int where -max_centimetres <= it <= max_centimetres
 pub type Tolerance = Int where 0 <= it <= max_centimetres
 
+// The least tolerance at which a point is dropped. The top rank is above every tolerance.
+pub type Rank = Int where 0 <= it <= top_rank
+pub const top_rank = max_centimetres + 1
+
 pub data Point { x: Coordinate, y: Coordinate }
 pub data Segment { start: Point, end: Point }
 
@@ -39,6 +43,13 @@ pub fn Segment.allowed_deviation(self, tolerance: Tolerance) -> Deviation {
   claim never panics
 
   i128(tolerance * tolerance) * @scale()
+}
+
+// The least tolerance that allows this deviation, which is the distance rounded up.
+pub fn Segment.rank(self, deviation: Deviation) -> Rank {
+  if deviation <= 0 { return 0 }
+  if deviation > @allowed_deviation(max_centimetres) { return top_rank }
+  Int((deviation - 1) / @scale()).isqrt() + 1
 }
 
 // Whether the spot that's `part / whole` of the way along the segment is within `tolerance` of the

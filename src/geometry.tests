@@ -51,3 +51,16 @@ test "agrees with measuring to the nearest point" (xs: [i8; 3], ys: [i8; 3], tol
   expect Segment { start, end }.is_near(point, tolerance)
     == is_near_by_projection(start, end, point, tolerance)
 }
+
+test "a rank is the distance, rounded up to a whole centimetre" {
+  flat = Segment { start: at(0, 0), end: at(10, 0) }
+  ranks = [at(5, 0), at(5, 1), at(-3, 4), at(-3, 5)].map(point => flat.rank(flat.deviation(point)))
+  expect ranks == [0, 1, 5, 6]
+}
+
+test "a point is near at its rank, and not below it" (start: Point, end: Point, point: Point) {
+  segment = Segment { start, end }
+  rank = segment.rank(segment.deviation(point))
+  if rank < top_rank { expect segment.is_near(point, rank) }
+  if rank > 0 { expect not segment.is_near(point, rank - 1) }
+}

@@ -98,8 +98,13 @@ spec fn Span.most_work(self) -> Int { (@last - @first) * (@last - @first) }
 spec fn most_work_in(spans: [Span]) -> Int { spans.sum(span => span.most_work()) }
 
 // Examines the next points of the current scan, whose span's ends are `chord`. If that completes
-// the scan, and a point was too far from the chord, it returns the index of the point to keep.
-pub fn Search.examine(edit self, chord: Segment, points: [Point], tolerance: Tolerance) -> Size? {
+// the scan, and a point was too far from the chord, it returns the point to keep.
+pub fn Search.examine(
+  edit self,
+  chord: Segment,
+  points: [Point],
+  tolerance: Tolerance,
+) -> Candidate? {
   require @scan is some(current) and points.size <= current.remaining()
   claim @work_left() <= (old self).work_left() - points.size
 
@@ -110,7 +115,7 @@ pub fn Search.examine(edit self, chord: Segment, points: [Point], tolerance: Tol
         and is_search_of(old self, track, tolerance) {
       is_search_of(self, track, tolerance) and every index: Int {
         is_to_come(old self, track, tolerance, index)
-          == ((result is some(found) and found == index)
+          == ((result is some(found) and found.index == index)
             or is_to_come(self, track, tolerance, index))
       }
     }
@@ -123,8 +128,8 @@ pub fn Search.examine(edit self, chord: Segment, points: [Point], tolerance: Tol
     return none
   }
 
-  kept = scan.farthest?.index
-  if kept is some(index) { push_halves(edit @waiting, scan.span, index) }
+  kept = scan.farthest
+  if kept is some(found) { push_halves(edit @waiting, scan.span, found.index) }
   @scan = @waiting.pop().map(span => Scan.new(span))
   kept
 }

@@ -13,8 +13,8 @@ fn search_in_pieces(track: [Place], tolerance: Tolerance, pieces: [Int]) -> Outc
   while search.scan is some(scan) {
     count = min(pieces[turn % pieces.size], scan.remaining())
     chord = Segment { start: points[scan.span.first], end: points[scan.span.last] }
-    if search.examine(chord, points[scan.next..scan.next + count], tolerance) is some(index) {
-      kept.push(index)
+    if search.examine(chord, points[scan.next..scan.next + count], tolerance) is some(found) {
+      kept.push(found.index)
     }
 
     turn += 1

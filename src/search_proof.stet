@@ -259,7 +259,7 @@ fn examine_track(
   scan = copy search.scan else return
   chord = Segment { start: track[scan.span.first], end: track[scan.span.last] }
   points = track[scan.next..scan.next + min(count, scan.remaining())]
-  if search.examine(chord, points, tolerance) is some(index) { kept[index] = true }
+  if search.examine(chord, points, tolerance) is some(found) { kept[found.index] = true }
 }
 
 proof fn none_is_far(

@@ -228,8 +228,8 @@ fn Work.search_points(self, take search: Search, limit: StepPoints) -> Stage {
     chord = Segment { start: stored.point(scan.span.first), end: stored.point(scan.span.last) }
     block = stored.read(scan.next, min(min(left, block_points), scan.remaining()))
     left -= block.size
-    if search.examine(chord, block, @tolerance) is some(index) {
-      stored.keep(index)
+    if search.examine(chord, block, @tolerance) is some(found) {
+      stored.keep(found.index)
       has_marked = true
     }
   }
