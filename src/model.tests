@@ -68,6 +68,16 @@ pub fn simplified_csv(track: [Place], tolerance: Int) -> Text {
   csv_of(track, kept(track, tolerance))
 }
 
+// The smallest tolerance from `finest` to `within` whose result has at most `max_bytes`. It tries
+// each in turn, and doesn't suppose that a greater one gives a smaller result.
+pub fn fitting_tolerance(track: [Place], max_bytes: Int, finest: Int, within: Int) -> Int? {
+  for tolerance in finest..=within {
+    if simplified_csv(track, tolerance).size <= max_bytes { return tolerance }
+  }
+
+  none
+}
+
 pub fn places(small: [(Small, Small)]) -> List<Place> {
   small.map(place => (Int(place.0), Int(place.1)))
 }

@@ -1,6 +1,9 @@
 import system { FakeDisk }
-import ./geometry { max_centimetres }
+import ./choice { Choice, Trial }
+import ./geometry { max_centimetres, top_rank }
+import ./ranking { Ranking }
 import ./search { Candidate, Search, Span, max_waiting }
+import ./steps { Stage }
 
 with Fs, Disk, FileInfo, FileControl = FakeDisk.new()
 
@@ -72,19 +75,35 @@ fn search_at_far_end(waiting_count: Size, has_found: Bool) -> Search? {
   }))
 }
 
+data SavedRanking { search: Search, ceilings: List<Int> }
+SavedRanking is Bytes
+
+fn ranking_of(search: Search) -> Ranking {
+  ceilings = List.filled(search.waiting.size + 1, top_rank)
+  bytes.try_decode<Ranking>(bytes.encode(SavedRanking { search, ceilings }))
+    else panic("each span has a ceiling")
+}
+
 test "the largest notes fit their slot twice over" {
   // A scan takes one place, or two if its span is long enough to have a candidate.
   (count, has_found) = each((max_waiting - 1, false), (max_waiting - 2, true))
   expect search_at_far_end(count + 1, has_found) is none
   deepest = search_at_far_end(count, has_found) else panic("that many spans can wait")
+  stage = each(
+    Stage.searching(deepest),
+    Stage.ranking(ranking_of(deepest)),
+    Stage.choosing(Choice.new(max_centimetres - 99, max_centimetres, most, most)),
+  )
   note = Note {
     track: Fingerprint { ..note_after(0).track, size: most, ends_checksum: u32.max_value() },
     tolerance: max_centimetres,
     progress: Progress {
-      stage: :searching(deepest),
+      stage,
       point_count: most,
       kept_count: most,
       unfinished_line: most,
+      header_size: most,
+      chosen: Trial { tolerance: max_centimetres, size: most },
     },
     pace: Pace { points: max_step_points, follows_save: true },
     is_step_open: true,
@@ -116,8 +135,8 @@ test "a job from an earlier version starts over, unless it's been written" (prog
   saved = each(bytes.encode(EntryV1 { serial: 9, note }), bytes.encode(EntryV2 { serial: 9, note }))
   found = bytes.try_decode<Entry>(saved)
   expected = match progress.stage {
-    :reading(_) | :searching(_) | :writing(_, _) => note_after(7)
     :publishing | :published => note
+    else => note_after(7)
   }
 
   expect found == Entry { serial: 9, note: expected }

@@ -1,8 +1,12 @@
 // What the program says about a job.
+import ./geometry { Tolerance }
 import ./notes { Note }
+import ./search { Scan }
 import ./steps { Progress }
+import ./track { Metres }
 
 fn points(count: Int) -> Text { count.with_noun("point", "points") }
+fn metres(distance: Tolerance) -> Text { "{Metres.units(distance)} m" }
 
 fn history(note: Note) -> Text {
   "after {note.saved_steps.with_noun("step", "steps")} and {note.deaths.with_noun("death", "deaths")}"
@@ -11,15 +15,28 @@ fn history(note: Note) -> Text {
 fn position(progress: Progress) -> Text {
   match progress.stage {
     :reading(from) => "reading from point {number(from.index)}"
+    :measuring(from, _) => "measuring from point {number(from.index)}"
+    :ranking(ranking) => if ranking.search.scan is some(scan) {
+      "ranking {place(scan)}"
+    } else {
+      "nothing to rank"
+    }
+    :choosing(choice) => "choosing between {metres(choice.low)} and {metres(choice.high)}, from point {number(choice.next)}"
     :searching(search) => if search.scan is some(scan) {
-      "searching between points {number(scan.span.first)} and {number(scan.span.last)}, from {number(scan.next)}"
+      "searching {place(scan)}"
     } else {
       "nothing to search"
     }
     :writing(from, _) => "writing from point {number(from.index)}"
     :publishing => "publishing"
     :published => "published"
+    :giving_up(_) => "giving up"
+    :too_big(_) => "too big"
   }
+}
+
+fn place(scan: Scan) -> Text {
+  "between points {number(scan.span.first)} and {number(scan.span.last)}, from {number(scan.next)}"
 }
 
 // People count points from 1.

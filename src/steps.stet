@@ -1,28 +1,39 @@
 // The work itself, cut into steps of at most a given number of points.
 //
 // A step syncs what it wrote before it returns the progress that relies on it. Each byte that it
-// writes depends only on the track and the tolerance, so a step that died can be taken again at any
-// other length, and whatever it left behind is either cut off or already right.
-part steps_proof
+// writes depends only on the track and the job's options, so a step that died can be taken again at
+// any other length, and whatever it left behind is cut off, written again or already right.
+part steps_fit, steps_proof
 
 import io
+import ./choice { Choice, Line, Trial }
 import ./draft { Draft }
-import ./geometry { Point, Segment, Tolerance }
+import ./geometry { Point, Segment, Tolerance, top_rank }
 import ./pace { StepPoints }
-import ./points { PointFile }
+import ./points { Damaged, PointFile }
+import ./ranking { Ranking }
+import ./ranks { RankFile }
 import ./search { Search, is_kept, is_on_course, is_search_of, is_to_come, stays }
 import ./track { Problem, Track }
 
 // A long step handles this many points at a time, so that it takes no more memory than a short one.
 const block_points = 4096
 
-// A job goes through these in order.
+// A job goes through these in order. Without a budget, it goes straight from reading to searching.
+// If nothing fits its budget, it goes from choosing to the last two, which have the size it needs.
 pub type Stage =
-  | reading(Bookmark)        // checking the track's lines, and storing their points
-  | searching(Search)        // marking the points that stay
-  | writing(Bookmark, Size)  // copying their lines to the draft, which has this many bytes
-  | publishing               // giving the draft its final name
+  | reading(Bookmark)         // checking the track's lines, and storing their points
+  | measuring(Bookmark, u32)  // storing the lines' sizes, with a checksum of the lines so far
+  | ranking(Ranking)          // storing the least tolerance that drops each point
+  | choosing(Choice)          // finding the least tolerance whose result fits
+  | searching(Search)         // marking the points that stay
+  | writing(Bookmark, Size)   // copying their lines to the draft, which has this many bytes
+  | publishing                // giving the draft its final name
   | published
+  | giving_up(Size)  // removing the working files
+  | too_big(Size)
+
+pub fn Stage.is_final(self) -> Bool { self is :published | :too_big(_) }
 
 // A place in the track: the next point's index, and the offset of its line or of the header.
 pub data Bookmark { index: Size = 0, offset: Size = 0 }
@@ -33,6 +44,8 @@ pub data Progress {
   kept_count: Size = 0,           // points written so far
   result_size: Size = 0,          // the draft's bytes, once the writing is over
   unfinished_line: Size? = none,  // the number of a last line that reading ignored
+  header_size: Size = 0,          // the header's bytes, once they've been measured
+  chosen: Trial? = none,          // the tolerance that fits the budget, once it's been chosen
 
   // Reading and writing each go through every line. They only saw the same track if these agree.
   reading_checksum: u32 = 0,
@@ -43,17 +56,29 @@ pub data Progress {
 spec fn Stage.is_ahead_of(self, earlier: Stage, count: Int) -> Bool {
   match (earlier, self) {
     (:reading(from), :reading(to)) => to.index == from.index + count
-    (:reading(_), :searching(_)) => true
+    (:reading(_), :measuring(_, _) | :searching(_)) => true
+    (:measuring(from, _), :measuring(to, _)) => to.index == from.index + count
+    (:measuring(_, _), :ranking(_)) => true
+    (:ranking(from), :ranking(to)) => to.search.work_left() <= from.search.work_left() - count
+    (:ranking(_), :choosing(_)) => true
+    (:choosing(from), :choosing(to)) => to.high - to.low < from.high - from.low
+      or (to.high - to.low == from.high - from.low and to.next == from.next + count)
+    (:choosing(_), :searching(_) | :giving_up(_)) => true
     (:searching(from), :searching(to)) => to.work_left() <= from.work_left() - count
     (:searching(_), :writing(_, _)) => true
     (:writing(from, _), :writing(to, _)) => to.index == from.index + count
     (:writing(_, _), :publishing) => true
-    (:publishing, :published) => true
+    (:publishing, :published) | (:giving_up(_), :too_big(_)) => true
     else => false
   }
 }
 
-pub data Work { track: Track, tolerance: Tolerance, folder: Path }
+// With a budget, `tolerance` is the greatest that may be chosen.
+pub data Work { track: Track, tolerance: Tolerance, budget: Budget? = none, folder: Path }
+
+fn Work.search_tolerance(self, progress: Progress) -> Tolerance {
+  progress.chosen?.tolerance else @tolerance
+}
 
 pub fn result_path(folder: Path) -> Path { "{folder}/simplified.csv" }
 fn draft_path(folder: Path) -> Path { "{folder}/draft" }
@@ -61,7 +86,7 @@ fn points_path(folder: Path) -> Path { "{folder}/points" }
 
 pub fn Work.take_step(self, progress: Progress, limit: StepPoints) -> Progress {
   // A step that succeeds does all the points that its note announced, or finishes its stage.
-  claim if succeeds and progress.stage is not :published {
+  claim if succeeds and not progress.stage.is_final() {
     result.stage.is_ahead_of(progress.stage, limit)
   }
 
@@ -79,11 +104,12 @@ pub fn Work.take_step(self, progress: Progress, limit: StepPoints) -> Progress {
     io.File.sync,
     points.cut_back,
     Work.publish,
+    Work.remove_working_files,
   ]
 
   // Lines are numbered in the order that they're read, from the bookmark on.
   claim before track.read_line(_, index) {
-    progress.stage is :reading(from) | :writing(from, _)
+    progress.stage is :reading(from) | :measuring(from, _) | :writing(from, _)
       and Track.reader(offset: from.offset) called
       and index == from.index + track.read_line.calls.size
   }
@@ -106,13 +132,13 @@ pub fn Work.take_step(self, progress: Progress, limit: StepPoints) -> Progress {
   // A step of the search keeps it on course. Even one that dies only marks points that the saved
   // search would have gone on to find.
   claim if succeeds and progress.stage is :searching(from) {
-    has_kept_course(from, result.stage, @tolerance)
+    has_kept_course(from, result.stage, @search_tolerance(progress))
   }
 
   claim before PointFile.keep(_, index) {
     progress.stage is :searching(from) and every all: List<Point> {
-      if reads_gave_points(all) and is_search_of(from, all, @tolerance) {
-        is_to_come(from, all, @tolerance, index)
+      if reads_gave_points(all) and is_search_of(from, all, @search_tolerance(progress)) {
+        is_to_come(from, all, @search_tolerance(progress), index)
       }
     }
   }
@@ -141,11 +167,21 @@ pub fn Work.take_step(self, progress: Progress, limit: StepPoints) -> Progress {
 
   match progress.stage {
     :reading(from) => @read_points(progress, from, limit)
-    :searching(search) => Progress { ..progress, stage: @search_points(search, limit) }
+    :measuring(from, checksum) => @measure_lines(progress, from, checksum, limit)
+    :ranking(ranking) => Progress { ..progress, stage: @rank_points(progress, ranking, limit) }
+    :choosing(choice) => @choose(progress, choice, limit)
+    :searching(search) => Progress {
+      ..progress,
+      stage: @search_points(search, @search_tolerance(progress), limit),
+    }
     :writing(from, draft_size) => @write_points(progress, from, draft_size, limit)
     :publishing | :published => {
       @publish(progress.result_size)
       Progress { ..progress, stage: :published }
+    }
+    :giving_up(size) | :too_big(size) => {
+      @remove_working_files()
+      Progress { ..progress, stage: :too_big(size) }
     }
   }
 }
@@ -193,28 +229,33 @@ fn Work.read_points(self, progress: Progress, from: Bookmark, limit: StepPoints)
   unfinished_line = if has_ended { @track.unfinished_line(index) } else { none }
   @track.check_unchanged()
   stored.file.sync()
-  next = Bookmark { index, offset: reader.position() }
   Progress {
     ..progress,
-    stage: if has_ended { :searching(Search.new(index)) } else { :reading(next) },
+    stage: if not has_ended {
+      :reading(Bookmark { index, offset: reader.position() })
+    } else if @budget is none {
+      :searching(Search.new(index))
+    } else {
+      :measuring(Bookmark {}, 0)
+    },
     point_count: index,
     unfinished_line,
     reading_checksum: checksum,
   }
 }
 
-fn Work.search_points(self, take search: Search, limit: StepPoints) -> Stage {
+fn Work.search_points(self, take search: Search, tolerance: Tolerance, limit: StepPoints) -> Stage {
   claim if succeeds { points.are_writes_synced() }
-  claim if succeeds { has_kept_course(old search, result, @tolerance) }
+  claim if succeeds { has_kept_course(old search, result, tolerance) }
 
   stored = points.open(points_path(@folder), create: false)
   var left: Int = limit, has_marked = false
   while left > 0 and search.scan is some(scan) {
     invariant every all: List<Point> {
-      if reads_gave_points(all) and is_search_of(old search, all, @tolerance) {
-        is_search_of(search, all, @tolerance) and every index: Int {
-          is_to_come(old search, all, @tolerance, index)
-            == (was_marked(index) or is_to_come(search, all, @tolerance, index))
+      if reads_gave_points(all) and is_search_of(old search, all, tolerance) {
+        is_search_of(search, all, tolerance) and every index: Int {
+          is_to_come(old search, all, tolerance, index)
+            == (was_marked(index) or is_to_come(search, all, tolerance, index))
         }
       }
     }
@@ -228,7 +269,7 @@ fn Work.search_points(self, take search: Search, limit: StepPoints) -> Stage {
     chord = Segment { start: stored.point(scan.span.first), end: stored.point(scan.span.last) }
     block = stored.read(scan.next, min(min(left, block_points), scan.remaining()))
     left -= block.size
-    if search.examine(chord, block, @tolerance) is some(found) {
+    if search.examine(chord, block, tolerance) is some(found) {
       stored.keep(found.index)
       has_marked = true
     }
@@ -290,6 +331,12 @@ fn Work.write_points(
   if has_ended and checksum != progress.reading_checksum { fail Problem.changed }
 
   size = output.save()
+
+  // This is the same track that was measured, so only damage could give it another size.
+  if has_ended and progress.chosen is some(chosen) and size != chosen.size {
+    fail Damaged { file_name: "{@folder}" }
+  }
+
   next = Bookmark { index: end, offset: reader.position() }
   Progress {
     ..progress,
@@ -301,6 +348,9 @@ fn Work.write_points(
 }
 
 fn Work.publish(self, result_size: Size) {
+  // The folder is synced below, either way.
+  if @budget is not none { io.remove(ranks_path(@folder), durable: false) }
+
   if not io.exists(draft_path(@folder)) and io.exists(result_path(@folder)) {
     io.sync(@folder)  // A run died after the rename, perhaps before it was durable.
   } else {

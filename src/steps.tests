@@ -50,7 +50,7 @@ test "a step of one point handles one point, even in the middle of a search" {
       :reading(from) => "r{from.index}"
       :searching(search) => "s{search.scan?.next else 0}"
       :writing(from, _) => "w{from.index}"
-      :publishing | :published => never
+      else => never
     })
 
     progress = work.take_step(progress, 1)
@@ -305,4 +305,110 @@ test "a job that starts over keeps nothing that it marked or wrote by other rule
 
   work = Work { track: track.open("track"), tolerance: 4, folder: "job" }
   expect finish(work, Progress {}, limit) == model.simplified_csv(places, 4)
+}
+
+fn fitting(csv: Str, budget: Budget, within: Tolerance) -> Work {
+  Work { ..work_on(csv, within), budget }
+}
+
+fn conclude(work: Work, take progress: Progress, limit: StepPoints) -> Progress {
+  while not progress.stage.is_final() { progress = work.take_step(progress, limit) }
+  progress
+}
+
+type Reach = Int where 0 <= it <= 9
+
+test "the choice doesn't depend on the steps' lengths, or on which were lost" (
+  small: List<(Small, Small)>,
+  reaches: [Reach; 3],
+  spare: Small,
+  attempts: List<(Short, Short)>,
+  last_limit: Short,
+) {
+  (places, finest, within) = (model.places(small), reaches[0] / 2, reaches[0] / 2 + reaches[1])
+  max_bytes = model.simplified_csv(places, reaches[2]).size + spare
+  work = fitting(model.csv(places), Budget { max_bytes, finest }, within)
+  var progress = Progress {}
+  for (lost_limit, saved_limit) in attempts {
+    _ = work.take_step(progress, lost_limit)
+    progress = work.take_step(progress, saved_limit)
+  }
+
+  progress = conclude(work, progress, last_limit)
+  if model.fitting_tolerance(places, max_bytes, finest, within) is some(tolerance) {
+    expected = model.simplified_csv(places, tolerance)
+    expect progress.chosen == Trial { tolerance, size: expected.size }
+    expect io.read_text("job/simplified.csv") == expected
+    expect io.list_names("job") == ["simplified.csv"]
+  } else {
+    expect progress.stage == :too_big(model.simplified_csv(places, within).size)
+    expect io.list_names("job").is_empty()
+  }
+}
+
+test "choosing in steps that span several blocks agrees with the model" {
+  places = model.wander(2 * block_points + 5)
+  work = fitting(model.csv(places), Budget { max_bytes: 1960 }, geometry.max_centimetres)
+  limit = each(block_points + 1, 1_000_000)
+  chosen = conclude(work, Progress {}, limit).chosen else panic("the endpoints fit")
+  expect io.read_text("job/simplified.csv") == model.simplified_csv(places, chosen.tolerance)
+  expect chosen.size <= 1960 < model.simplified_csv(places, chosen.tolerance - 1).size
+}
+
+test "a step of one point handles one point while choosing, too" {
+  work = fitting("time,x,y\na,0,0\nb,1,0.4\nc,2,0\nd,3,0\n", Budget { max_bytes: 21 }, 64)
+  var progress = work.take_step(Progress {}, 9), seen = List<Text>()
+  while progress.stage is not :searching(_) {
+    seen.push(match progress.stage {
+      :measuring(from, _) => "m{from.index}"
+      :ranking(ranking) => "r{ranking.search.scan?.next else 0}"
+      :choosing(choice) => "c{choice.next}"
+      else => never
+    })
+
+    progress = work.take_step(progress, 1)
+  }
+
+  expect seen.join(" ") == "m0 m1 m2 m3 r1 r2 r2 c0 c1 c2 c3 c0 c1 c2 c3"
+  expect progress.chosen == Trial { tolerance: 40, size: 21 }
+}
+
+test "every byte of the longest lines counts" {
+  csv = ["time,x,y", "a,0,0", "b,1,0"].map(line => padded(line, track.max_line_bytes)).join("")
+  work = fitting(csv, Budget { max_bytes: csv.size - 1 }, 0)
+  expect conclude(work, Progress {}, each(1, 9)).stage == :too_big(csv.size)
+}
+
+test "a track that changes after it was read isn't called too big" {
+  work = fitting(disguised("time,x,y\na,0,0\nb,1,9\nc,2,0\n"), Budget { max_bytes: 1 }, 0)
+  progress = work.take_step(Progress {}, 9)
+  overwrite_unnoticed(work, "time,x,y\na,0,0\nb,1,0\nc,2,0\n")
+  expect conclude(work, progress, each(1, 9)) fails Problem.changed
+}
+
+test "a rank that the disk has changed can't take a result over its budget" {
+  work = fitting("time,x,y\na,0,0\nb,1,9\nc,2,0\n", Budget { max_bytes: 21 }, 900)
+  var progress = Progress {}
+  while progress.stage is not :choosing(_) { progress = work.take_step(progress, 9) }
+  ranks.open(ranks_path("job"), create: false).set_rank(1, 0)
+  expect conclude(work, progress, each(1, 9)) fails Damaged { .. }
+  expect not io.exists("job/simplified.csv")
+}
+
+test "ranks that are cut short at any step give no other result" (small: Few, lost_bytes: Short) {
+  places = model.places(small)
+  expected = model.simplified_csv(places, 3)
+  work = fitting(model.csv(places), Budget { max_bytes: expected.size }, 20)
+  var progress = Progress {}
+  for _ in 0..each(0..16) { progress = work.take_step(progress, 5) }
+  if not io.exists(ranks_path("job")) { return }
+  file = io.open_to_write(ranks_path("job"))
+  file.resize(max(file.size() - lost_bytes, 0))
+
+  _ = conclude(work, progress, 5) catch Damaged(_) {
+    expect not io.exists("job/simplified.csv")
+    return
+  }
+
+  expect io.read_text("job/simplified.csv") == expected
 }
