@@ -1,21 +1,29 @@
-// One run of a job: it finds the last note, and takes steps until the track is published or the
-// power goes.
+// One run of a job: it finds the last note, and takes steps until the track is published or found
+// too big, or the power goes.
 import file_trees
 import io
+import system
 import ./geometry { Tolerance }
 import ./notes { Note, Notebook }
 import ./report
-import ./steps { Work }
+import ./steps { Budget, Work }
 import ./track { Metres }
 
-pub type Refusal = no_job | folder_in_use | other_tolerance(Tolerance) | result_gone
+pub type Refusal =
+  | no_job
+  | folder_in_use
+  | other_options(Tolerance, Budget?)  // the ones that the job began with
+  | too_big(Size)
+  | result_gone
 
 pub Refusal is Shown {
   fn text(self) -> LogLine {
     match self {
       :no_job => "no job has begun in that folder"
       :folder_in_use => "a new job needs an empty folder"
-      :other_tolerance(tolerance) => "this job began with --within {Metres.units(tolerance)}, so keep to that or use a new folder"
+      :other_options(tolerance, none) => "this job began with --within {Metres.units(tolerance)}, so keep to that or use a new folder"
+      :other_options(tolerance, some(budget)) => "this job began with --max-bytes {budget.max_bytes} --finest {Metres.units(budget.finest)} --within {Metres.units(tolerance)}, so keep to that or use a new folder"
+      :too_big(size) => system.unquoted_line(report.too_big(size))
       :result_gone => "this job has been published, but simplified.csv is no longer in its folder"
     }
   }
@@ -24,25 +32,32 @@ pub Refusal is Shown {
 fn notes_path(folder: Path) -> Path { "{folder}/notes" }
 
 // Returns the last note, once the simplified track is in the folder.
-pub fn run(track_path: Path, folder: Path, tolerance: Tolerance, is_verbose: Bool = false) -> Note {
-  // No step is taken on a track or a distance other than the one in the job's notes.
+pub fn run(
+  track_path: Path,
+  folder: Path,
+  tolerance: Tolerance,
+  budget: Budget? = none,
+  is_verbose: Bool = false,
+) -> Note {
+  // No step is taken on a track, a distance or a budget other than the one in the job's notes.
   claim before Work.take_step(work, _, _) {
     any notes.open(_) returned found {
-      found.latest.track == work.track.fingerprint and found.latest.tolerance == work.tolerance
+      found.latest.track == work.track.fingerprint
+        and found.latest.tolerance == work.tolerance
+        and found.latest.budget == work.budget
     }
   }
 
-  work = Work { track: track.open(track_path), tolerance, folder }
+  work = Work { track: track.open(track_path), tolerance, budget, folder }
   if not io.exists(notes_path(folder)) { io.make_folders(folder) }
 
   // The kernel drops this lock when its holder dies. So an open note that's found under the lock
   // can't belong to a run that's still going.
   _lock = io.lock("{folder}/")
   var notebook = open_notebook(work)
-  if notebook.latest.progress.stage is not :published {
-    take_steps(work, edit notebook, is_verbose)
-  }
+  if not notebook.latest.progress.stage.is_final() { take_steps(work, edit notebook, is_verbose) }
 
+  if notebook.latest.progress.stage is :too_big(size) { fail Refusal.too_big(size) }
   if not io.exists(steps.result_path(folder)) { fail Refusal.result_gone }
   notebook.latest
 }
@@ -57,13 +72,17 @@ fn open_notebook(work: Work) -> Notebook {
 
     // Notes that outlasted their track in a power cut would be refused for ever.
     work.track.sync()
-    notes.create(path, Note { track: work.track.fingerprint, tolerance: work.tolerance })
+    notes.create(path, Note {
+      track: work.track.fingerprint,
+      tolerance: work.tolerance,
+      budget: work.budget,
+    })
   }
 
   notebook = notes.open(path)
   if notebook.latest.track != work.track.fingerprint { fail track.Problem.changed }
-  if notebook.latest.tolerance != work.tolerance {
-    fail Refusal.other_tolerance(notebook.latest.tolerance)
+  if notebook.latest.tolerance != work.tolerance or notebook.latest.budget != work.budget {
+    fail Refusal.other_options(notebook.latest.tolerance, notebook.latest.budget)
   }
 
   notebook
@@ -90,12 +109,15 @@ fn take_steps(work: Work, edit notebook: Notebook, is_verbose: Bool) {
     }
   }
 
-  // No note changes the job's track or distance, and only an error stops a run before the end.
+  // No note changes the job's track, distance or budget, and only an error stops a run before the
+  // end.
   claim before Notebook.write(book, next) {
-    next.track == book.latest.track and next.tolerance == book.latest.tolerance
+    next.track == book.latest.track
+      and next.tolerance == book.latest.tolerance
+      and next.budget == book.latest.budget
   }
 
-  claim if succeeds { notebook.latest.progress.stage is :published }
+  claim if succeeds { notebook.latest.progress.stage.is_final() }
 
   var note = notebook.latest.as_found().opened()
   notebook.write(note)

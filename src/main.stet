@@ -1,12 +1,13 @@
 // brownout run TRACK FOLDER --within METRES
+// brownout run TRACK FOLDER --max-bytes N [--finest METRES] [--within METRES]
 // brownout status FOLDER
 import cli
 import io
-import ./geometry { max_centimetres }
+import ./geometry { Tolerance, max_centimetres }
 import ./job
 import ./notes
 import ./report
-import ./steps
+import ./steps { Budget, MaxBytes }
 import ./track { Metres }
 
 // Simplifies an animal's track in saved steps. It can be killed at any moment and run again.
@@ -15,14 +16,31 @@ type Command =
   | status(folder: cli.File)                     // say how far a job has got, and how often it died
 
 data Run {
-  within: Distance,  // how far a dropped point may be from the simplified track
-  verbose: Bool,     // describe each step on standard error
+  within: Distance?,     // how far a dropped point may be from the simplified track
+  max_bytes: MaxBytes?,  // choose the smallest distance whose result has at most N bytes
+  finest: Distance?,     // the least distance that --max-bytes may choose
+  verbose: Bool,         // describe each step on standard error
+}
+  where within is not none or max_bytes is not none, "give --within, --max-bytes or both",
+    finest is none or max_bytes is not none, "--finest needs --max-bytes",
+    (finest?.units else 0) <= (within?.units else max_centimetres), "--finest is above --within"
+
+fn Run.tolerance(self) -> Tolerance { @within?.units else max_centimetres }
+
+fn Run.budget(self) -> Budget? {
+  Budget { max_bytes: try @max_bytes, finest: @finest?.units else 0 }
 }
 
 type Distance = Metres where 0 <= it.units <= max_centimetres, "must be from 0 to 10000000"
 
 Command is cli.Cli
-Run is cli.Cli { within as "--within METRES", verbose as "-v --verbose" }
+
+Run is cli.Cli {
+  within as "--within METRES"
+  max_bytes as "--max-bytes N"
+  finest as "--finest METRES"
+  verbose as "-v --verbose"
+}
 
 // Steps are only taken, and notes only written, where the claims about them apply.
 claim never uses steps.Work.take_step except [job.take_steps]
@@ -30,8 +48,9 @@ claim never uses notes.Notebook.write except [job.take_steps]
 
 fn carry_out(command: Command) -> Text {
   match command {
-    :run(track, folder, options) =>
-      report.published(job.run(track.path(), folder.path(), options.within.units, options.verbose))
+    :run(track, folder, options) => report.published(
+      job.run(track.path(), folder.path(), options.tolerance(), options.budget(), options.verbose)
+    )
     :status(folder) => {
       status = job.status(folder.path())
       report.status(status.note, status.is_running)

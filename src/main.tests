@@ -1,7 +1,7 @@
 // These tests run the real main on a simulated machine.
 import tasks
 import server/scenarios {
-  CommandResult, check_concurrent, power_loss, read_file, run_command, write_file,
+  CommandResult, check_concurrent, power_loss, read_file, read_file_bytes, run_command, write_file,
 }
 import ./model { Small }
 
@@ -231,5 +231,134 @@ test "of equally far points the one nearest the middle stays, but a farther one 
     expect run_command("run track job --within {within}")
       == CommandResult { stdout: "kept {counts} points, after 4 steps and 0 deaths\n" }
     expect read_file("job/simplified.csv") == "time,x,y\n1,0,0\n{kept}5,100,0\n"
+  })
+}
+
+const plateau = "time,x,y\n1,0,0\n2,10,10\n3,50,10\n4,90,10\n5,100,0\n"
+
+test "the smallest distance that fits is chosen, and a plain job with it gives the same track"
+    with scenarios {
+  (options, kept, within, sizes) = each(
+    ("--max-bytes 46", 3, "7.85", "31 of 46"),
+    ("--max-bytes 47", 5, "0.00", "47 of 47"),
+    ("--max-bytes 1960 --finest 9 --within 50", 3, "9.00", "31 of 1,960"),
+    ("--max-bytes 31 --finest 7.85 --within 7.85", 3, "7.85", "31 of 31"),
+    ("--max-bytes 1000000000 --finest 10000000", 2, "10000000.00", "23 of 1,000,000,000"),
+  )
+  summary = "kept {kept} of 5 points within {within} m, in {sizes} bytes, after 0 deaths\n"
+  with_track(plateau, () => {
+    expect run_command("run track plain --within {within}").exit_code == 0
+    for _ in 0..2 {
+      expect run_command("run track job {options}") == CommandResult { stdout: summary }
+      expect run_command("status job") == CommandResult { stdout: "published: {summary}" }
+      expect read_file("job/simplified.csv") == read_file("plain/simplified.csv")
+    }
+
+    expect read_file("job/points") is none and read_file("job/ranks") is none
+  })
+}
+
+test "other columns and line endings count toward the limit, and an unfinished line doesn't"
+    with scenarios {
+  csv = "time,x,y,note\r\n1,0,0\r\n2,1000,3000,crossed the river\r\n3,2000,-2900\r\n4,6000,200\r\n5,9000,0\r\n6,91"
+  summary = "kept 2 of 5 points within 3000.00 m, in 32 of 70 bytes, after 0 deaths; ignored unfinished line 7\n"
+  with_track(csv, () => {
+    expect run_command("run track job --max-bytes 70") == CommandResult { stdout: summary }
+    expect run_command("status job") == CommandResult { stdout: "published: {summary}" }
+    expect read_file("job/simplified.csv") == "time,x,y,note\r\n1,0,0\r\n5,9000,0\r\n"
+  })
+}
+
+test "a track with nothing to drop fits in its own size" with scenarios {
+  (csv, kept) = each(("time,x,y\n", "0 of 0 points"), ("time,x,y\na,1,1\n", "1 of 1 point"))
+  with_track(csv, () => {
+    expect run_command("run track job --max-bytes {csv.size}").stdout
+      == "kept {kept} within 0.00 m, in {csv.size} of {csv.size} bytes, after 0 deaths\n"
+    expect read_file("job/simplified.csv") == csv
+  })
+}
+
+test "if nothing fits, every run says what's needed, and only the first does any work"
+    with scenarios {
+  (csv, options, size) = each(
+    (plateau, "--max-bytes 46 --within 7.84", "47"),
+    (plateau, "--max-bytes 22", "23"),
+    ("time,x,y\n", "--max-bytes 1", "9"),
+    ("time,x,y\na,0,-1\nb,0,10000000\nc,0,-1\n", "--max-bytes 35", "36"),
+    ("time,x,y\n{"a".repeat(1000)},0,0\n", "--max-bytes 1000", "1,014"),
+  )
+  answer = "too big: needs at least {size} bytes"
+  with_track(csv, () => {
+    expect run_command("run track job {options}") == refusal(answer)
+    noted = read_file_bytes("job/notes")
+    expect run_command("run track job {options} -v") == refusal(answer)
+    expect run_command("status job") == CommandResult { stdout: "{answer}\n" }
+    expect read_file_bytes("job/notes") == noted
+    for name in ["simplified.csv", "draft", "points", "ranks"] {
+      expect read_file_bytes("job/{name}") is none
+    }
+  })
+}
+
+test "a wrong limit starts no job" with scenarios {
+  options = each(
+    "--max-bytes 0",
+    "--max-bytes -1",
+    "--max-bytes 1000000001",
+    "--max-bytes 46.5",
+    "--max-bytes 2k",
+    "--max-bytes",
+    "--finest 1",
+    "--finest 0 --within 2",
+    "--max-bytes 46 --finest 2.01 --within 2",
+    "--max-bytes 46 --finest -1",
+    "--max-bytes 46 --finest 0.001",
+    "--max-bytes 46 --finest 10000001",
+  )
+  with_track(plateau, () => {
+    expect run_command("run track job {options}").exit_code == 2
+    expect read_file_bytes("job/notes") is none
+  })
+}
+
+test "a job keeps to its limit and both its distances" with scenarios {
+  other = each(
+    "--max-bytes 47",
+    "--max-bytes 46 --finest 0.01",
+    "--max-bytes 46 --within 50",
+    "--within 10000000",
+    "--within 7.85",
+  )
+  with_track(plateau, () => {
+    first = run_command("run track job --max-bytes 46")
+    noted = read_file_bytes("job/notes")
+    expect run_command("run track job {other}") == refusal(
+      "this job began with --max-bytes 46 --finest 0.00 --within 10000000.00, so keep to that or use a new folder"
+    )
+    expect read_file_bytes("job/notes") == noted
+    expect run_command("run track job --max-bytes 46 --finest 0 --within 10000000") == first
+  })
+}
+
+test "a plain job can't be given a limit" with scenarios {
+  with_track(walk, () => {
+    expect run_command(run_walk).exit_code == 0
+    expect run_command("{run_walk} --max-bytes 1000")
+      == refusal("this job began with --within 2.00, so keep to that or use a new folder")
+  })
+}
+
+test "--verbose describes each step of choosing" with scenarios {
+  with_track(plateau, () => {
+    expect run_command("run track job --max-bytes 46 -v").stderr == """
+      after 0 steps and 0 deaths: up to 1,000 points, reading from point 1
+      after 1 step and 0 deaths: up to 1,502 points, measuring from point 1
+      after 2 steps and 0 deaths: up to 2,255 points, ranking between points 1 and 5, from 2
+      after 3 steps and 0 deaths: up to 3,384 points, choosing between 0.00 m and 10000000.00 m, from point 1
+      after 4 steps and 0 deaths: up to 5,078 points, searching between points 1 and 5, from 2
+      after 5 steps and 0 deaths: up to 7,619 points, writing from point 1
+      after 6 steps and 0 deaths: up to 11,430 points, publishing
+
+      """
   })
 }

@@ -9,12 +9,13 @@ import io
 import ./geometry { Tolerance }
 import ./pace { Pace, max_step_points }
 import ./points { Damaged }
-import ./steps { Progress }
+import ./steps { Budget, Progress }
 import ./track { Fingerprint }
 
 pub data Note {
   track: Fingerprint,
   tolerance: Tolerance,
+  budget: Budget? = none,
   progress: Progress = Progress {},
   pace: Pace = Pace {},
   is_step_open: Bool = false,  // a step of `pace.points` is about to start from `progress`
@@ -31,7 +32,7 @@ pub fn Note.as_found(self) -> Note {
 }
 
 pub fn Note.opened(self) -> Note {
-  Note { ..self, is_step_open: @progress.stage is not :published }
+  Note { ..self, is_step_open: not @progress.stage.is_final() }
 }
 
 pub fn Note.after_step(self, progress: Progress) -> Note {
@@ -170,7 +171,7 @@ pub fn open(path: Path) -> Notebook {
   // If it was killed just after a failed sync, no sync saves the note until it's written again.
   // A bad slot shows that a run got further than that, so the only good note is never put at risk.
   has_two_notes = slots.chunks(slot_size).all(slot => checked_contents(slot) is not none)
-  if has_two_notes and entry.note.progress.stage is not :published {
+  if has_two_notes and not entry.note.progress.stage.is_final() {
     offset = slot_offset(entry.serial)
     file.write_at(offset, slots[offset..offset + slot_size])
   }

@@ -3,7 +3,7 @@ import ./choice { Choice, Trial }
 import ./geometry { max_centimetres, top_rank }
 import ./ranking { Ranking }
 import ./search { Candidate, Search, Span, max_waiting }
-import ./steps { Stage }
+import ./steps { Budget, Stage }
 
 with Fs, Disk, FileInfo, FileControl = FakeDisk.new()
 
@@ -97,6 +97,7 @@ test "the largest notes fit their slot twice over" {
   note = Note {
     track: Fingerprint { ..note_after(0).track, size: most, ends_checksum: u32.max_value() },
     tolerance: max_centimetres,
+    budget: Budget { max_bytes: 1_000_000_000, finest: max_centimetres },
     progress: Progress {
       stage,
       point_count: most,

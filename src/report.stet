@@ -8,8 +8,12 @@ import ./track { Metres }
 fn points(count: Int) -> Text { count.with_noun("point", "points") }
 fn metres(distance: Tolerance) -> Text { "{Metres.units(distance)} m" }
 
+fn bytes(count: Int) -> Text { count.with_noun("byte", "bytes") }
+
+fn deaths(note: Note) -> Text { note.deaths.with_noun("death", "deaths") }
+
 fn history(note: Note) -> Text {
-  "after {note.saved_steps.with_noun("step", "steps")} and {note.deaths.with_noun("death", "deaths")}"
+  "after {note.saved_steps.with_noun("step", "steps")} and {deaths(note)}"
 }
 
 fn position(progress: Progress) -> Text {
@@ -47,12 +51,22 @@ pub fn next_step(note: Note) -> Text {
 }
 
 pub fn published(note: Note) -> Text {
-  summary = "kept {note.progress.kept_count.with_commas()} of {points(note.progress.point_count)}, {history(note)}"
+  kept = "kept {note.progress.kept_count.with_commas()} of {points(note.progress.point_count)}"
+  summary = if note.budget is some(budget) and note.progress.chosen is some(chosen) {
+    size = "{note.progress.result_size.with_commas()} of {bytes(budget.max_bytes)}"
+    "{kept} within {metres(chosen.tolerance)}, in {size}, after {deaths(note)}"
+  } else {
+    "{kept}, {history(note)}"
+  }
+
   line = note.progress.unfinished_line else return summary
   "{summary}; ignored unfinished line {line}"
 }
 
+pub fn too_big(size: Size) -> Text { "too big: needs at least {bytes(size)}" }
+
 pub fn status(note: Note, is_running: Bool) -> Text {
   if note.progress.stage is :published { return "published: {published(note)}" }
+  if note.progress.stage is :too_big(size) { return too_big(size) }
   "{if is_running { "running" } else { "stopped" }} {next_step(note)}"
 }
