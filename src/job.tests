@@ -1,5 +1,6 @@
 // These tests cut the power again and again, on a disk that loses or tears what wasn't synced.
 import system { FakeDisk }
+import ./geometry { max_centimetres }
 import ./model { Place, Small }
 import ./pace { Pace, StepPoints }
 import ./steps { Progress }
@@ -8,23 +9,36 @@ with Fs, Disk, FileInfo, FileControl = FakeDisk.new()
 
 const tolerance = 2
 
+data Options { within: Tolerance = tolerance, budget: Budget? = none }
+
+// A job that's found too big has ended too, and its note says so.
+fn run_to_end(options: Options) {
+  _ = run("track", "job", options.within, options.budget) catch Refusal.too_big(_) {}
+}
+
 // Makes a job whose first step is short, so that even a small track takes many.
-fn begin(places: [Place], first_step: StepPoints, unfinished: Str = "") {
+fn begin(
+  places: [Place],
+  first_step: StepPoints,
+  unfinished: Str = "",
+  options: Options = Options {},
+) {
   io.save("track", model.csv(places) + unfinished)
   io.make_folders("job")
   fingerprint = track.open("track").fingerprint
   notes.create("job/notes", Note {
     track: fingerprint,
-    tolerance,
+    tolerance: options.within,
+    budget: options.budget,
     pace: Pace { points: first_step },
   })
 }
 
 // Runs with power for this many writes and syncs, and returns whether the job finished.
-fn run_on_power_for(changes: Int, seed: Int) -> Bool {
+fn run_on_power_for(changes: Int, seed: Int, options: Options = Options {}) -> Bool {
   Disk.power_loss_after = changes
   var has_finished = true
-  _ = run("track", "job", tolerance) catch io.Error(_) { has_finished = false }
+  run_to_end(options) catch io.Error(_) { has_finished = false }
   Disk.restart(seed)
   Disk.power_loss_after = -1
   has_finished
@@ -161,10 +175,10 @@ type ManyChanges = Int where 0 <= it <= 36  // enough for a whole job of four st
 data Mishap { changes: ManyChanges, fault: Changes?, power_cut: u8? }
 
 // Returns the disk that the run leaves.
-fn after_mishap(mishap: Mishap) -> FakeDisk {
+fn after_mishap(mishap: Mishap, options: Options = Options {}) -> FakeDisk {
   Disk.snapshot_at = mishap.changes
   if mishap.fault is some(fault) { Disk.failing_changes = [fault] }
-  _ = run("track", "job", tolerance) catch io.Error(_) { expect mishap.fault is not none }
+  run_to_end(options) catch io.Error(_) { expect mishap.fault is not none }
 
   var left = Disk.at_snapshot()
   left.snapshot_at = -1
@@ -262,4 +276,108 @@ test "once a job has notes, no power cut stops it, whatever its logger left unsy
     _ = run("track", "job", tolerance)
     expect io.read_text("job/simplified.csv") == model.simplified_csv(places, tolerance)
   }
+}
+
+fn fitting(max_bytes: Int, within: Tolerance) -> Options {
+  Options { within, budget: Budget { max_bytes, finest: 1 } }
+}
+
+// The job has ended as the model says, and has left no working files.
+fn expect_fitted(places: [Place], max_bytes: Int, within: Tolerance) {
+  progress = found_note().progress
+  if model.fitting_tolerance(places, max_bytes, 1, within) is some(chosen) {
+    expect progress.chosen?.tolerance == chosen
+    expect io.read_text("job/simplified.csv") == model.simplified_csv(places, chosen)
+    expect io.list_names("job") == ["notes", "simplified.csv"]
+  } else {
+    expect progress.stage == :too_big(model.simplified_csv(places, within).size)
+    expect io.list_names("job") == ["notes"]
+  }
+}
+
+test "kills, disk faults and power cuts, in any order, leave the same choice or refusal" (
+  small: List<(Small, Small)>,
+  reach: Short,
+  spare: Small,
+  first_step: Short,
+  mishaps: List<Mishap>,
+) {
+  places = model.places(small)
+  max_bytes = model.simplified_csv(places, reach).size + spare
+  options = fitting(max_bytes, 5)
+  begin(places, first_step, options: options)
+
+  var disk = Disk.at_snapshot()
+  for mishap in mishaps {
+    disk = with Fs, Disk, FileInfo, FileControl = take disk { after_mishap(mishap, options) }
+  }
+
+  with Fs, Disk, FileInfo, FileControl = take disk {
+    run_to_end(options)
+    Disk.restart(0)
+    expect_fitted(places, max_bytes, 5)
+  }
+}
+
+test "a kill at any change while choosing, and then a power cut, leave the same choice or refusal" {
+  (places, max_bytes) = (model.wander(6), each(20, 70))
+  options = fitting(max_bytes, 200)
+  begin(places, 6, options: options)
+  Disk.snapshot_at = each(0..=60)
+  run_to_end(options)
+  expect (found_note().progress.stage is :published) == (max_bytes == 70)
+
+  var disk = Disk.at_snapshot()
+  disk.snapshot_at = -1
+  with Fs, Disk, FileInfo, FileControl = take disk {
+    _ = run_on_power_for(each(0, 3, 5, 6, 9), each(0..3), options)
+    run_to_end(options)
+    Disk.restart(0)
+    expect_fitted(places, max_bytes, 200)
+  }
+}
+
+test "the spells that finish a plain job finish one with a budget" {
+  (places, max_bytes) = (model.wander(30), each(20, 200))
+  options = fitting(max_bytes, max_centimetres)
+  begin(places, 1, options: options)
+  seed = each(0..4)
+  var spells = 1
+  while not run_on_power_for(changes_before_step + 7, seed, options) {
+    spells += 1
+    expect spells < 200
+  }
+
+  // Nothing in this track is as far as 20 m from anything else.
+  expect_fitted(places, max_bytes, 2000)
+}
+
+test "a run that saves one point reads only a few blocks, in any stage of choosing" {
+  options = fitting(1_000_000_000, max_centimetres)
+  begin(model.wander(20_000), 1, options: options)
+  work = Work {
+    track: track.open("track"),
+    tolerance: options.within,
+    budget: options.budget,
+    folder: "job",
+  }
+
+  stage = each("measuring", "ranking", "choosing")
+  var note = found_note()
+  while not report.next_step(note).contains(stage) {
+    note.progress = work.take_step(note.progress, 15_000)
+  }
+
+  note.progress = work.take_step(note.progress, 15_000)
+  notes.create("job/notes", note)
+  before = bytes_read()
+  expect not run_on_power_for(changes_before_step + 5, 0, options)
+  expect 0 < bytes_read() - before < 64_000
+  expect found_note().saved_steps > 0 and status_line().contains(stage)
+}
+
+test "a job that's too big hasn't died" {
+  begin(model.wander(5), 40, options: fitting(1, 2))
+  for _ in 0..2 { run_to_end(fitting(1, 2)) }
+  expect found_note().progress.stage is :too_big(_) and found_note().deaths == 0
 }

@@ -362,3 +362,25 @@ test "--verbose describes each step of choosing" with scenarios {
       """
   })
 }
+
+test "two runs at once with a limit act as if one ran after the other" with scenarios {
+  rival = each("--max-bytes 46", "--max-bytes 22", "--within 8")
+  with_track(
+    plateau,
+    () => check_concurrent("run track job --max-bytes 46", "run track job {rival}"),
+  )
+}
+
+test "after any kill, power cut or disk fault, the next run makes the same choice" with scenarios {
+  expected = "time,x,y\n1,0,0\n3,50,10\n5,100,0\n"
+  with_track(plateau, () => {
+    first = simulate(() => run_command("run track job --max-bytes 46"))
+    published = read_file("job/simplified.csv")
+    expect published == expected or (published is none and first.exit_code != 0)
+
+    expect run_command("run track job --max-bytes 46").stdout
+      .starts_with("kept 3 of 5 points within 7.85 m, in 31 of 46 bytes, after ")
+    power_loss()
+    expect read_file("job/simplified.csv") == expected
+  })
+}

@@ -1,7 +1,9 @@
+import codec
 import system { FakeDisk }
 import ./choice { Choice, Trial }
 import ./geometry { max_centimetres, top_rank }
 import ./ranking { Ranking }
+import ./report
 import ./search { Candidate, Search, Span, max_waiting }
 import ./steps { Budget, Stage }
 
@@ -141,4 +143,18 @@ test "a job from an earlier version starts over, unless it's been written" (prog
   }
 
   expect found == Entry { serial: 9, note: expected }
+}
+
+test "a job from the build before budgets carries on from where it was" {
+  // That build left this note when it was killed in a search of a million points.
+  saved = codec.from_hex(
+    "830000b416a79d0317877b020117b9228e323a5e4e85bbed018377dec6f2fcfa621bbf31406b1b4af446201bdb8e8c"
+      + "801b511b70018255a053db011a40420f16191027877712027e5684bb8c6b92f6dfaee9c1b9658200d472e88388"
+      + "27c0ab5ed1822c65a1a0621ad239011f546c8586621a202a1ad8840e82c090f8bb1ab9e60b1a3f420f1a75fe0e"
+      + "a102c090f8bb001abf12081b1057e2b400e000001a40420f00"
+  ) else panic("that's hex")
+  note = (bytes.try_decode<Entry>(saved) else panic("it can't be read")).note
+  expect note.tolerance == 10_000 and note.budget is none and note.progress.chosen is none
+  expect report.next_step(note)
+    == "after 22 steps and 0 deaths: up to 1,000,000 points, searching between points 779,962 and 1,000,000, from 982,646"
 }
