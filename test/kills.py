@@ -1,9 +1,11 @@
 #!/usr/bin/env python3
 # Kills the built program, $PROGRAM, over and over on a long track at real coordinates. The result
 # has to equal an undisturbed run's, and is measured against the distance in exact fractions.
+# It does that for a plain job, and for one that chooses its distance.
 import math
 import os
 import random
+import re
 import subprocess
 import time
 from fractions import Fraction
@@ -11,7 +13,8 @@ from pathlib import Path
 
 PROGRAM = os.environ["PROGRAM"]
 POINT_COUNT = 200_000
-WITHIN_METRES = 20
+WITHIN_CENTIMETRES = 2000
+MAX_BYTES = 100_000
 
 rng = random.Random(1)
 
@@ -26,17 +29,21 @@ def wander():
         yield x, y
 
 
-def command(folder):
-    return [PROGRAM, "run", "track", folder, "--within", str(WITHIN_METRES)]
+def within(centimetres):
+    return ["--within", f"{centimetres / 100:.2f}"]
 
 
-def status():
-    return subprocess.check_output([PROGRAM, "status", "killed"], text=True)
+def command(folder, options):
+    return [PROGRAM, "run", "track", folder] + options
 
 
-def run_and_kill():
+def status(folder):
+    return subprocess.check_output([PROGRAM, "status", folder], text=True)
+
+
+def run_and_kill(folder, options):
     """Kills a run soon after one of its first steps begins, however fast this machine is."""
-    with subprocess.Popen(command("killed") + ["--verbose"], stderr=subprocess.PIPE) as run:
+    with subprocess.Popen(command(folder, options) + ["--verbose"], stderr=subprocess.PIPE) as run:
         for _ in range(rng.randint(1, 3)):
             run.stderr.readline()
         time.sleep(rng.uniform(0, 0.002))
@@ -44,40 +51,63 @@ def run_and_kill():
     assert run.returncode in (0, -9), run.returncode
 
 
-def is_within(point, start, end):
+def is_within(point, start, end, centimetres):
     dx, dy = end[0] - start[0], end[1] - start[1]
     px, py = point[0] - start[0], point[1] - start[1]
     share = min(max(Fraction(px * dx + py * dy, dx * dx + dy * dy or 1), 0), 1)
-    return (px - share * dx) ** 2 + (py - share * dy) ** 2 <= (100 * WITHIN_METRES) ** 2
+    return (px - share * dx) ** 2 + (py - share * dy) ** 2 <= centimetres**2
 
 
 points = list(wander())
 lines = [f"{index},{x / 100:.2f},{y / 100:.2f}\n" for index, (x, y) in enumerate(points)]
 Path("track").write_text("time,x,y\n" + "".join(lines))
 
-subprocess.run(command("calm"), check=True)
-expected = Path("calm/simplified.csv").read_text()
-result = Path("killed/simplified.csv")
 
-deaths = 0
-while True:
-    run_and_kill()
-    assert not result.exists() or result.read_text() == expected
-    report = status()
-    if report.startswith("published"):
-        break
-    deaths += 1
-    assert f" and {deaths:,} death" in report, (deaths, report)
-    assert deaths < 5000, "the job isn't advancing"
+def run_calmly(folder, options):
+    """Returns the summary and the result."""
+    summary = subprocess.check_output(command(folder, options), text=True)
+    return summary, Path(folder, "simplified.csv").read_text()
 
-assert deaths > 0 and result.read_text() == expected
-print(report, end="")
 
-kept_lines = expected.splitlines(keepends=True)[1:]
-kept = [int(line.split(",")[0]) for line in kept_lines]
-assert kept_lines == [lines[index] for index in kept]
-assert kept[0] == 0 and kept[-1] == POINT_COUNT - 1 and len(kept) < POINT_COUNT / 10
-for first, last in zip(kept, kept[1:]):
-    assert first < last
-    for point in points[first + 1 : last]:
-        assert is_within(point, points[first], points[last]), (point, first, last)
+def kill_until_published(folder, options, expected):
+    result = Path(folder, "simplified.csv")
+    deaths = 0
+    while True:
+        run_and_kill(folder, options)
+        assert not result.exists() or result.read_text() == expected
+        report = status(folder)
+        if report.startswith("published"):
+            break
+        deaths += 1
+        assert f" and {deaths:,} death" in report, (deaths, report)
+        assert deaths < 5000, "the job isn't advancing"
+
+    assert deaths > 0 and result.read_text() == expected
+    print(report, end="")
+    return report
+
+
+def check_distance(result, centimetres):
+    kept_lines = result.splitlines(keepends=True)[1:]
+    kept = [int(line.split(",")[0]) for line in kept_lines]
+    assert kept_lines == [lines[index] for index in kept]
+    assert kept[0] == 0 and kept[-1] == POINT_COUNT - 1 and len(kept) < POINT_COUNT / 10
+    for first, last in zip(kept, kept[1:]):
+        assert first < last
+        for point in points[first + 1 : last]:
+            assert is_within(point, points[first], points[last], centimetres), (point, first, last)
+
+
+_, expected = run_calmly("calm", within(WITHIN_CENTIMETRES))
+kill_until_published("killed", within(WITHIN_CENTIMETRES), expected)
+check_distance(expected, WITHIN_CENTIMETRES)
+
+limit = ["--max-bytes", str(MAX_BYTES)]
+summary, expected = run_calmly("calm-fit", limit)
+report = kill_until_published("killed-fit", limit, expected)
+assert report.startswith("published: " + summary.removesuffix("0 deaths\n")), (report, summary)
+
+chosen = int(re.search(r"within (\d+\.\d\d) m", summary)[1].replace(".", ""))
+check_distance(expected, chosen)
+assert run_calmly("chosen", within(chosen))[1] == expected
+assert len(expected) <= MAX_BYTES < len(run_calmly("finer", within(chosen - 1))[1])
