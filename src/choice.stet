@@ -30,6 +30,8 @@ pub type Choice {
   trials: List<Trial>,
 }
   claim @low <= @high and @next <= @point_count and @trials.size == gaps + 1
+  claim @trials[0].tolerance == @low and @trials[gaps].tolerance == @high
+  claim every trial in @trials { @low <= trial.tolerance <= @high }
 
 pub Choice is Bytes
 
@@ -46,9 +48,16 @@ pub fn Choice.new(low: Tolerance, high: Tolerance, point_count: Size, header_siz
 // The lines that are left in this pass.
 pub fn Choice.remaining(self) -> Int { @point_count - @next }
 
+// This has a narrower range than `earlier`, or it's `count` lines further on in the same pass.
+pub spec fn Choice.is_ahead_of(self, earlier: Choice, count: Int) -> Bool {
+  @high - @low < earlier.high - earlier.low
+    or (@low == earlier.low and @high == earlier.high and @next == earlier.next + count)
+}
+
 // Counts the next lines. If that completes the last pass, it returns the verdict.
 pub fn Choice.examine(edit self, lines: [Line], max_bytes: Size) -> Verdict? {
   require lines.size <= @remaining()
+  claim if result is none { @is_ahead_of(old self, lines.size) }
 
   for edit trial in @trials { trial.size += kept_size(lines, trial.tolerance) }
   @next += lines.size

@@ -24,6 +24,7 @@ pub fn Ranking.new(point_count: Size) -> Ranking {
 // tolerance.
 pub fn Ranking.examine(edit self, chord: Segment, points: [Point], finest: Tolerance) -> Ranked? {
   require @search.scan is some(current) and points.size <= current.remaining()
+  claim @search.work_left() <= (old self).search.work_left() - points.size
 
   depth = @search.waiting.size
   found = @search.examine(chord, points, finest) else {

@@ -36,6 +36,8 @@ pub fn RankFile.set_rank(self, index: Size, rank: Rank) {
 }
 
 pub fn RankFile.read(self, first: Size, count: Size) -> List<Line> {
+  claim if succeeds { result.size == count }
+
   records = @file.read_exact(first * record_size, count * record_size) else fail @damaged()
   var lines = List<Line>()
   lines.reserve(count)

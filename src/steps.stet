@@ -61,8 +61,7 @@ spec fn Stage.is_ahead_of(self, earlier: Stage, count: Int) -> Bool {
     (:measuring(_, _), :ranking(_)) => true
     (:ranking(from), :ranking(to)) => to.search.work_left() <= from.search.work_left() - count
     (:ranking(_), :choosing(_)) => true
-    (:choosing(from), :choosing(to)) => to.high - to.low < from.high - from.low
-      or (to.high - to.low == from.high - from.low and to.next == from.next + count)
+    (:choosing(from), :choosing(to)) => to.is_ahead_of(from, count)
     (:choosing(_), :searching(_) | :giving_up(_)) => true
     (:searching(from), :searching(to)) => to.work_left() <= from.work_left() - count
     (:searching(_), :writing(_, _)) => true
@@ -92,7 +91,8 @@ pub fn Work.take_step(self, progress: Progress, limit: StepPoints) -> Progress {
 
   // It reads no more than that, besides the header and the two ends of each span that it searches.
   claim track.read_line.calls.size <= limit and track.read_header.calls.size <= 1
-  claim points_read() + marks_read() <= limit and PointFile.point.calls.size <= 2 * limit
+  claim points_read() + marks_read() + ranks_read() <= limit
+    and PointFile.point.calls.size <= 2 * limit
   claim before io.Reader.read_until(_, _, max_bytes) { max_bytes <= 65_536 }
 
   // A step only succeeds after a sync of each file that it wrote, and has no other way to write.

@@ -21,6 +21,8 @@ fn Work.measure_lines(
   take checksum: u32,
   limit: StepPoints,
 ) -> Progress {
+  claim if succeeds { points.are_writes_synced() }
+
   stored = ranks.open(ranks_path(@folder), create: from.offset == 0)
   stored.cut_to(from.index)
 
@@ -61,11 +63,20 @@ fn Work.measure_lines(
 }
 
 fn Work.rank_points(self, progress: Progress, take ranking: Ranking, limit: StepPoints) -> Stage {
+  claim if succeeds { points.are_writes_synced() }
+
   finest = @given_budget().finest
   stored = points.open(points_path(@folder), create: false)
   ranked = ranks.open(ranks_path(@folder), create: false)
   var left: Int = limit, has_ranked = false
   while left > 0 and ranking.search.scan is some(scan) {
+    invariant left >= 0
+      and ranking.search.work_left() <= (old ranking).search.work_left() - (limit - left)
+    invariant points_read() == limit - left and PointFile.point.calls.size <= 2 * (limit - left)
+    invariant every io.File.write_at(file, _, _) returned _ {
+      has_ranked and file.name == ranked.file.name
+    }
+
     chord = Segment { start: stored.point(scan.span.first), end: stored.point(scan.span.last) }
     block = stored.read(scan.next, min(min(left, block_points), scan.remaining()))
     left -= block.size
@@ -85,6 +96,9 @@ fn Work.choose(self, progress: Progress, take choice: Choice, limit: StepPoints)
   stored = ranks.open(ranks_path(@folder), create: false)
   var left: Int = limit
   while left > 0 {
+    invariant left >= 0 and ranks_read() == limit - left
+    invariant choice.is_ahead_of(old choice, limit - left)
+
     block = stored.read(choice.next, min(min(left, block_points), choice.remaining()))
     left -= block.size
     verdict = choice.examine(block, max_bytes) else continue
