@@ -45,8 +45,18 @@ pub fn Segment.allowed_deviation(self, tolerance: Tolerance) -> Deviation {
   i128(tolerance * tolerance) * @scale()
 }
 
+pub proof fn more_is_allowed(segment: Segment, smaller: Tolerance, greater: Tolerance) {
+  require smaller <= greater
+
+  claim segment.allowed_deviation(smaller) <= segment.allowed_deviation(greater)
+}
+
 // The least tolerance that allows this deviation, which is the distance rounded up.
 pub fn Segment.rank(self, deviation: Deviation) -> Rank {
+  claim every tolerance: Tolerance {
+    (tolerance < result) == (deviation > @allowed_deviation(tolerance))
+  }
+
   if deviation <= 0 { return 0 }
   if deviation > @allowed_deviation(max_centimetres) { return top_rank }
   Int((deviation - 1) / @scale()).isqrt() + 1

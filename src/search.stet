@@ -97,6 +97,12 @@ spec fn Span.most_work(self) -> Int { (@last - @first) * (@last - @first) }
 
 spec fn most_work_in(spans: [Span]) -> Int { spans.sum(span => span.most_work()) }
 
+// The spans make a stack, with the current scan's on top of those that wait.
+pub spec fn Search.span_at(self, depth: Int) -> Span? {
+  scan = try @scan
+  if depth == @waiting.size { scan.span } else { @waiting.get(depth) }
+}
+
 // Examines the next points of the current scan, whose span's ends are `chord`. If that completes
 // the scan, and a point was too far from the chord, it returns the point to keep.
 pub fn Search.examine(
@@ -117,6 +123,27 @@ pub fn Search.examine(
         is_to_come(old self, track, tolerance, index)
           == ((result is some(found) and found.index == index)
             or is_to_come(self, track, tolerance, index))
+      }
+    }
+  }
+
+  // A point that's returned is its span's farthest, and that span gives way to its halves.
+  claim every track: List<Point> {
+    if (old self).scan is some(fed)
+        and is_fed(fed, chord, points, track)
+        and is_search_of(old self, track, tolerance)
+        and result is not none {
+      is_farthest(result, fed.span, fed.span.last, track, tolerance)
+    }
+  }
+
+  claim every depth: Int {
+    if @span_at(depth) is some(span) and (old self).scan is some(fed) {
+      if result is some(found) and depth >= (old @waiting).size {
+        (span.first == fed.span.first and span.last == found.index)
+          or (span.first == found.index and span.last == fed.span.last)
+      } else {
+        (old self).span_at(depth) == span
       }
     }
   }

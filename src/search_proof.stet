@@ -132,7 +132,7 @@ pub spec fn stays(track: [Point], tolerance: Tolerance, index: Int) -> Bool {
 }
 
 // Douglas-Peucker in one go: keep the farthest point, and do the same on each side of it.
-spec fn is_kept_between(
+pub spec fn is_kept_between(
   track: [Point],
   tolerance: Tolerance,
   first: Int,
@@ -150,7 +150,7 @@ spec fn is_kept_between(
 
 // The farthest point before `next`, or none if they're all within the tolerance. A tie goes to the
 // point nearer the middle, and then to the earlier.
-spec fn farthest_before(
+pub spec fn farthest_before(
   track: [Point],
   tolerance: Tolerance,
   first: Int,
@@ -176,7 +176,7 @@ spec fn farthest_before(
   if deviation > to_beat or wins_tie { next - 1 } else { earlier }
 }
 
-spec fn chord_of(track: [Point], first: Int, last: Int) -> Segment {
+pub spec fn chord_of(track: [Point], first: Int, last: Int) -> Segment {
   require 0 <= first <= last < track.size
 
   Segment { start: track[first], end: track[last] }
@@ -187,13 +187,13 @@ spec fn is_true_of(scan: Scan, track: [Point], tolerance: Tolerance) -> Bool {
 }
 
 // The caller has passed the chord and the points that the scan is waiting for.
-spec fn is_fed(scan: Scan, chord: Segment, points: [Point], track: [Point]) -> Bool {
+pub spec fn is_fed(scan: Scan, chord: Segment, points: [Point], track: [Point]) -> Bool {
   scan.next + points.size <= scan.span.last < track.size
     and chord == chord_of(track, scan.span.first, scan.span.last)
     and every offset in 0..points.size { points[offset] == track[scan.next + offset] }
 }
 
-spec fn is_farthest(
+pub spec fn is_farthest(
   best: Candidate?,
   span: Span,
   next: Int,

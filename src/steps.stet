@@ -8,10 +8,10 @@ part steps_fit, steps_proof
 import io
 import ./choice { Choice, Line, Trial }
 import ./draft { Draft }
-import ./geometry { Point, Segment, Tolerance, top_rank }
+import ./geometry { Point, Segment, Tolerance }
 import ./pace { StepPoints }
 import ./points { Damaged, PointFile }
-import ./ranking { Ranking }
+import ./ranking { Ranking, first_rank }
 import ./ranks { RankFile }
 import ./search { Search, is_kept, is_on_course, is_search_of, is_to_come, stays }
 import ./track { Problem, Track }

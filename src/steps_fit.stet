@@ -40,8 +40,7 @@ fn Work.measure_lines(
     for index in first..min(first + block_points, end) {
       line = track.read_line(edit reader, index) else fail Problem.changed
       track.add_to_checksum(edit checksum, line)
-      is_endpoint = index == 0 or index == progress.point_count - 1
-      block.push(Line { size: line.size + 1, rank: if is_endpoint { top_rank } else { 0 } })
+      block.push(Line { size: line.size + 1, rank: first_rank(index, progress.point_count) })
     }
 
     stored.write(first, block)
