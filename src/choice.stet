@@ -4,6 +4,8 @@
 // A greater tolerance never gives a larger result. So each pass adds up the result's size at
 // evenly spaced trial tolerances, and the next looks between the first that fits and the one
 // before.
+part choice_proof
+
 import bytes { Bytes }
 import ./geometry { Rank, Tolerance }
 
@@ -59,9 +61,35 @@ pub fn Choice.examine(edit self, lines: [Line], max_bytes: Size) -> Verdict? {
   require lines.size <= @remaining()
   claim if result is none { @is_ahead_of(old self, lines.size) }
 
-  for edit trial in @trials { trial.size += kept_size(lines, trial.tolerance) }
+  // A choice that's on course stays on course, until it gives the right verdict.
+  claim every all: List<Line> {
+    every asked: Question {
+      if asked.max_bytes == max_bytes
+          and is_block_of(all, old @next, lines)
+          and is_on_course(old self, all, asked) {
+        if result is some(verdict) {
+          is_right(verdict, all, asked)
+        } else {
+          is_on_course(self, all, asked)
+        }
+      }
+    }
+  }
+
+  @trials =
+    @trials.map(trial => Trial { ..trial, size: trial.size + kept_size(lines, trial.tolerance) })
   @next += lines.size
   if @remaining() > 0 { return none }
+
+  prove every all: List<Line> {
+    every trial in @trials {
+      every smaller in 0..=trial.tolerance {
+        bytes_kept(all, trial.tolerance, all.size) <= bytes_kept(all, smaller, all.size)
+      }
+    }
+  } by {
+    greater_keeps_less(all, smaller, trial.tolerance, all.size)
+  }
 
   place =
     @trials.find_where(trial => trial.size <= max_bytes) else return :too_big(@trials[gaps].size)
@@ -74,5 +102,26 @@ pub fn Choice.examine(edit self, lines: [Line], max_bytes: Size) -> Verdict? {
 }
 
 fn kept_size(lines: [Line], tolerance: Tolerance) -> Int {
-  lines.sum(line => if line.rank > tolerance { line.size } else { 0 })
+  claim every all: List<Line> {
+    every first: Int {
+      if is_block_of(all, first, lines) {
+        result == bytes_kept(all, tolerance, first + lines.size) - bytes_kept(all, tolerance, first)
+      }
+    }
+  }
+
+  var size = 0
+  for done, line in lines {
+    invariant every all: List<Line> {
+      every first: Int {
+        if is_block_of(all, first, lines) {
+          size == bytes_kept(all, tolerance, first + done) - bytes_kept(all, tolerance, first)
+        }
+      }
+    }
+
+    if line.rank > tolerance { size += line.size }
+  }
+
+  size
 }
