@@ -60,17 +60,18 @@ pub spec fn Choice.is_ahead_of(self, earlier: Choice, count: Int) -> Bool {
 pub fn Choice.examine(edit self, lines: [Line], max_bytes: Size) -> Verdict? {
   require lines.size <= @remaining()
   claim if result is none { @is_ahead_of(old self, lines.size) }
+  claim if result is some(:fits(chosen)) { chosen.size <= max_bytes }
 
   // A choice that's on course stays on course, until it gives the right verdict.
   claim every all: List<Line> {
     every asked: Question {
       if asked.max_bytes == max_bytes
           and is_block_of(all, old @next, lines)
-          and is_on_course(old self, all, asked) {
+          and is_chosen_so_far(old self, all, asked) {
         if result is some(verdict) {
           is_right(verdict, all, asked)
         } else {
-          is_on_course(self, all, asked)
+          is_chosen_so_far(self, all, asked)
         }
       }
     }

@@ -36,7 +36,7 @@ pub spec fn is_right(verdict: Verdict, lines: [Line], asked: Question) -> Bool {
   }
 }
 
-pub spec fn is_on_course(choice: Choice, lines: [Line], asked: Question) -> Bool {
+pub spec fn is_chosen_so_far(choice: Choice, lines: [Line], asked: Question) -> Bool {
   choice.point_count == lines.size
     and choice.header_size == asked.header_size
     and asked.finest <= choice.low
@@ -57,7 +57,7 @@ pub proof fn starts_on_course(
 ) {
   require finest <= within, lines.size <= Size.largest()
 
-  claim is_on_course(Choice.new(finest, within, lines.size, header_size), lines, Question {
+  claim is_chosen_so_far(Choice.new(finest, within, lines.size, header_size), lines, Question {
     header_size,
     max_bytes,
     finest,

@@ -1,5 +1,5 @@
 // The proof that ranks say exactly which points a search would keep, at every tolerance from the
-// finest up. It rests on `is_on_course`, which the program's steps are proved to keep (see
+// finest up. It rests on `is_ranked_so_far`, which the program's steps are proved to keep (see
 // `Work.take_step`).
 part of ranking
 
@@ -11,7 +11,7 @@ pub spec fn is_rank(rank: Int, track: [Point], finest: Tolerance, index: Int) ->
 }
 
 // Each point has its rank, unless that's still to be set. So a dead step can leave anything there.
-pub spec fn is_on_course(
+pub spec fn is_ranked_so_far(
   ranking: Ranking,
   ranks: [Int],
   track: [Point],
@@ -49,7 +49,7 @@ pub proof fn starts_on_course(track: [Point], ranks: [Int], finest: Tolerance) {
   require ranks.size == track.size
   require every index, rank in ranks { rank == first_rank(index, track.size) }
 
-  claim is_on_course(Ranking.new(track.size), ranks, track, finest)
+  claim is_ranked_so_far(Ranking.new(track.size), ranks, track, finest)
 
   prove every tolerance: Tolerance {
     every index in 0..track.size {

@@ -3,15 +3,17 @@
 // A step syncs what it wrote before it returns the progress that relies on it. Each byte that it
 // writes depends only on the track and the job's options, so a step that died can be taken again at
 // any other length, and whatever it left behind is cut off, written again or already right.
-part steps_fit, steps_proof
+part steps_fit, steps_fit_proof, steps_proof
 
 import io
-import ./choice { Choice, Line, Trial }
+import ./choice {
+  Choice, Line, Question, Trial, bytes_kept, is_block_of, is_chosen_so_far, is_right,
+}
 import ./draft { Draft }
 import ./geometry { Point, Segment, Tolerance }
 import ./pace { StepPoints }
 import ./points { Damaged, PointFile }
-import ./ranking { Ranking, first_rank }
+import ./ranking { Ranking, first_rank, is_rank, is_ranked_so_far, is_ranking_of }
 import ./ranks { RankFile }
 import ./search { Search, is_kept, is_on_course, is_search_of, is_to_come, stays }
 import ./track { Problem, Track }
@@ -127,6 +129,18 @@ pub fn Work.take_step(self, progress: Progress, limit: StepPoints) -> Progress {
   // Once the track has been read, its length stays as it is.
   claim if succeeds and progress.stage is not :reading(_) {
     result.point_count == progress.point_count
+  }
+
+  // Only measuring sets the header's size, and only choosing sets the tolerance to search with.
+  claim if succeeds and progress.stage is not :measuring(_, _) {
+    result.header_size == progress.header_size
+  }
+
+  claim if succeeds and progress.stage is not :choosing(_) { result.chosen == progress.chosen }
+
+  // A draft that's over the budget never gets as far as publishing.
+  claim if succeeds and @budget is some(budget) and progress.keeps_to(budget) {
+    result.keeps_to(budget)
   }
 
   // A step of the search keeps it on course. Even one that dies only marks points that the saved

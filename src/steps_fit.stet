@@ -23,6 +23,31 @@ fn Work.measure_lines(
 ) -> Progress {
   claim if succeeds { points.are_writes_synced() }
 
+  // Each line's size is stored under its index, and the ranking starts on them all.
+  claim before RankFile.write(_, first, block) {
+    every offset, line in block {
+      was_measured_as(first + offset, line.size)
+        and line.rank == first_rank(first + offset, (old progress).point_count)
+    }
+  }
+
+  claim if succeeds {
+    if result.stage is :measuring(to, _) {
+      has_stored_lines(from.index, to.index)
+    } else {
+      has_stored_lines(from.index, result.point_count)
+        and result.stage == :ranking(Ranking.new(result.point_count))
+    }
+  }
+
+  claim if succeeds {
+    if from.offset == 0 {
+      last track.read_header returned header and result.header_size == header.size + 1
+    } else {
+      result.header_size == (old progress).header_size
+    }
+  }
+
   stored = ranks.open(ranks_path(@folder), create: from.offset == 0)
   stored.cut_to(from.index)
 
@@ -36,8 +61,18 @@ fn Work.measure_lines(
   end = min(from.index + limit, progress.point_count)
   var first = from.index
   while first < end {
+    invariant from.index <= first <= max(from.index, end) and has_stored_lines(from.index, first)
+    invariant track.read_line.calls.size == first - from.index
+    invariant every io.File.write_at(file, _, _) returned _ { file.name == stored.file.name }
+
     var block = List<Line>()
     for index in first..min(first + block_points, end) {
+      invariant block.size == index - first and track.read_line.calls.size == index - from.index
+      invariant every offset, line in block {
+        was_measured_as(first + offset, line.size)
+          and line.rank == first_rank(first + offset, progress.point_count)
+      }
+
       line = track.read_line(edit reader, index) else fail Problem.changed
       track.add_to_checksum(edit checksum, line)
       block.push(Line { size: line.size + 1, rank: first_rank(index, progress.point_count) })
@@ -64,11 +99,43 @@ fn Work.measure_lines(
 fn Work.rank_points(self, progress: Progress, take ranking: Ranking, limit: StepPoints) -> Stage {
   claim if succeeds { points.are_writes_synced() }
 
+  // The ranking stays on course. Even a step that dies only sets ranks that were still to be set.
+  claim if succeeds and @budget is some(budget) {
+    has_kept_ranking(old ranking, result, budget.finest)
+  }
+
+  claim before RankFile.set_rank(_, index, _) {
+    @budget is some(budget) and every all: List<Point> {
+      if reads_gave_points(all) and is_ranking_of(old ranking, all, budget.finest) {
+        is_to_come((old ranking).search, all, budget.finest, index)
+      }
+    }
+  }
+
+  // Choosing starts on all the tolerances that are allowed.
+  claim if succeeds and result is :choosing(first) {
+    @budget is some(budget)
+      and first == Choice.new(budget.finest, @tolerance, progress.point_count, progress.header_size)
+  }
+
   finest = @given_budget().finest
   stored = points.open(points_path(@folder), create: false)
   ranked = ranks.open(ranks_path(@folder), create: false)
   var left: Int = limit, has_ranked = false
   while left > 0 and ranking.search.scan is some(scan) {
+    invariant every all: List<Point> {
+      if reads_gave_points(all) and is_ranking_of(old ranking, all, finest) {
+        is_ranking_of(ranking, all, finest)
+          and (every RankFile.set_rank(_, index, rank) returned _ {
+            is_rank(rank, all, finest, index)
+          })
+          and every index: Int {
+            is_to_come((old ranking).search, all, finest, index)
+              == (was_ranked(index) or is_to_come(ranking.search, all, finest, index))
+          }
+      }
+    }
+
     invariant left >= 0
       and ranking.search.work_left() <= (old ranking).search.work_left() - (limit - left)
     invariant points_read() == limit - left and PointFile.point.calls.size <= 2 * (limit - left)
@@ -91,12 +158,25 @@ fn Work.rank_points(self, progress: Progress, take ranking: Ranking, limit: Step
 }
 
 fn Work.choose(self, progress: Progress, take choice: Choice, limit: StepPoints) -> Progress {
+  claim if succeeds and @budget is some(budget) {
+    has_kept_choice(old choice, result, budget.max_bytes)
+  }
+
   max_bytes = @given_budget().max_bytes
   stored = ranks.open(ranks_path(@folder), create: false)
   var left: Int = limit
   while left > 0 {
     invariant left >= 0 and ranks_read() == limit - left
     invariant choice.is_ahead_of(old choice, limit - left)
+    invariant every all: List<Line> {
+      every asked: Question {
+        if asked.max_bytes == max_bytes
+            and reads_gave_ranks(all)
+            and is_chosen_so_far(old choice, all, asked) {
+          is_chosen_so_far(choice, all, asked)
+        }
+      }
+    }
 
     block = stored.read(choice.next, min(min(left, block_points), choice.remaining()))
     left -= block.size

@@ -8,8 +8,6 @@ spec fn marks_read() -> Int {
   PointFile.read_marks.calls.sum(call => call.result?.size else 0)
 }
 
-spec fn ranks_read() -> Int { RankFile.read.calls.sum(call => call.result?.size else 0) }
-
 // The points in `first..end` have been stored, and no line beyond them has been read.
 spec fn has_stored(first: Int, end: Int) -> Bool {
   (every track.read_line(_, index) returned line { line is none or index < end })
