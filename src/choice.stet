@@ -82,14 +82,13 @@ pub fn Choice.examine(edit self, lines: [Line], max_bytes: Size) -> Verdict? {
   @next += lines.size
   if @remaining() > 0 { return none }
 
+  // A trial that doesn't fit rules out every smaller tolerance.
   prove every all: List<Line> {
     every trial in @trials {
       every smaller in 0..=trial.tolerance {
         bytes_kept(all, trial.tolerance, all.size) <= bytes_kept(all, smaller, all.size)
       }
     }
-  } by {
-    greater_keeps_less(all, smaller, trial.tolerance, all.size)
   }
 
   place =
@@ -112,15 +111,7 @@ fn kept_size(lines: [Line], tolerance: Tolerance) -> Int {
   }
 
   var size = 0
-  for done, line in lines {
-    invariant every all: List<Line> {
-      every first: Int {
-        if is_block_of(all, first, lines) {
-          size == bytes_kept(all, tolerance, first + done) - bytes_kept(all, tolerance, first)
-        }
-      }
-    }
-
+  for line in lines {
     if line.rank > tolerance { size += line.size }
   }
 

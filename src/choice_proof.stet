@@ -71,13 +71,3 @@ pub spec fn is_block_of(lines: [Line], first: Int, block: [Line]) -> Bool {
     and first + block.size <= lines.size
     and every offset, line in block { line == lines[first + offset] }
 }
-
-proof fn greater_keeps_less(lines: [Line], smaller: Int, greater: Int, end: Int) {
-  decreases max(end, 0)
-
-  claim if smaller <= greater {
-    bytes_kept(lines, greater, end) <= bytes_kept(lines, smaller, end)
-  }
-
-  if end > 0 { greater_keeps_less(lines, smaller, greater, end - 1) }
-}

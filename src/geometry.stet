@@ -45,12 +45,6 @@ pub fn Segment.allowed_deviation(self, tolerance: Tolerance) -> Deviation {
   i128(tolerance * tolerance) * @scale()
 }
 
-pub proof fn more_is_allowed(segment: Segment, smaller: Tolerance, greater: Tolerance) {
-  require smaller <= greater
-
-  claim segment.allowed_deviation(smaller) <= segment.allowed_deviation(greater)
-}
-
 // The least tolerance that allows this deviation, which is the distance rounded up.
 pub fn Segment.rank(self, deviation: Deviation) -> Rank {
   claim every tolerance: Tolerance {

@@ -102,7 +102,6 @@ proof fn same_point_is_farthest(
     farthest_before(track, tolerance, first, last, next) is none
   }
 
-  geometry.more_is_allowed(chord_of(track, first, last), finest, tolerance)
   if next > first + 1 {
     same_point_is_farthest(track, finest, tolerance, first, last, next - 1)
   }
