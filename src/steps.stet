@@ -126,6 +126,9 @@ pub fn Work.take_step(self, progress: Progress, limit: StepPoints) -> Progress {
     progress.stage is :publishing | :published and size == progress.result_size
   }
 
+  // Nothing else removes a working file, unless the job has given up.
+  claim before Work.remove_working_files(_) { progress.stage is :giving_up(_) | :too_big(_) }
+
   // Once the track has been read, its length stays as it is.
   claim if succeeds and progress.stage is not :reading(_) {
     result.point_count == progress.point_count
@@ -212,6 +215,8 @@ fn Work.read_points(self, progress: Progress, from: Bookmark, limit: StepPoints)
   claim if succeeds and result.stage is :searching(search) {
     search == Search.new(result.point_count)
   }
+
+  claim if succeeds and result.stage is :measuring(start, _) { start == Bookmark {} }
 
   stored = points.open(points_path(@folder), create: from.offset == 0)
   stored.cut_to(from.index)
