@@ -40,7 +40,7 @@ None.
   a new file first. A change to its size, its modification time or its first or last 4 KB is
   noticed at once. Any other is noticed by a checksum when the writing ends, unless it's to lines
   that were already written or ignored, or hadn't yet been read. The result is then one version's,
-  whole.
+  whole. With `--max-bytes` the checksum is also compared before choosing, so a refusal is too.
 - A new job first syncs the track's bytes, so that its notes can't outlast them. A power cut before
   that may lose what the logger hadn't synced. The logger has to sync the track's name itself.
 - A job's first step is 1,000 points. Every job learns its pace afresh.

@@ -2,7 +2,8 @@
 
 Simplifies an animal's track on a collar that only gets moments of power. It keeps the point
 farthest from a straight line, again and again (Douglas-Peucker), in steps that it saves as it goes,
-even halfway through a search. Run the same command at every boot, until it exits with 0.
+even halfway through a search. Run the same command at every boot, until it exits with 0, or says
+that the track is too big.
 
 ## Running it
 
@@ -27,7 +28,33 @@ and `run --verbose` shows the same before every step:
   even if it looks whole, and the summary then ends with `; ignored unfinished line 4`, say.
 - **The result** is `job/simplified.csv`: the header and the lines that stay, with any other columns.
   It appears whole or not at all. Each job needs a new or empty folder.
-- **Exit codes** are 0 once it's published, 1 for an error and 2 for a wrong command line.
+- **Exit codes** are 0 once it's published, 1 for an error or a track that's too big, and 2 for a
+  wrong command line.
+- **Until it ends,** a job's folder holds 9 bytes for each point, or 15 with `--max-bytes`, besides
+  8 KB of notes and the result.
+
+## Fitting an upload
+
+    brownout run TRACK FOLDER --max-bytes N [--finest METRES] [--within METRES]
+
+This chooses the smallest distance, in whole centimetres, whose result has at most N bytes, and
+publishes just what a plain job with that `--within` would. N is from 1 to 1000000000, and every byte
+of the result counts. The distance is at least `--finest`, which is 0 if left out, and at most
+`--within`, which is then 10000000.
+
+    kept 82 of 1,000,000 points within 2872.54 m, in 1,990 of 2,000 bytes, after 91 deaths
+
+If nothing fits, nothing is published. That run and every later one exit with 1 and say
+`too big: needs at least 47 bytes`, which is the size at the greatest distance. `status` says the
+same, and exits with 0.
+
+After reading the track, such a job *measures* its lines, and *ranks* each point by the least distance
+that drops it, in one search at `--finest`. It *chooses* in at most six passes over the ranks, and
+then searches and writes as a plain job does. All of that is done in the same saved steps.
+
+A million wandering points took 1.2 s to fit 2,000 bytes and 1.3 s to fit 2,000,000, where a plain job
+with `--within 0` took 1.0 s. Ten million took 11 to 20 s, and no more memory than a plain job.
+Ranking takes as long as a plain search at `--finest`, however small N is, so raising that saves power.
 
 ## How it keeps advancing
 
@@ -47,7 +74,8 @@ takes time in proportion to the square of its length.
 ## What's proved
 
 The proofs are about the calls that the program makes, one step or one run at a time. They can't see
-the disk, so they suppose that reads give back the track's points and lines and the saved marks.
+the disk, so they suppose that reads give back the track's points and lines, and the saved marks,
+sizes and ranks.
 
 - **The same points stay, wherever the kills fall.** Each step of the search, of any length, keeps
   it on course for the points that Douglas-Peucker keeps in one go. A step that dies only leaves
@@ -58,9 +86,15 @@ the disk, so they suppose that reads give back the track's points and lines and 
 - **The kept points are the ones that are written.** Reading stores the point of each line that it
   reads, under that line's index. Writing adds the header, the endpoints' lines and the marked lines
   to the draft, in order, and no others. Nothing is published until the writing is over.
+- **The smallest distance that fits is chosen, wherever the kills fall.** Measuring stores the size
+  of each line that it reads. Each step of ranking keeps it on course for ranks that say just which
+  points a plain job keeps, at every distance from `--finest` up, and a step that dies only sets ranks
+  that will be set again. Each step of choosing keeps it on course for an allowed distance whose
+  result fits, where no smaller one's does. It only gives up if none fits, with the size at the
+  greatest. The search then uses the chosen distance, so the rules above hold for that.
 - **A saved step advances the job.** It does all the points that its note announced, or finishes its
-  stage. It takes no more lines or points than that, besides the header and the ends of the spans
-  that it searches, and no line of more than 65,536 bytes.
+  stage or a pass of choosing. It takes no more lines or points than that, besides the header and
+  the ends of the spans that it searches, and no line of more than 65,536 bytes.
 - **Deaths set the pace.** A run counts an open note as exactly one death, and shortens the next
   step. A saved step lengthens it, and the note after an error does neither. Steps stay between one
   point and a million, and twenty deaths in a row leave a single point.
@@ -68,8 +102,9 @@ the disk, so they suppose that reads give back the track's points and lines and 
   the slot that doesn't have the note before. A step only succeeds after a sync of each file that it
   wrote bytes to.
 - **A note stays small.** At most 56 spans are ever waiting to be searched.
-- **A job keeps to its notes' track and distance.** No step is taken unless the distance and the track's
-  fingerprint are those in the notes, and a step that reads lines checks the fingerprint afterward.
+- **A job keeps to its notes' track and options.** No step is taken unless the distances, the limit and
+  the track's fingerprint are those in the notes, and a step that reads lines checks the fingerprint
+  afterward.
   The fingerprint is only the track's size, time and ends, so the rest is tested, as below.
 
 ## What's only tested
@@ -84,13 +119,17 @@ the disk, so they suppose that reads give back the track's points and lines and 
 - That the point that stays is really the farthest, and that no near one stays. The proofs use the
   program's own measure of distance, which is only proved never to call a far point near.
 - That the work for n positions that hop at random about a small grid only grows as n log n.
-- That a job from an earlier build starts over unless its writing was done, and that a job that
-  starts over keeps none of its old marks or lines.
+- That sizes and ranks read back from their file, that choosing takes at most six passes, and that
+  the spells of power that finish a plain job finish one with a limit. That a job with a limit takes
+  at most four times as long as one with `--within 0`, on a million wandering points.
+- The command line, its defaults and the summaries.
+- That a job from the build before `--max-bytes` carries on. That one from a build with other rules
+  for ties starts over unless its writing was done, and keeps none of its old marks or lines.
 - That notes read back, and that a note with the most waiting spans fits its 4 KB slot. It takes
   less than half.
-- That the steps add up, across runs, to a job that finishes and publishes the same bytes, whole.
-  Tests mix kills, power cuts, torn writes and disk faults on a simulated machine, run two at once,
-  and kill the built program on a track of 200,000 points.
+- That the steps add up, across runs, to a job that finishes and publishes the same bytes, whole, or
+  gives the same refusal. Tests mix kills, power cuts, torn writes and disk faults on a simulated
+  machine, run two at once, and kill the built program on a track of 200,000 points.
 - That the fingerprint notices a change to the track's size, time or ends, and that whatever else
   changes in it, the result never mixes two versions.
 - That a job's notes never outlast its track's bytes in a power cut, and that no part of a result is
@@ -102,7 +141,9 @@ the disk, so they suppose that reads give back the track's points and lines and 
 
 Each run checks its notes' checksums, that a note fits its slot, and that the stored points are well
 formed. Before it publishes, it checks that reading and writing saw lines with the same checksum,
-and that the draft hasn't been cut short.
+and that the draft hasn't been cut short. With `--max-bytes`, measuring has to see the same checksum
+too, and the draft has to have exactly the size that was chosen. So even a damaged rank can't take a
+result over its limit.
 
 It trusts the disk to keep what was synced, to leave each byte either old or new when a write is cut
 off, and to rename a file safely. FAT doesn't, so it isn't supported. No real collar or real power
