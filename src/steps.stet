@@ -78,6 +78,8 @@ spec fn Stage.is_ahead_of(self, earlier: Stage, count: Int) -> Bool {
 pub data Work { track: Track, tolerance: Tolerance, budget: Budget? = none, folder: Path }
 
 fn Work.search_tolerance(self, progress: Progress) -> Tolerance {
+  claim result == if progress.chosen is some(chosen) { chosen.tolerance } else { @tolerance }
+
   progress.chosen?.tolerance else @tolerance
 }
 
