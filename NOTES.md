@@ -11,13 +11,17 @@ None.
 3. A step that keeps dying gets shorter, down to a single point, and a saved step makes the next
    one longer.
 4. If the power lasts long enough for one point, the job advances. Nothing that a run has to do
-   in one go grows with the track or with `--max-bytes`, and saved work isn't done again. That
-   doesn't cover the file system's own work in first syncing the track, or in removing working files.
+   in one go grows with the track, with a run of skipped lines or with `--max-bytes`, and saved work
+   isn't done again. That doesn't cover the file system's own work in first syncing the track, or in
+   removing working files.
 5. No step starts until its note is on the disk, so every death in a step is counted.
 6. Nobody ever sees half a published track, or one that mixes two tracks or two distances.
 7. Wherever after its header a good track is cut off, the result is that of its whole lines alone.
 8. A published track never has more bytes than `--max-bytes`, and no smaller allowed distance would
    have fitted. It's exactly what a plain job with the chosen distance would publish.
+9. The published track, and any chosen distance or size needed, are exactly those of the same track
+   with its skipped lines deleted.
+10. A line with a position, or half of one, is never skipped, and the count of skipped lines is exact.
 
 ## Other rules
 - Positions are metres on a flat grid, so latitude and longitude have to be projected first.
@@ -26,16 +30,21 @@ None.
 - The disk is trusted as README.md says, so changed bytes in a working file can go unnoticed. FAT
   isn't supported.
 - A point at exactly the chosen distance is dropped.
-- Of equally far points, the one whose place in the file is nearest to halfway between those of the
-  segment's ends is kept, or the earlier of two. A point that's farther by any amount wins.
+- Of equally far points, the one whose place among the points is nearest to halfway between those of
+  the segment's ends is kept, or the earlier of two. A point that's farther by any amount wins.
 - Points are taken in the file's order. The time column is copied, and never read.
-- A bad or blank line stops the job, and its number is reported. No position is rounded or skipped.
-- A line with more columns than the header is bad, since its x and y may have shifted. It may have
-  fewer. A comma in the time or in another column needs double quotes around that column, and
-  quotes can't hold a line feed.
+- Missed fixes and blank lines after the header are skipped. Any other line with no exact position
+  stops the job, and its number is reported. No position is rounded.
+- White space is what may surround a number: spaces, tabs, carriage returns and form feeds. An x or
+  y of `""` isn't empty, and a line of zero bytes (NULs) isn't blank, so both stop the job.
+- A skipped line counts as one point toward a step's length, so it can add to a job's steps. The
+  point that `status` and `--verbose` name stays the same through a run of them.
+- A line with more columns than the header is bad, even with no position, since its x and y may have
+  shifted. It may have fewer. A comma in the time or in another column needs double quotes around
+  that column, and quotes can't hold a line feed.
 - A track that isn't empty but has no line feed is refused. Only 65,536 bytes are searched for one,
   so the message for any overlong first line mentions the line feed too.
-- Line numbers have no commas, even in the summary.
+- Line numbers count every line of the file, and have no commas, even in the summary.
 - The track mustn't change, even by growing, until the job is done, so the logger has to move on to
   a new file first. A change to its size, its modification time or its first or last 4 KB is
   noticed at once. Any other is noticed by a checksum when the writing ends, unless it's to lines
@@ -51,6 +60,7 @@ None.
   error, and it isn't published again. So upload it after a run has exited with 0.
 - A job from a build with other rules for ties and unfinished lines starts over by itself, and keeps
   its counts of steps and deaths. If its writing was over, its result and summary stay the old ones.
+- A job that an earlier build stopped at a missed fix or a blank line carries on from its last note.
 - A job keeps to its `--max-bytes`, `--finest` and `--within`. A run that changes one, or adds or
   drops the limit, is refused. Giving a default outright is no change, and the refusal names the
   defaults too.
