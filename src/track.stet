@@ -169,6 +169,12 @@ fn first_fields(line: [u8]) -> Fields? {
   Fields { time: time.trim(), x: x.trim(), y: y.trim() }
 }
 
+// Whether this is a blank line, or a missed fix such as `06:05,,`. Neither is a point.
+pub fn is_skipped(line: [u8]) -> Bool {
+  fields = first_fields(line) else return line.trim().is_empty()
+  fields.x.is_empty() and fields.y.is_empty()
+}
+
 pub fn column_count(line: [u8]) -> Int {
   var count = 1, rest = line
   while cut_column(rest).1 is some(after) { (count, rest) = (count + 1, after) }

@@ -31,6 +31,23 @@ expect parse_point(`"Jan 7, 2027",1,2`) == Point { x: 100, y: 200 }
 expect column_count(each("a,1,2,", `a,1,2,5"`, `5",1,2,6"`, `a,1,2, "b, ""c, d"", e"`)) == 4
 expect column_count(`a,1,2,"never, closed`) == 5
 
+test "blank lines and missed fixes are skipped" {
+  expect is_skipped(each("", "\r", " \t \r"))
+  expect is_skipped(each("06:05,,", ",,", "t, ,\t\r", "t,,,no fix", "1,,,2,3", `"Jan 7, 2027",,`))
+}
+
+test "no other bad line is skipped" {
+  expect not is_skipped(
+    each("3", "3,", ",", " , \r", "t,-,-", `t,"",""`, `"t,,"`, "\u{0}", "t,,\u{0}")
+  )
+}
+
+test "a line with a position, or half of one, isn't skipped" (point: Point) {
+  (x, y) = (Metres.units(point.x), Metres.units(point.y))
+  position = each("{x},{y}", "{x},", ",{y}", "{x}")
+  expect not is_skipped("{each("", "t", `"t,,,"`)},{position}{each("", "\r", ",,")}")
+}
+
 expect is_header(each("time,x,y", "time, x, y\r", "time,x,y,volts", "\u{feff}time,x,y"))
 expect not is_header(each("", "time,lat,lon", "time,y,x", "time,x", "06:00,1,2"))
 
