@@ -54,7 +54,7 @@ test "a track needs its header" with scenarios {
 }
 
 test "a bad line is named, and nothing is published" with scenarios {
-  with_track("time,x,y\na,0,0\n\nb,1,1\n", () => {
+  with_track("time,x,y\na,0,0\n{each("3,50,", "3,,50", "3,", "3")}\nb,1,1\n", () => {
     expect run_command(run_walk) == refusal(
       "line 3: expected time,x,y in metres from -10000000 to 10000000, with at most two decimals"
     )

@@ -64,6 +64,21 @@ pub fn csv(track: [Place]) -> Text {
   csv_of(track, List.filled_by(track.size, index => Int(index)))
 }
 
+// The lines that are skipped. The model's answers never see them.
+pub table Miss  | line: Str {
+  no_fix        | "06:05,,"
+  spaced_no_fix | ", ,\t\r"
+  empty         | ""
+  blank         | " \r"
+}
+
+// Puts lines into a track, each at a place that's counted round and round from after the header.
+pub fn with_misses(text: Str, misses: [(u8, Miss)]) -> Text {
+  var lines: List<Text> = text.lines().map(line => "{line}\n")
+  for (place, miss) in misses { lines.insert(1 + Int(place) % lines.size, "{miss.line}\n") }
+  lines.join("")
+}
+
 pub fn simplified_csv(track: [Place], tolerance: Int) -> Text {
   csv_of(track, kept(track, tolerance))
 }

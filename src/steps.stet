@@ -1,4 +1,5 @@
-// The work itself, cut into steps of at most a given number of points.
+// The work itself, cut into steps of at most a given number of points. A skipped line counts as
+// one toward that, or a long run of them might never fit in a spell of power.
 //
 // A step syncs what it wrote before it returns the progress that relies on it. Each byte that it
 // writes depends only on the track and the job's options, so a step that died can be taken again at
@@ -37,12 +38,19 @@ pub type Stage =
 
 pub fn Stage.is_final(self) -> Bool { self is :published | :too_big(_) }
 
-// A place in the track: the next point's index, and the offset of its line or of the header.
-pub data Bookmark { index: Size = 0, offset: Size = 0 }
+// A place in the track.
+pub data Bookmark {
+  index: Size = 0,    // the next point's
+  skipped: Size = 0,  // how many lines have been skipped
+  offset: Size = 0,   // the next line's, or the header's
+}
+
+fn Bookmark.lines_passed(self) -> Int { @index + @skipped }
 
 pub data Progress {
   stage: Stage = :reading(Bookmark {}),
   point_count: Size = 0,          // points read so far
+  skipped_count: Size = 0,        // lines that reading has skipped so far
   kept_count: Size = 0,           // points written so far
   result_size: Size = 0,          // the draft's bytes, once the writing is over
   unfinished_line: Size? = none,  // the number of a last line that reading ignored
@@ -54,7 +62,18 @@ pub data Progress {
   writing_checksum: u32 = 0,
 }
 
-// This is a later stage than `earlier`, or it's `count` points further on in the same one.
+// The whole lines after the header that have been read.
+fn Progress.line_count(self) -> Int { @point_count + @skipped_count }
+
+// Whether a later pass skips this line. If reading skipped none, it saves the time of looking.
+fn Progress.skips(self, line: [u8]) -> Bool { @skipped_count > 0 and track.is_skipped(line) }
+
+// A later pass over all the lines has to find what reading found.
+fn Progress.check_same_track(self, point_count: Size, checksum: u32) {
+  if point_count != @point_count or checksum != @reading_checksum { fail Problem.changed }
+}
+
+// This is a later stage than `earlier`, or it's `count` lines or points further on in the same one.
 spec fn Stage.is_ahead_of(self, earlier: Stage, count: Int) -> Bool {
   match (earlier, self) {
     (:reading(from), :reading(to)) => to.index == from.index + count
@@ -112,7 +131,7 @@ pub fn Work.take_step(self, progress: Progress, limit: StepPoints) -> Progress {
   ]
 
   // Lines are numbered in the order that they're read, from the bookmark on.
-  claim before track.read_line(_, index) {
+  claim before track.read_line(_, index, _) {
     progress.stage is :reading(from) | :measuring(from, _) | :writing(from, _)
       and Track.reader(offset: from.offset) called
       and index == from.index + track.read_line.calls.size
@@ -223,7 +242,8 @@ fn Work.read_points(self, progress: Progress, from: Bookmark, limit: StepPoints)
   stored = points.open(points_path(@folder), create: from.offset == 0)
   stored.cut_to(from.index)
 
-  var reader = @track.reader(0), index = from.index, checksum = progress.reading_checksum
+  var reader = @track.reader(0), index = from.index, skipped = from.skipped
+  var checksum = progress.reading_checksum
   header = track.read_header(edit reader)
   columns = track.column_count(header)
   if from.offset == 0 {
@@ -232,34 +252,36 @@ fn Work.read_points(self, progress: Progress, from: Bookmark, limit: StepPoints)
     reader = @track.reader(from.offset)
   }
 
-  end = from.index + limit
+  end = from.lines_passed() + limit
   var has_ended = false
-  while index < end and not has_ended {
+  while index + skipped < end and not has_ended {
     invariant track.read_line.calls.size <= (if has_ended { end } else { index }) - from.index
     invariant from.index <= index <= end
     invariant has_stored(from.index, index)
     invariant every io.File.write_at(file, _, _) returned _ { file.name == stored.file.name }
 
-    count = min(end - index, block_points)
-    block = track.read_points(edit reader, index, count, columns, edit checksum)
+    passed = index + skipped
+    count = min(end - passed, block_points)
+    block = track.read_points(edit reader, index, count, columns, edit skipped, edit checksum)
     stored.write(index, block)
     index += block.size
-    has_ended = block.size < count or reader.fill(1) == 0
+    has_ended = index + skipped < passed + count or reader.fill(1) == 0
   }
 
-  unfinished_line = if has_ended { @track.unfinished_line(index) } else { none }
+  unfinished_line = if has_ended { @track.unfinished_line(index, skipped) } else { none }
   @track.check_unchanged()
   stored.file.sync()
   Progress {
     ..progress,
     stage: if not has_ended {
-      :reading(Bookmark { index, offset: reader.position() })
+      :reading(Bookmark { index, skipped, offset: reader.position() })
     } else if @budget is none {
       :searching(Search.new(index))
     } else {
       :measuring(Bookmark {}, 0)
     },
     point_count: index,
+    skipped_count: skipped,
     unfinished_line,
     reading_checksum: checksum,
   }
@@ -319,37 +341,44 @@ fn Work.write_points(
     output.add_line(header)
   }
 
-  end = min(from.index + limit, progress.point_count)
-  var first = from.index
-  while first < end {
-    invariant output.start == draft_size and from.index <= first <= max(from.index, end)
-    invariant is_part_of_result(output.added, from, first, progress.point_count)
-    invariant first <= from.index + limit
-    invariant track.read_line.calls.size == first - from.index == marks_read()
+  end = min(from.lines_passed() + limit, progress.line_count())
+  var index = from.index, skipped = from.skipped
+  while index + skipped < end {
+    invariant output.start == draft_size and from.index <= index
+    invariant is_part_of_result(output.added, from, index, progress.point_count)
+    invariant track.read_line.calls.size == index + skipped - from.lines_passed()
+    invariant marks_read() <= track.read_line.calls.size <= limit
     invariant output.will_sync_writes()
 
-    marks = stored.read_marks(first, min(end - first, block_points))
-    for offset, is_marked in marks {
+    (first, count) = (index, min(end - index - skipped, block_points))
+    marks = stored.read_marks(first, min(count, progress.point_count - first))
+    for _ in 0..count {
       invariant output.start == draft_size
-      invariant is_part_of_result(output.added, from, first + offset, progress.point_count)
-      invariant track.read_line.calls.size == first + offset - from.index
+      invariant is_part_of_result(output.added, from, index, progress.point_count)
+      invariant track.read_line.calls.size == index + skipped - from.lines_passed()
       invariant output.will_sync_writes()
 
-      index = first + offset
-      line = track.read_line(edit reader, index) else fail Problem.changed
+      line = track.read_line(edit reader, index, skipped) else fail Problem.changed
       track.add_to_checksum(edit checksum, line)
+      if progress.skips(line) {
+        skipped += 1
+        continue
+      }
+
+      // The marks only run out if the track has more points than reading found.
+      is_marked = marks.get(index - first) else fail Problem.changed
       if is_marked or index == 0 or index == progress.point_count - 1 {
         output.add_line(line)
         kept_count += 1
       }
-    }
 
-    first += marks.size
+      index += 1
+    }
   }
 
   @track.check_unchanged()
-  has_ended = end == progress.point_count
-  if has_ended and checksum != progress.reading_checksum { fail Problem.changed }
+  has_ended = end == progress.line_count()
+  if has_ended { progress.check_same_track(index, checksum) }
 
   size = output.save()
 
@@ -358,7 +387,7 @@ fn Work.write_points(
     fail Damaged { file_name: "{@folder}" }
   }
 
-  next = Bookmark { index: end, offset: reader.position() }
+  next = Bookmark { index, skipped, offset: reader.position() }
   Progress {
     ..progress,
     stage: if has_ended { :publishing } else { :writing(next, size) },

@@ -1,6 +1,6 @@
 import file_details
 import system { FakeDisk }
-import ./model { Small }
+import ./model { Miss, Small }
 
 with Fs, Disk, FileInfo, FileControl = FakeDisk.new()
 
@@ -138,8 +138,8 @@ test "an unfinished line is only ignored if it isn't too long" {
   expect finish(work_on(csv, 0), Progress {}, limit) == whole_lines
 }
 
-test "a whole line that's bad or blank stops the job, even just before an unfinished one" {
-  work = work_on("time,x,y\na,0,0\n{each("", "\r", "b,1")}\n{each("", "c,2")}", 0)
+test "a whole line that's bad stops the job, even just before an unfinished one" {
+  work = work_on("time,x,y\na,0,0\n{each("b,", "b,1,\r", "b,1")}\n{each("", "c,2")}", 0)
   expect finish(work, Progress {}, each(1, 9)) fails Problem.bad_line(3)
 }
 
@@ -236,17 +236,21 @@ type StepCount = Int where 0 <= it <= 20
 test "whenever the track is replaced, what's published is all from the old one or the new one" (
   before: Few,
   after: Few,
+  misses: [(u8, Miss); 4],
   limit: Short,
   steps_before: StepCount,
 ) {
   (old_track, new_track) = (model.places(before), model.places(after))
-  work = work_on(disguised(model.csv(old_track)), 1)
+  count = each(0, 2)
+  old_csv = model.with_misses(model.csv(old_track), misses.first_items(count))
+  new_csv = model.with_misses(model.csv(new_track), misses.last_items(count))
+  work = work_on(disguised(old_csv), 1)
   var progress = Progress {}
   for _ in 0..steps_before { progress = work.take_step(progress, limit) }
-  overwrite_unnoticed(work, model.csv(new_track))
+  overwrite_unnoticed(work, new_csv)
 
   published = finish(work, progress, limit) catch Problem(_) {
-    expect old_track != new_track and not io.exists("job/simplified.csv")
+    expect old_csv != new_csv and not io.exists("job/simplified.csv")
     return
   }
 
@@ -316,10 +320,22 @@ fn conclude(work: Work, take progress: Progress, limit: StepPoints) -> Progress 
   progress
 }
 
+// Each attempt is a step that's lost, and then one that's saved.
+fn after_attempts(work: Work, attempts: [(Short, Short)]) -> Progress {
+  var progress = Progress {}
+  for (lost_limit, saved_limit) in attempts {
+    _ = work.take_step(progress, lost_limit)
+    progress = work.take_step(progress, saved_limit)
+  }
+
+  progress
+}
+
 type Reach = Int where 0 <= it <= 9
 
-test "the choice doesn't depend on the steps' lengths, or on which were lost" (
+test "the choice doesn't depend on skipped lines, the steps' lengths, or which were lost" (
   small: List<(Small, Small)>,
+  misses: List<(u8, Miss)>,
   reaches: [Reach; 3],
   spare: Small,
   attempts: List<(Short, Short)>,
@@ -327,14 +343,9 @@ test "the choice doesn't depend on the steps' lengths, or on which were lost" (
 ) {
   (places, finest, within) = (model.places(small), reaches[0] / 2, reaches[0] / 2 + reaches[1])
   max_bytes = model.simplified_csv(places, reaches[2]).size + spare
-  work = fitting(model.csv(places), Budget { max_bytes, finest }, within)
-  var progress = Progress {}
-  for (lost_limit, saved_limit) in attempts {
-    _ = work.take_step(progress, lost_limit)
-    progress = work.take_step(progress, saved_limit)
-  }
-
-  progress = conclude(work, progress, last_limit)
+  csv = each(model.csv(places), model.with_misses(model.csv(places), misses))
+  work = fitting(csv, Budget { max_bytes, finest }, within)
+  progress = conclude(work, after_attempts(work, attempts), last_limit)
   if model.fitting_tolerance(places, max_bytes, finest, within) is some(tolerance) {
     expected = model.simplified_csv(places, tolerance)
     expect progress.chosen == Trial { tolerance, size: expected.size }
@@ -411,4 +422,64 @@ test "ranks that are cut short at any step give no other result" (small: Few, lo
   }
 
   expect io.read_text("job/simplified.csv") == expected
+}
+
+test "skipped lines are counted and change no result, whichever steps were lost" (
+  small: List<(Small, Small)>,
+  misses: List<(u8, Miss)>,
+  tolerance: Reach,
+  attempts: List<(Short, Short)>,
+  last_limit: Short,
+) {
+  places = model.places(small)
+  work = work_on(model.with_misses(model.csv(places), misses), tolerance)
+  progress = conclude(work, after_attempts(work, attempts), last_limit)
+  expect io.read_text("job/simplified.csv") == model.simplified_csv(places, tolerance)
+  expect progress.point_count == places.size and progress.skipped_count == misses.size
+}
+
+test "a step of one point handles one skipped line" {
+  work = fitting("time,x,y\n\na,0,0\nb,,\nc,2,0\nd,,\n", Budget { max_bytes: 21 }, 0)
+  var progress = Progress {}, seen = List<Text>()
+  while progress.stage is not :publishing {
+    if progress.stage is :reading(from) | :measuring(from, _) | :writing(from, _) {
+      seen.push("{from.index}+{from.skipped} ")
+    }
+
+    progress = work.take_step(progress, 1)
+  }
+
+  expect seen.join("") == "0+0 0+1 1+1 1+2 2+2 ".repeat(3)
+}
+
+test "runs of skipped lines that span several blocks change no result" {
+  places = model.wander(block_points + 5)
+  (expected, gap) = (model.simplified_csv(places, 500), "t,,\n\n".repeat(block_points))
+  csv = model.csv(places).replace("\n0,", "\n{gap}0,").replace("\n9,", "\n{gap}9,") + gap
+  work = fitting(csv, Budget { max_bytes: expected.size }, 500)
+  progress = conclude(work, Progress {}, each(block_points + 1, 1_000_000))
+  expect io.read_text("job/simplified.csv") == expected
+  expect progress.skipped_count == 6 * block_points
+}
+
+test "a bad line's number counts the skipped ones, and having no position doesn't excuse it" {
+  (line, problem) = each(
+    ("3,50,", Problem.bad_line(5)),
+    ("3,", Problem.bad_line(5)),
+    ("3,,,", Problem.extra_columns(5)),
+    ("3,,".pad_end(track.max_line_bytes), Problem.long_line(5)),
+    (" ".repeat(track.max_line_bytes), Problem.long_line(5)),
+  )
+  work = work_on("time,x,y\n1,0,0\n2,,\n\n{line}\n4,100,0\n", 0)
+  expect finish(work, Progress {}, each(1, 2, 9)) fails Problem(problem)
+}
+
+test "a fix that's filled in or blanked after it was read is noticed" {
+  (missed, found) = ("time,x,y\na,0,0\nb,2,0\nc, , \n", "time,x,y\na,0,0\nb,2,0\nc,1,9\n")
+  (before, after) = each((missed, found), (found, missed))
+  budget: Budget? = each(none, Budget { max_bytes: 1 })
+  work = Work { ..work_on(disguised(before), 0), budget }
+  progress = work.take_step(Progress {}, 9)
+  overwrite_unnoticed(work, after)
+  expect conclude(work, progress, each(1, 9)) fails Problem.changed
 }

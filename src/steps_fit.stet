@@ -58,39 +58,46 @@ fn Work.measure_lines(
     progress.header_size = header.size + 1
   }
 
-  end = min(from.index + limit, progress.point_count)
-  var first = from.index
-  while first < end {
-    invariant from.index <= first <= max(from.index, end) and has_stored_lines(from.index, first)
-    invariant track.read_line.calls.size == first - from.index
+  end = min(from.lines_passed() + limit, progress.line_count())
+  var index = from.index, skipped = from.skipped
+  while index + skipped < end {
+    invariant from.index <= index and has_stored_lines(from.index, index)
+    invariant track.read_line.calls.size == index + skipped - from.lines_passed()
     invariant every io.File.write_at(file, _, _) returned _ { file.name == stored.file.name }
 
+    (first, count) = (index, min(end - index - skipped, block_points))
     var block = List<Line>()
-    for index in first..min(first + block_points, end) {
-      invariant block.size == index - first and track.read_line.calls.size == index - from.index
+    for _ in 0..count {
+      invariant block.size == index - first
+      invariant track.read_line.calls.size == index + skipped - from.lines_passed()
       invariant every offset, line in block {
         was_measured_as(first + offset, line.size)
           and line.rank == first_rank(first + offset, progress.point_count)
       }
 
-      line = track.read_line(edit reader, index) else fail Problem.changed
+      line = track.read_line(edit reader, index, skipped) else fail Problem.changed
       track.add_to_checksum(edit checksum, line)
+      if progress.skips(line) {
+        skipped += 1
+        continue
+      }
+
       block.push(Line { size: line.size + 1, rank: first_rank(index, progress.point_count) })
+      index += 1
     }
 
     stored.write(first, block)
-    first += block.size
   }
 
   @track.check_unchanged()
-  has_ended = end == progress.point_count
-  if has_ended and checksum != progress.reading_checksum { fail Problem.changed }
+  has_ended = end == progress.line_count()
+  if has_ended { progress.check_same_track(index, checksum) }
 
   stored.file.sync()
   progress.stage = if has_ended {
     :ranking(Ranking.new(progress.point_count))
   } else {
-    :measuring(Bookmark { index: end, offset: reader.position() }, checksum)
+    :measuring(Bookmark { index, skipped, offset: reader.position() }, checksum)
   }
 
   progress

@@ -6,7 +6,7 @@ spec fn ranks_read() -> Int { RankFile.read.calls.sum(call => call.result?.size 
 
 // The line with this index has been read, and has this size with its line feed.
 spec fn was_measured_as(index: Int, size: Int) -> Bool {
-  any track.read_line(_, read_index) returned some(line) {
+  any track.read_line(_, read_index, _) returned some(line) {
     read_index == index and size == line.size + 1
   }
 }

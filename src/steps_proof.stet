@@ -10,7 +10,7 @@ spec fn marks_read() -> Int {
 
 // The points in `first..end` have been stored, and no line beyond them has been read.
 spec fn has_stored(first: Int, end: Int) -> Bool {
-  (every track.read_line(_, index) returned line { line is none or index < end })
+  (every track.read_line(_, index, _) returned line { line is none or index < end })
     and every index in first..end {
       any PointFile.write(_, start, block) returned _ { start <= index < start + block.size }
     }
@@ -58,7 +58,7 @@ spec fn has_kept_course(from: Search, reached: Stage, tolerance: Tolerance) -> B
 // `lines` has a line for each point, in order.
 spec fn reads_gave_lines(header: [u8], lines: [List<u8>]) -> Bool {
   (every track.read_header(_) returned line { line == header })
-    and every track.read_line(_, index) returned line { lines.get(index) == line }
+    and every track.read_line(_, index, _) returned line { lines.get(index) == line }
 }
 
 spec fn reads_gave_marks(marks: [Bool]) -> Bool {

@@ -78,11 +78,12 @@ pub fn add_to_checksum(edit checksum: u32, line: [u8]) {
 
 pub fn Track.reader(self, offset: Size) -> io.Reader { @file.reader(at: offset) }
 
-// The number of the line that follows all the track's points, if it was left without a line feed.
-pub fn Track.unfinished_line(self, point_count: Size) -> Size? {
+// The number of the line that follows all the track's points and skipped lines, if it was left
+// without a line feed.
+pub fn Track.unfinished_line(self, point_count: Size, skipped_count: Size) -> Size? {
   if @fingerprint.size == 0 { return none }
   last_byte = @file.read_exact(@fingerprint.size - 1, 1) else fail Problem.changed
-  if last_byte == ['\n'] { none } else { line_number(point_count) }
+  if last_byte == ['\n'] { none } else { line_number(point_count, skipped_count) }
 }
 
 // Returns the header as it's written, without its line feed.
@@ -93,32 +94,34 @@ pub fn read_header(edit reader: io.Reader) -> List<u8> {
   header
 }
 
-// Returns the next line, which is that of the point with this index, or none if no whole line is
-// left.
-pub fn read_line(edit reader: io.Reader, index: Size) -> List<u8>? {
-  next_line(edit reader, line_number(index))
+// Returns the next line, or none if no whole line is left. It comes after `index` points and
+// `skipped` other lines, so unless it's skipped too, it's that of the point with this index.
+pub fn read_line(edit reader: io.Reader, index: Size, skipped: Size) -> List<u8>? {
+  next_line(edit reader, line_number(index, skipped))
 }
 
 // The line with this index has been read, and gives this point.
 pub spec fn was_read_as(index: Int, point: Point) -> Bool {
-  any read_line(_, read_index) returned some(line) {
+  any read_line(_, read_index, _) returned some(line) {
     read_index == index and parse_point(line) == point
   }
 }
 
-// Reads `count` points, or fewer if the track ends. `first` is the first one's index, and
-// `columns` is how many the header has. Their lines are added to `checksum`.
+// Reads `count` lines, or fewer if the track ends, and returns their points. `first` is the first
+// point's index, and `columns` is how many the header has. The other lines are counted in
+// `skipped`, and all are added to `checksum`.
 pub fn read_points(
   edit reader: io.Reader,
   first: Size,
   count: Size,
   columns: Int,
+  edit skipped: Size,
   edit checksum: u32,
 ) -> List<Point> {
   claim read_line.calls.size <= count
   claim if succeeds { result.size <= count }
   claim if succeeds {
-    every read_line(_, index) returned line { line is none or index < first + result.size }
+    every read_line(_, index, _) returned line { line is none or index < first + result.size }
   }
 
   claim if succeeds {
@@ -130,19 +133,28 @@ pub fn read_points(
   }
 
   var points = List<Point>()
-  for index in first..first + count {
-    line = read_line(edit reader, index) else break
+  for _ in 0..count {
+    index = first + points.size
+    line = read_line(edit reader, index, skipped) else break
     add_to_checksum(edit checksum, line)
 
     // After a stray comma, the numbers in the places of x and y may not be the position.
-    if column_count(line) > columns { fail Problem.extra_columns(line_number(index)) }
-    points.push(parse_point(line) else fail Problem.bad_line(line_number(index)))
+    if column_count(line) > columns { fail Problem.extra_columns(line_number(index, skipped)) }
+
+    if parse_point(line) is some(point) {
+      points.push(point)
+    } else if is_skipped(line) {
+      skipped += 1
+    } else {
+      fail Problem.bad_line(line_number(index, skipped))
+    }
   }
 
   points
 }
 
-fn line_number(index: Size) -> Size { index + 2 }  // The header is line 1.
+// The header is line 1.
+fn line_number(index: Size, skipped: Size) -> Size { index + skipped + 2 }
 
 fn next_line(edit reader: io.Reader, number: Size) -> List<u8>? {
   start = reader.position()
