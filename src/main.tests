@@ -47,7 +47,7 @@ test "a track with nothing between its endpoints stays as it is" with scenarios 
 }
 
 test "a track needs its header" with scenarios {
-  with_track(each("", "a,1,2\n", "time,lat,lon\na,1,2\n"), () => {
+  with_track(each("", "a,1,2\n", "time,lat,lon\na,1,2\n", "\ntime,x,y\n"), () => {
     expect run_command(run_walk)
       == refusal("the track's first line must begin with the columns time,x,y")
   })
@@ -382,5 +382,67 @@ test "after any kill, power cut or disk fault, the next run makes the same choic
       .starts_with("kept 3 of 5 points within 7.85 m, in 31 of 46 bytes, after ")
     power_loss()
     expect read_file("job/simplified.csv") == expected
+  })
+}
+
+test "skipped lines are counted in the summary, and aren't published" with scenarios {
+  (csv, options, summary, published) = each(
+    (
+      "time,x,y\n1,0,0\n2,,\n3,50,20\n4,100,0\n",
+      "--within 10",
+      "kept 3 of 3 points, after 4 steps and 0 deaths; skipped 1 line",
+      "time,x,y\n1,0,0\n3,50,20\n4,100,0\n",
+    ),
+    (
+      "time,x,y\r\n1,0,0\r\n2, , \r\n3,50,1\r\n\r\n4,100,0\r\n5,,",
+      "--within 10",
+      "kept 2 of 3 points, after 4 steps and 0 deaths; skipped 2 lines; ignored unfinished line 7",
+      "time,x,y\r\n1,0,0\r\n4,100,0\r\n",
+    ),
+    (
+      "time,x,y\n1,0,0\n2,10,10\n3,50,10\n4,90,10\n5,,\n6,,\n7,100,0\n",
+      "--max-bytes 46",
+      "kept 3 of 5 points within 7.85 m, in 31 of 46 bytes, after 0 deaths; skipped 2 lines",
+      "time,x,y\n1,0,0\n3,50,10\n7,100,0\n",
+    ),
+    (
+      "time,x,y,note\n1,,,no fix\n2,0,0\n3,50,20,ok\n4,100,0\n5,,,no fix\n",
+      "--max-bytes 38",
+      "kept 2 of 3 points within 20.00 m, in 28 of 38 bytes, after 0 deaths; skipped 2 lines",
+      "time,x,y,note\n2,0,0\n4,100,0\n",
+    ),
+    (
+      "time,x,y\n1,,\n\n",
+      "--within 10",
+      "kept 0 of 0 points, after 4 steps and 0 deaths; skipped 2 lines",
+      "time,x,y\n",
+    ),
+    (
+      "time,x,y\n{"\n".repeat(1200)} ",
+      "--max-bytes 9",
+      "kept 0 of 0 points within 0.00 m, in 9 of 9 bytes, after 0 deaths; skipped 1,200 lines; ignored unfinished line 1202",
+      "time,x,y\n",
+    ),
+  )
+  with_track(csv, () => {
+    for _ in 0..2 {
+      expect run_command("run track job {options}") == CommandResult { stdout: "{summary}\n" }
+      expect run_command("status job") == CommandResult { stdout: "published: {summary}\n" }
+      expect read_file("job/simplified.csv") == published
+    }
+  })
+}
+
+test "a bad line after skipped ones is named by its place in the file" with scenarios {
+  (lines, message) = each(
+    (
+      "2,,\n\n3,50,",
+      "line 5: expected time,x,y in metres from -10000000 to 10000000, with at most two decimals",
+    ),
+    ("2,,\n3,,,50", "line 4 has more columns than the header"),
+  )
+  with_track("time,x,y\n1,0,0\n{lines}\n4,100,0\n", () => {
+    expect run_command("run track job --within 10") == refusal(message)
+    expect read_file("job/simplified.csv") is none
   })
 }

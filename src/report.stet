@@ -52,11 +52,16 @@ pub fn next_step(note: Note) -> Text {
 
 pub fn published(note: Note) -> Text {
   kept = "kept {note.progress.kept_count.with_commas()} of {points(note.progress.point_count)}"
-  summary = if note.budget is some(budget) and note.progress.chosen is some(chosen) {
+  var summary = if note.budget is some(budget) and note.progress.chosen is some(chosen) {
     size = "{note.progress.result_size.with_commas()} of {bytes(budget.max_bytes)}"
     "{kept} within {metres(chosen.tolerance)}, in {size}, after {deaths(note)}"
   } else {
     "{kept}, {history(note)}"
+  }
+
+  skipped = note.progress.skipped_count
+  if skipped > 0 {
+    summary.add("; skipped {skipped.with_noun("line", "lines")}")
   }
 
   line = note.progress.unfinished_line else return summary
