@@ -1,7 +1,7 @@
 // These tests cut the power again and again, on a disk that loses or tears what wasn't synced.
 import system { FakeDisk }
 import ./geometry { max_centimetres }
-import ./model { Place, Small }
+import ./model { Miss, Place, Small }
 import ./pace { Pace, StepPoints }
 import ./steps { Progress }
 
@@ -22,8 +22,9 @@ fn begin(
   first_step: StepPoints,
   unfinished: Str = "",
   options: Options = Options {},
+  misses: [(u8, Miss)] = [],
 ) {
-  io.save("track", model.csv(places) + unfinished)
+  io.save("track", model.with_misses(model.csv(places), misses) + unfinished)
   io.make_folders("job")
   fingerprint = track.open("track").fingerprint
   notes.create("job/notes", Note {
@@ -380,4 +381,47 @@ test "a job that's too big hasn't died" {
   begin(model.wander(5), 40, options: fitting(1, 2))
   for _ in 0..2 { run_to_end(fitting(1, 2)) }
   expect found_note().progress.stage is :too_big(_) and found_note().deaths == 0
+}
+
+test "each skipped line is counted once and changes nothing, wherever the power failed" (
+  small: List<(Small, Small)>,
+  misses: List<(u8, Miss)>,
+  reach: Short,
+  first_step: Short,
+  spells: List<Spell>,
+) {
+  places = model.places(small)
+  max_bytes = model.simplified_csv(places, reach).size
+  options = fitting(max_bytes, 5)
+  begin(places, first_step, "t,,", options, misses)
+  for spell in spells { _ = run_on_power_for(spell.changes, spell.seed, options) }
+
+  run_to_end(options)
+  expect_fitted(places, max_bytes, 5)
+  expect found_note().progress.skipped_count == misses.size
+  expect found_note().progress.unfinished_line == places.size + misses.size + 2
+}
+
+test "a short run advances through a long run of skipped lines, and reads only a few blocks" {
+  io.save("track", "time,x,y\na,0,0\n{"06:05:00,,\n".repeat(20_000)}b,1,1\n")
+  io.make_folders("job")
+  options = fitting(100, tolerance)
+  work = Work { track: track.open("track"), tolerance, budget: options.budget, folder: "job" }
+  var note = Note {
+    track: work.track.fingerprint,
+    tolerance,
+    budget: options.budget,
+    pace: Pace { points: 1 },
+  }
+
+  stage = each("reading", "measuring", "writing")
+  while not report.next_step(note).contains("{stage} from point 2") {
+    note.progress = work.take_step(note.progress, 5000)
+  }
+
+  notes.create("job/notes", note)
+  before = bytes_read()
+  expect not run_on_power_for(changes_before_step + 5, 0, options)
+  expect 0 < bytes_read() - before < 64_000
+  expect found_note().progress != note.progress and status_line().contains(stage)
 }

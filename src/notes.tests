@@ -2,10 +2,11 @@ import codec
 import system { FakeDisk }
 import ./choice { Choice, Trial }
 import ./geometry { max_centimetres, top_rank }
+import ./job
 import ./ranking { Ranking }
 import ./report
 import ./search { Candidate, Search, Span, max_waiting }
-import ./steps { Budget, Stage }
+import ./steps { Budget, Stage, Work }
 
 with Fs, Disk, FileInfo, FileControl = FakeDisk.new()
 
@@ -103,6 +104,7 @@ test "the largest notes fit their slot twice over" {
     progress: Progress {
       stage,
       point_count: most,
+      skipped_count: most,
       kept_count: most,
       unfinished_line: most,
       header_size: most,
@@ -157,4 +159,24 @@ test "a job from the build before budgets carries on from where it was" {
   expect note.tolerance == 10_000 and note.budget is none and note.progress.chosen is none
   expect report.next_step(note)
     == "after 22 steps and 0 deaths: up to 1,000,000 points, searching between points 779,962 and 1,000,000, from 982,646"
+}
+
+test "a job that the build before skipping stopped at a missed fix carries on from where it was" {
+  // That build left this note after one saved step of the track below.
+  saved = codec.from_hex(
+    "830000b416a79d0303887b020117b9228e323a5e4e853299bbed008377dec6f2fcfa621bf938406b1b9596ae38"
+      + "1b44ac8c49193b238255a053db0019de0501028977122c4b027e5684bb8c6b92f6dfaee964fcc1c57982a1a002"
+      + "c719e803197917e01badb71b5700e0000019e80300e000"
+  ) else panic("that's hex")
+  note = (bytes.try_decode<Entry>(saved) else panic("it can't be read")).note
+
+  io.save("track", "time,x,y\n{"t,0,0\n".repeat(1500)}t,,\nt,1,1\n")
+  io.make_folders("job")
+  work = Work { track: track.open("track"), tolerance: note.tolerance, folder: "job" }
+  expect work.take_step(Progress {}, 1000) == note.progress
+  create("job/notes", Note { ..note, track: work.track.fingerprint })
+
+  expect report.published(job.run("track", "job", note.tolerance))
+    == "kept 2 of 1,501 points, after 5 steps and 0 deaths; skipped 1 line"
+  expect io.read_text("job/simplified.csv") == "time,x,y\nt,0,0\nt,1,1\n"
 }

@@ -1,7 +1,7 @@
 #!/usr/bin/env python3
 # Kills the built program, $PROGRAM, over and over on a long track at real coordinates. The result
 # has to equal an undisturbed run's, and is measured against the distance in exact fractions.
-# It does that for a plain job, and for one that chooses its distance.
+# It does that for a plain job, and for one that chooses its distance, and then with missed fixes.
 import math
 import os
 import random
@@ -111,3 +111,13 @@ chosen = int(re.search(r"within (\d+\.\d\d) m", summary)[1].replace(".", ""))
 check_distance(expected, chosen)
 assert run_calmly("chosen", within(chosen))[1] == expected
 assert len(expected) <= MAX_BYTES < len(run_calmly("finer", within(chosen - 1))[1])
+
+# The same track with missed fixes and blank lines, alone and in long runs, gives the same results.
+gaps = [rng.choice(["", "", "t,,\n", "\r\n"]) for _ in lines]
+gaps[0] = gaps[POINT_COUNT // 2] = gaps[-1] = "t,,\n" * 50_000
+Path("track").write_text("time,x,y\n" + "".join(line + gap for line, gap in zip(lines, gaps)))
+skipped = "".join(gaps).count("\n")
+for calm, options in [("calm", within(WITHIN_CENTIMETRES)), ("calm-fit", limit)]:
+    report = kill_until_published(f"{calm}-gaps", options, Path(calm, "simplified.csv").read_text())
+    assert report.split("after")[0] == status(calm).split("after")[0], report
+    assert report.endswith(f"; skipped {skipped:,} lines\n"), report
