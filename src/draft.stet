@@ -35,6 +35,7 @@ pub fn Draft.add_line(edit self, line: [u8]) {
     @start == old @start and @added == old @added + line + ['\n']
   }
 
+  claim if succeeds { @will_sync_writes() and @file.name == old @file.name }
   claim if succeeds and line.size < buffer_bytes { @pending.size <= buffer_bytes }
 
   // Flushing first leaves something pending whenever there's something to sync.

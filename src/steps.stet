@@ -76,9 +76,9 @@ fn Progress.check_same_track(self, point_count: Size, checksum: u32) {
 // This is a later stage than `earlier`, or it's `count` lines or points further on in the same one.
 spec fn Stage.is_ahead_of(self, earlier: Stage, count: Int) -> Bool {
   match (earlier, self) {
-    (:reading(from), :reading(to)) => to.index == from.index + count
+    (:reading(from), :reading(to)) => to.lines_passed() == from.lines_passed() + count
     (:reading(_), :measuring(_, _) | :searching(_)) => true
-    (:measuring(from, _), :measuring(to, _)) => to.index == from.index + count
+    (:measuring(from, _), :measuring(to, _)) => to.lines_passed() == from.lines_passed() + count
     (:measuring(_, _), :ranking(_)) => true
     (:ranking(from), :ranking(to)) => to.search.work_left() <= from.search.work_left() - count
     (:ranking(_), :choosing(_)) => true
@@ -86,7 +86,7 @@ spec fn Stage.is_ahead_of(self, earlier: Stage, count: Int) -> Bool {
     (:choosing(_), :searching(_) | :giving_up(_)) => true
     (:searching(from), :searching(to)) => to.work_left() <= from.work_left() - count
     (:searching(_), :writing(_, _)) => true
-    (:writing(from, _), :writing(to, _)) => to.index == from.index + count
+    (:writing(from, _), :writing(to, _)) => to.lines_passed() == from.lines_passed() + count
     (:writing(_, _), :publishing) => true
     (:publishing, :published) | (:giving_up(_), :too_big(_)) => true
     else => false
@@ -130,11 +130,30 @@ pub fn Work.take_step(self, progress: Progress, limit: StepPoints) -> Progress {
     Work.remove_working_files,
   ]
 
-  // Lines are numbered in the order that they're read, from the bookmark on.
-  claim before track.read_line(_, index, _) {
+  // Lines are numbered in the order that they're read, from the bookmark on. A skipped line takes
+  // no index, so each point has the one that it would if those lines were deleted.
+  claim before track.read_line(_, index, skipped) {
     progress.stage is :reading(from) | :measuring(from, _) | :writing(from, _)
       and Track.reader(offset: from.offset) called
-      and index == from.index + track.read_line.calls.size
+      and index == from.index + track.read_line.calls.size - skipped_in_step(progress)
+      and skipped == from.skipped + skipped_in_step(progress)
+  }
+
+  // The next step of the same pass carries on with that numbering.
+  claim if succeeds {
+    match (progress.stage, result.stage) {
+      (:reading(from), :reading(to))
+        | (:measuring(from, _), :measuring(to, _))
+        | (:writing(from, _), :writing(to, _)) =>
+          to.skipped == from.skipped + skipped_in_step(progress)
+      else => true
+    }
+  }
+
+  // Reading counts each whole line once, as skipped or else as a point.
+  claim if succeeds and progress.stage is :reading(from) {
+    result.skipped_count == from.skipped + track.skipped_read()
+      and result.line_count() == from.lines_passed() + track.lines_read()
   }
 
   // A step that read the track only succeeds if the track passed its check afterward.
@@ -150,9 +169,9 @@ pub fn Work.take_step(self, progress: Progress, limit: StepPoints) -> Progress {
   // Nothing else removes a working file, unless the job has given up.
   claim before Work.remove_working_files(_) { progress.stage is :giving_up(_) | :too_big(_) }
 
-  // Once the track has been read, its length stays as it is.
+  // Once the track has been read, its counts stay as they are.
   claim if succeeds and progress.stage is not :reading(_) {
-    result.point_count == progress.point_count
+    result.point_count == progress.point_count and result.skipped_count == progress.skipped_count
   }
 
   // Only measuring sets the header's size, and only choosing sets the tolerance to search with.
@@ -189,9 +208,11 @@ pub fn Work.take_step(self, progress: Progress, limit: StepPoints) -> Progress {
       and is_part_of_result(
         output.added,
         from,
-        min(from.index + limit, progress.point_count),
-        progress.point_count,
+        from.index + track.read_line.calls.size - skipped_in_step(progress),
+        progress,
       )
+      and track.read_line.calls.size
+        == (progress.line_count() - from.lines_passed()).clamp(0, limit)
   }
 
   claim if succeeds and progress.stage is :writing(from, _) {
@@ -199,7 +220,8 @@ pub fn Work.take_step(self, progress: Progress, limit: StepPoints) -> Progress {
       and if result.stage is :writing(_, noted_size) {
         noted_size == size
       } else {
-        from.index + limit >= progress.point_count and result.result_size == size
+        from.index + track.read_line.calls.size - skipped_in_step(progress) == progress.point_count
+          and result.result_size == size
       }
   }
 
@@ -237,6 +259,10 @@ fn Work.read_points(self, progress: Progress, from: Bookmark, limit: StepPoints)
     search == Search.new(result.point_count)
   }
 
+  claim if succeeds and result.stage is :reading(to) {
+    to.lines_passed() == from.lines_passed() + limit
+  }
+
   claim if succeeds and result.stage is :measuring(start, _) { start == Bookmark {} }
 
   stored = points.open(points_path(@folder), create: from.offset == 0)
@@ -255,8 +281,10 @@ fn Work.read_points(self, progress: Progress, from: Bookmark, limit: StepPoints)
   end = from.lines_passed() + limit
   var has_ended = false
   while index + skipped < end and not has_ended {
-    invariant track.read_line.calls.size <= (if has_ended { end } else { index }) - from.index
-    invariant from.index <= index <= end
+    invariant track.lines_read() <= track.read_line.calls.size <= limit
+    invariant has_ended or track.read_line.calls.size == track.lines_read()
+    invariant from.index <= index and index + skipped == from.lines_passed() + track.lines_read()
+    invariant skipped == from.skipped + track.skipped_read()
     invariant has_stored(from.index, index)
     invariant every io.File.write_at(file, _, _) returned _ { file.name == stored.file.name }
 
@@ -345,16 +373,21 @@ fn Work.write_points(
   var index = from.index, skipped = from.skipped
   while index + skipped < end {
     invariant output.start == draft_size and from.index <= index
-    invariant is_part_of_result(output.added, from, index, progress.point_count)
+    invariant index + skipped <= max(from.lines_passed(), end)
+    invariant is_part_of_result(output.added, from, index, progress)
+    invariant skipped == from.skipped + skipped_again(progress)
     invariant track.read_line.calls.size == index + skipped - from.lines_passed()
     invariant marks_read() <= track.read_line.calls.size <= limit
     invariant output.will_sync_writes()
 
     (first, count) = (index, min(end - index - skipped, block_points))
     marks = stored.read_marks(first, min(count, progress.point_count - first))
-    for _ in 0..count {
+    for done in 0..count {
+      invariant index + skipped + count - done <= end
+      invariant marks_read() <= track.read_line.calls.size + count - done
       invariant output.start == draft_size
-      invariant is_part_of_result(output.added, from, index, progress.point_count)
+      invariant is_part_of_result(output.added, from, index, progress)
+      invariant skipped == from.skipped + skipped_again(progress)
       invariant track.read_line.calls.size == index + skipped - from.lines_passed()
       invariant output.will_sync_writes()
 

@@ -26,7 +26,7 @@ fn Work.measure_lines(
   // Each line's size is stored under its index, and the ranking starts on them all.
   claim before RankFile.write(_, first, block) {
     every offset, line in block {
-      was_measured_as(first + offset, line.size)
+      was_measured_as(first + offset, line.size, old progress)
         and line.rank == first_rank(first + offset, (old progress).point_count)
     }
   }
@@ -62,16 +62,20 @@ fn Work.measure_lines(
   var index = from.index, skipped = from.skipped
   while index + skipped < end {
     invariant from.index <= index and has_stored_lines(from.index, index)
+    invariant index + skipped <= max(from.lines_passed(), end)
     invariant track.read_line.calls.size == index + skipped - from.lines_passed()
+    invariant skipped == from.skipped + skipped_again(old progress)
     invariant every io.File.write_at(file, _, _) returned _ { file.name == stored.file.name }
 
     (first, count) = (index, min(end - index - skipped, block_points))
     var block = List<Line>()
-    for _ in 0..count {
+    for done in 0..count {
+      invariant index + skipped + count - done <= end
       invariant block.size == index - first
       invariant track.read_line.calls.size == index + skipped - from.lines_passed()
+      invariant skipped == from.skipped + skipped_again(old progress)
       invariant every offset, line in block {
-        was_measured_as(first + offset, line.size)
+        was_measured_as(first + offset, line.size, old progress)
           and line.rank == first_rank(first + offset, progress.point_count)
       }
 
@@ -105,6 +109,7 @@ fn Work.measure_lines(
 
 fn Work.rank_points(self, progress: Progress, take ranking: Ranking, limit: StepPoints) -> Stage {
   claim if succeeds { points.are_writes_synced() }
+  claim points_read() <= limit and PointFile.point.calls.size <= 2 * limit
 
   // The ranking stays on course. Even a step that dies only sets ranks that were still to be set.
   claim if succeeds and @budget is some(budget) {
@@ -166,7 +171,7 @@ fn Work.rank_points(self, progress: Progress, take ranking: Ranking, limit: Step
 
 fn Work.choose(self, progress: Progress, take choice: Choice, limit: StepPoints) -> Progress {
   claim if succeeds and @budget is some(budget) {
-    has_kept_choice(old choice, result, budget.max_bytes)
+    has_kept_choice(old choice, result, budget.max_bytes) and result.keeps_to(budget)
   }
 
   max_bytes = @given_budget().max_bytes

@@ -8,9 +8,20 @@ spec fn marks_read() -> Int {
   PointFile.read_marks.calls.sum(call => call.result?.size else 0)
 }
 
-// The points in `first..end` have been stored, and no line beyond them has been read.
+// How many of the lines that a step of measuring or writing has read are to be skipped.
+spec fn skipped_again(progress: Progress) -> Int {
+  if progress.skipped_count > 0 { track.skipped_read() } else { 0 }
+}
+
+spec fn skipped_in_step(progress: Progress) -> Int {
+  if progress.stage is :reading(_) { track.skipped_read() } else { skipped_again(progress) }
+}
+
+// The points in `first..end` have been stored, and no point beyond them has been read.
 spec fn has_stored(first: Int, end: Int) -> Bool {
-  (every track.read_line(_, index, _) returned line { line is none or index < end })
+  (every track.read_line(_, index, _) returned line {
+    if line is some(whole) { track.is_skipped(whole) or index < end }
+  })
     and every index in first..end {
       any PointFile.write(_, start, block) returned _ { start <= index < start + block.size }
     }
@@ -55,10 +66,12 @@ spec fn has_kept_course(from: Search, reached: Stage, tolerance: Tolerance) -> B
   }
 }
 
-// `lines` has a line for each point, in order.
-spec fn reads_gave_lines(header: [u8], lines: [List<u8>]) -> Bool {
+// `lines` has a line for each point, in order. It's the track with its skipped lines deleted.
+spec fn reads_gave_lines(header: [u8], lines: [List<u8>], progress: Progress) -> Bool {
   (every track.read_header(_) returned line { line == header })
-    and every track.read_line(_, index, _) returned line { lines.get(index) == line }
+    and every track.read_line(_, index, _) returned line {
+      (line is some(whole) and progress.skips(whole)) or lines.get(index) == line
+    }
 }
 
 spec fn reads_gave_marks(marks: [Bool]) -> Bool {
@@ -81,13 +94,13 @@ spec fn kept_lines(lines: [List<u8>], marks: [Bool], first: Int, end: Int) -> [u
 }
 
 // These bytes are the part of the result that comes from between `from` and the point `end`.
-spec fn is_part_of_result(bytes: [u8], from: Bookmark, end: Int, point_count: Int) -> Bool {
+spec fn is_part_of_result(bytes: [u8], from: Bookmark, end: Int, progress: Progress) -> Bool {
   every header: List<u8> {
     every lines: List<List<u8>> {
       every marks: List<Bool> {
-        if reads_gave_lines(header, lines)
+        if reads_gave_lines(header, lines, progress)
             and reads_gave_marks(marks)
-            and marks.size == point_count {
+            and marks.size == progress.point_count {
           bytes
             == (if from.offset == 0 { header + ['\n'] } else { [] })
               + kept_lines(lines, marks, from.index, end)

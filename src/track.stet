@@ -107,6 +107,13 @@ pub spec fn was_read_as(index: Int, point: Point) -> Bool {
   }
 }
 
+// How many whole lines have been read, and how many of them are missed fixes or blank.
+pub spec fn lines_read() -> Int { read_line.calls.count(call => call.result is some(some(_))) }
+
+pub spec fn skipped_read() -> Int {
+  read_line.calls.count(call => call.result is some(some(line)) and is_skipped(line))
+}
+
 // Reads `count` lines, or fewer if the track ends, and returns their points. `first` is the first
 // point's index, and `columns` is how many the header has. The other lines are counted in
 // `skipped`, and all are added to `checksum`.
@@ -121,11 +128,17 @@ pub fn read_points(
   claim read_line.calls.size <= count
   claim if succeeds { result.size <= count }
   claim if succeeds {
-    every read_line(_, index, _) returned line { line is none or index < first + result.size }
+    every read_line(_, index, _) returned line {
+      if line is some(whole) { is_skipped(whole) or index < first + result.size }
+    }
   }
 
   claim if succeeds {
-    if result.size == count { read_line.calls.size == count } else { read_line returned none }
+    skipped == old skipped + skipped_read() and result.size == lines_read() - skipped_read()
+  }
+
+  claim if succeeds {
+    if lines_read() == count { read_line.calls.size == count } else { read_line returned none }
   }
 
   claim if succeeds {
@@ -133,7 +146,10 @@ pub fn read_points(
   }
 
   var points = List<Point>()
-  for _ in 0..count {
+  for done in 0..count {
+    invariant read_line.calls.size == done == lines_read()
+    invariant skipped == old skipped + skipped_read() and points.size == done - skipped_read()
+
     index = first + points.size
     line = read_line(edit reader, index, skipped) else break
     add_to_checksum(edit checksum, line)
@@ -183,6 +199,8 @@ fn first_fields(line: [u8]) -> Fields? {
 
 // Whether this is a blank line, or a missed fix such as `06:05,,`. Neither is a point.
 pub fn is_skipped(line: [u8]) -> Bool {
+  claim if result { parse_point(line) is none }
+
   fields = first_fields(line) else return line.trim().is_empty()
   fields.x.is_empty() and fields.y.is_empty()
 }
