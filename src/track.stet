@@ -145,6 +145,16 @@ pub fn read_points(
     every offset, point in result { was_read_as(first + offset, point) }
   }
 
+  // Any other line stops the job, and so does one with too many columns, even if it has no
+  // position.
+  claim if succeeds {
+    every read_line(_, _, _) returned line {
+      if line is some(whole) {
+        column_count(whole) <= columns and (is_skipped(whole) or parse_point(whole) is not none)
+      }
+    }
+  }
+
   var points = List<Point>()
   for done in 0..count {
     invariant read_line.calls.size == done == lines_read()
@@ -199,7 +209,11 @@ fn first_fields(line: [u8]) -> Fields? {
 
 // Whether this is a blank line, or a missed fix such as `06:05,,`. Neither is a point.
 pub fn is_skipped(line: [u8]) -> Bool {
+  // No position is lost this way, or even half of one.
   claim if result { parse_point(line) is none }
+  claim if result and first_fields(line) is some(found) {
+    parse_coordinate(found.x) is none and parse_coordinate(found.y) is none
+  }
 
   fields = first_fields(line) else return line.trim().is_empty()
   fields.x.is_empty() and fields.y.is_empty()
