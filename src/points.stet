@@ -59,6 +59,7 @@ pub fn PointFile.cut_to(self, saved_count: Size) { cut_back(@file, saved_count *
 
 pub fn PointFile.write(self, first: Size, points: [Point]) {
   claim if succeeds { io.File.write_at returned _ }
+  claim every io.File.write_at(file, _, _) returned _ { file.name == @file.name }
   claim before io.File.write_at(_, at, written) {
     at == first * record_size
       and written.size == points.size * record_size
