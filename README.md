@@ -24,6 +24,9 @@ and `run --verbose` shows the same before every step:
 - **The track** is CSV whose header begins `time,x,y`. x and y are metres on a flat grid such as
   UTM, with up to two decimals and within 10,000 km of zero. `--within` is in metres too.
   A line can have up to 65,536 bytes, and no more columns than the header.
+- **Missed fixes and blank lines are skipped.** A missed fix has both its x and y columns, with at
+  most white space in them, as in `06:05,,`. The result is that of the track without those lines, and
+  the summary adds `; skipped 2 lines`, say. Any other bad line, such as `3,50,` or `3,`, stops the job.
 - **The logger has to end every line** with a line feed. Whatever follows the last one is ignored,
   even if it looks whole, and the summary then ends with `; ignored unfinished line 4`, say.
 - **The result** is `job/simplified.csv`: the header and the lines that stay, with any other columns.
@@ -63,7 +66,8 @@ open at the next start means that the step died. A saved step makes the next one
 up to a million points. A death halves it, or takes off a quarter if that run had saved something.
 
 Reading the track and writing the result are done in steps too, and a run starts by reading only a
-few blocks. So a spell of power only has to cover a start, one point and about five syncs.
+few blocks. So a spell of power only has to cover a start, one point and about five syncs. A skipped
+line counts as one point toward a step's length, so that holds in a long run of them too.
 
 On a development machine, ten million points took 4 s and 14 MB of memory, or 7 s when killed every
 20 ms. Of equally far points it keeps the one nearest the middle, so a resting animal whose positions
@@ -83,17 +87,21 @@ sizes and ranks.
   distance of the segment between the kept points on either side.
 - **Ties go to the middle.** By the program's own measure of distance, no point in a span is farther
   than the one that's kept. Of those that are as far, none is nearer the middle, or as near and earlier.
-- **The kept points are the ones that are written.** Reading stores the point of each line that it
-  reads, under that line's index. Writing adds the header, the endpoints' lines and the marked lines
-  to the draft, in order, and no others. Nothing is published until the writing is over.
+- **The kept points are the ones that are written.** Reading stores each point that it reads, under
+  its index. Writing adds the header, the endpoints' lines and the marked lines to the draft, in
+  order, and no others. Nothing is published until the writing is over.
+- **A skipped line is counted, and takes no point's place.** A step of reading counts each whole line
+  that it reads once, as a point or as skipped, and fails at any other. By the program's own parsing,
+  neither the x nor the y of a skipped line is a coordinate. Points have the indexes that they would
+  without those lines. If reading counted any, measuring and writing leave them all out too.
 - **The smallest distance that fits is chosen, wherever the kills fall.** Measuring stores the size
-  of each line that it reads. Each step of ranking keeps it on course for ranks that say just which
+  of each point's line. Each step of ranking keeps it on course for ranks that say just which
   points a plain job keeps, at every distance from `--finest` up, and a step that dies only sets ranks
   that will be set again. Each step of choosing keeps it on course for an allowed distance whose
   result fits, where no smaller one's does. It only gives up if none fits, with the size at the
   greatest. The search then uses the chosen distance, so the rules above hold for that.
-- **A saved step advances the job.** It does all the points that its note announced, or finishes its
-  stage or a pass of choosing. It takes no more lines or points than that, besides the header and
+- **A saved step advances the job.** It does as many lines or points as its note announced, or
+  finishes its stage or a pass of choosing. It takes no more than that, besides the header and
   the ends of the spans that it searches, and no line of more than 65,536 bytes.
 - **Deaths set the pace.** A run counts an open note as exactly one death, and shortens the next
   step. A saved step lengthens it, and the note after an error does neither. Steps stay between one
@@ -114,6 +122,8 @@ sizes and ranks.
   program is compared with a plain model.
 - That a track that's cut off anywhere after its header, or ends in rubbish, gives the result of its
   whole lines alone, and that one with no line feed is refused.
+- Just which lines are skipped, and the line numbers in messages. That across kills and power cuts,
+  the count adds up, and the result, distance and size needed are those of the track without them.
 - That a line with a stray comma, or a half-written one that runs into the next, never gives a
   position that wasn't logged.
 - That the point that stays is really the farthest, and that no near one stays. The proofs use the
@@ -123,8 +133,9 @@ sizes and ranks.
   the spells of power that finish a plain job finish one with a limit. That a job with a limit takes
   at most four times as long as one with `--within 0`, on a million wandering points.
 - The command line, its defaults and the summaries.
-- That a job from the build before `--max-bytes` carries on. That one from a build with other rules
-  for ties starts over unless its writing was done, and keeps none of its old marks or lines.
+- That a job from the build before `--max-bytes` carries on, and so does one that an earlier build
+  stopped at a missed fix. That one from a build with other rules for ties starts over unless its
+  writing was done, and keeps none of its old marks or lines.
 - That notes read back, and that a note with the most waiting spans fits its 4 KB slot. It takes
   less than half.
 - That the steps add up, across runs, to a job that finishes and publishes the same bytes, whole, or
@@ -134,16 +145,17 @@ sizes and ranks.
   changes in it, the result never mixes two versions.
 - That a job's notes never outlast its track's bytes in a power cut, and that no part of a result is
   published if a working file is cut short.
-- That a short run reads few bytes, even if the track ends in a long run of zeros, and that with
-  spells of even length the steps settle where about half of the work that fits gets saved, or more.
+- That a short run reads few bytes, even in a long run of skipped lines or if the track ends in one
+  of zeros, and that with spells of even length the steps settle where about half of the work that
+  fits gets saved, or more.
 
 ## What's checked as it runs
 
 Each run checks its notes' checksums, that a note fits its slot, and that the stored points are well
-formed. Before it publishes, it checks that reading and writing saw lines with the same checksum,
-and that the draft hasn't been cut short. With `--max-bytes`, measuring has to see the same checksum
-too, and the draft has to have exactly the size that was chosen. So even a damaged rank can't take a
-result over its limit.
+formed. Before it publishes, it checks that reading and writing saw as many points, and lines with
+the same checksum, skipped ones included, and that the draft hasn't been cut short. With
+`--max-bytes`, measuring has to see the same too, and the draft has to have exactly the size that was
+chosen. So even a damaged rank can't take a result over its limit.
 
 It trusts the disk to keep what was synced, to leave each byte either old or new when a write is cut
 off, and to rename a file safely. FAT doesn't, so it isn't supported. No real collar or real power
