@@ -260,7 +260,7 @@ fn Work.read_points(self, progress: Progress, from: Bookmark, limit: StepPoints)
   }
 
   claim if succeeds and result.stage is :reading(to) {
-    to.lines_passed() == from.lines_passed() + limit
+    to.index + to.skipped == from.index + from.skipped + limit
   }
 
   claim if succeeds and result.stage is :measuring(start, _) { start == Bookmark {} }
@@ -285,6 +285,7 @@ fn Work.read_points(self, progress: Progress, from: Bookmark, limit: StepPoints)
     invariant has_ended or track.read_line.calls.size == track.lines_read()
     invariant from.index <= index and index + skipped == from.lines_passed() + track.lines_read()
     invariant skipped == from.skipped + track.skipped_read()
+    invariant index + skipped <= end  // This follows from the above, but only by a long search.
     invariant has_stored(from.index, index)
     invariant every io.File.write_at(file, _, _) returned _ { file.name == stored.file.name }
 
