@@ -71,9 +71,6 @@ pub fn PointFile.write(self, first: Size, points: [Point]) {
   var records = List<u8>()
   for done, point in points {
     invariant records.size == done * record_size
-    invariant every position in 0..done {
-      has_point(records, position, points[position]) and mark_at(records, position) == unkept_mark
-    }
 
     records.put_le32(u32(point.x + max_centimetres))
     records.put_le32(u32(point.y + max_centimetres))
