@@ -78,8 +78,12 @@ takes time in proportion to the square of its length.
 ## What's proved
 
 The proofs are about the calls that the program makes, one step or one run at a time. They can't see
-the disk, so they suppose that reads give back the track's points and lines, and the saved marks,
-sizes and ranks.
+the disk, so they suppose that reads give back the track's points and lines, and what earlier steps
+saved. That the steps add up to a finished job, across real kills, is only tested.
+
+Below, a *span* is the stretch between two kept points, a *mark* records that a point stays, and the
+*draft* is the result before it's published. A job is *on course* if finishing it from there would
+give the same answer as doing it all in one go.
 
 - **The same points stay, wherever the kills fall.** Each step of the search, of any length, keeps
   it on course for the points that Douglas-Peucker keeps in one go. A step that dies only leaves
@@ -91,29 +95,30 @@ sizes and ranks.
   its index. Writing adds the header, the endpoints' lines and the marked lines to the draft, in
   order, and no others. Nothing is published until the writing is over.
 - **A skipped line is counted, and takes no point's place.** A step of reading counts each whole line
-  that it reads once, as a point or as skipped, and fails at any other. By the program's own parsing,
-  neither the x nor the y of a skipped line is a coordinate. Points have the indexes that they would
-  without those lines. If reading counted any, measuring and writing leave them all out too.
+  once, as a point or as skipped, and fails at a line that's neither. By the program's own parsing,
+  neither the x nor the y of a skipped line is a coordinate. Points are numbered, measured and written
+  as if the skipped lines had been deleted.
 - **The smallest distance that fits is chosen, wherever the kills fall.** Measuring stores the size
-  of each point's line. Each step of ranking keeps it on course for ranks that say just which
-  points a plain job keeps, at every distance from `--finest` up, and a step that dies only sets ranks
-  that will be set again. Each step of choosing keeps it on course for an allowed distance whose
-  result fits, where no smaller one's does. It only gives up if none fits, with the size at the
-  greatest. The search then uses the chosen distance, so the rules above hold for that.
+  of each point's line. Ranking stays on course to say just which points a plain job keeps, at every
+  distance from `--finest` up, and a step that dies only sets ranks that will be set again. Choosing
+  stays on course for the smallest allowed distance whose result fits. It only gives up if none
+  fits, and then gives the size at the greatest distance. The search uses the chosen distance, so the
+  rules above hold for that.
 - **A saved step advances the job.** It does as many lines or points as its note announced, or
-  finishes its stage or a pass of choosing. It takes no more than that, besides the header and
-  the ends of the spans that it searches, and no line of more than 65,536 bytes.
+  finishes its stage or a pass of choosing. For searching and ranking, the proof only shows that a
+  generous bound on the work left falls by that many, so they end, but a step might do fewer.
+- **A step is no longer than announced.** It reads no more lines or points than its note said,
+  besides the header and the ends of its spans, and no line of more than 65,536 bytes.
 - **Deaths set the pace.** A run counts an open note as exactly one death, and shortens the next
   step. A saved step lengthens it, and the note after an error does neither. Steps stay between one
   point and a million, and twenty deaths in a row leave a single point.
-- **Work is synced before it counts.** No step starts until its note has been written and synced, in
-  the slot that doesn't have the note before. A step only succeeds after a sync of each file that it
-  wrote bytes to.
+- **Work is synced before it counts.** No step starts until its note has been written and synced,
+  without overwriting the note before. A step only succeeds after a sync of each file that it wrote
+  bytes to. That the files' names survive a power cut too, the result's included, is only tested.
 - **A note stays small.** At most 56 spans are ever waiting to be searched.
 - **A job keeps to its notes' track and options.** No step is taken unless the distances, the limit and
-  the track's fingerprint are those in the notes, and a step that reads lines checks the fingerprint
-  afterward.
-  The fingerprint is only the track's size, time and ends, so the rest is tested, as below.
+  the track's fingerprint (its size, time and ends) are those in the notes. A step that reads lines
+  checks the fingerprint again afterward. That this notices a changed track is only tested.
 
 ## What's only tested
 
@@ -125,7 +130,8 @@ sizes and ranks.
 - Just which lines are skipped, and the line numbers in messages. That across kills and power cuts,
   the count adds up, and the result, distance and size needed are those of the track without them.
 - That a line with a stray comma, or a half-written one that runs into the next, never gives a
-  position that wasn't logged.
+  position that wasn't logged. The tests only start from lines with all the header's columns, and
+  shorter lines can break this rule: see REVIEWS.md.
 - That the point that stays is really the farthest, and that no near one stays. The proofs use the
   program's own measure of distance, which is only proved never to call a far point near.
 - That the work for n positions that hop at random about a small grid only grows as n log n.
