@@ -49,7 +49,7 @@ pub fn run(
   }
 
   work = Work { track: track.open(track_path), tolerance, budget, folder }
-  if not io.exists(notes_path(folder)) { io.make_folders(folder) }
+  make_folder(folder)
 
   // The kernel drops this lock when its holder dies. So an open note that's found under the lock
   // can't belong to a run that's still going.
@@ -60,6 +60,11 @@ pub fn run(
   if notebook.latest.progress.stage is :too_big(size) { fail Refusal.too_big(size) }
   if not io.exists(steps.result_path(folder)) { fail Refusal.result_gone }
   notebook.latest
+}
+
+// A folder that has notes is already durable, so a later run saves that sync.
+fn make_folder(path: Path) {
+  if not io.exists(notes_path(path)) { io.make_folders(path) }
 }
 
 fn open_notebook(work: Work) -> Notebook {

@@ -46,7 +46,36 @@ Run is cli.Cli {
 claim never uses steps.Work.take_step except [job.take_steps]
 claim never uses notes.Notebook.write except [job.take_steps]
 
+// A folder's name can go to another job at any moment. So only the first four of these take a path,
+// and the rest go through what's already open.
+claim never uses files except [
+  track.open,
+  job.make_folder,
+  io.Folder.open_to_edit,
+  io.Folder.open_to_read,
+  io.File.read_exact,
+  io.File.reader,
+  io.File.resize,
+  io.File.size,
+  io.File.stat,
+  io.File.sync,
+  io.File.write_at,
+  io.Folder.exists,
+  io.Folder.list_names,
+  io.Folder.lock,
+  io.Folder.open,
+  io.Folder.open_to_write,
+  io.Folder.remove,
+  io.Folder.rename,
+  io.Folder.save,
+  io.Folder.sync,
+  io.Reader.fill,
+  io.Reader.read_until,
+]
+
 fn carry_out(command: Command) -> Text {
+  claim io.Folder.open_to_edit.calls.size + io.Folder.open_to_read.calls.size <= 1
+
   match command {
     :run(track, folder, options) => report.published(
       job.run(track.path(), folder.path(), options.tolerance(), options.budget(), options.verbose)

@@ -1,7 +1,9 @@
 // These tests run the real main on a simulated machine.
+import sim
 import tasks
 import server/scenarios {
-  CommandResult, check_concurrent, power_loss, read_file, read_file_bytes, run_command, write_file,
+  CommandResult, check_concurrent, main_host, power_loss, read_file, read_file_bytes, run_command,
+  write_file,
 }
 import ./model { Small }
 
@@ -444,5 +446,60 @@ test "a bad line after skipped ones is named by its place in the file" with scen
   with_track("time,x,y\n1,0,0\n{lines}\n4,100,0\n", () => {
     expect run_command("run track job --within 10") == refusal(message)
     expect read_file("job/simplified.csv") is none
+  })
+}
+
+// Moves the folder `job` to `old` or removes it, and gives its name to the folder `new`.
+fn replace_folder(is_removed: Bool) {
+  main_host().edit_disk(disk => with Fs, Disk, FileInfo, FileControl = edit disk {
+    expect Fs.rename(:path("job"), :path("old")) is :done | :failed(:missing)
+    expect Fs.rename(:path("new"), :path("job")) is :done
+  })
+
+  if is_removed {
+    main_host().edit_disk(disk => {
+      disk.files.retain((path, _) => not path.starts_with("old/"))
+      _ = disk.folders.swap_remove("old")
+    })
+  }
+}
+
+const job_files: List<Text> = ["notes", "points", "ranks", "draft", "simplified.csv"]
+
+fn contents_of(folder: Str) -> List<List<u8>?> {
+  job_files.map(name => read_file_bytes("{folder}/{name}"))
+}
+
+test "whenever its folder's name goes to another job, a run keeps to its own" with scenarios {
+  (options, expected) = each(
+    ("--within 8", some("time,x,y\n1,0,0\n3,50,10\n5,100,0\n")),
+    ("--max-bytes 47", some(plateau)),
+    ("--max-bytes 22", none),
+  )
+  (is_removed, last_operation) = (each(false, true), 150)
+  operation = each(1..=last_operation)
+  with_track(plateau, () => {
+    // The other job has a file of every name that a run uses.
+    expect run_command("run track new --within 100").exit_code == 0
+    for name in ["points", "ranks", "draft"] { write_file("new/{name}", "the other job's") }
+    others = contents_of("new")
+
+    (ran, replaced) = sim.pause_at_file_operation(
+      operation,
+      1m,
+      () => run_command("run track job {options}"),
+      _ => replace_folder(is_removed),
+    )
+    if replaced is none { return }
+    expect operation < last_operation  // So no operation was left out.
+
+    expect contents_of("job") == others
+    if ran.exit_code != 1 {
+      expect ran.exit_code == 0 and expected is not none
+      expect read_file("old/simplified.csv") == expected
+    }
+
+    expect run_command("run track old {options}").exit_code == if expected is none { 1 } else { 0 }
+    expect read_file("old/simplified.csv") == expected
   })
 }
