@@ -22,6 +22,7 @@ None.
 9. The published track, and any chosen distance or size needed, are exactly those of the same track
    with its skipped lines deleted.
 10. A line with a position, or half of one, is never skipped, and the count of skipped lines is exact.
+11. A job's result depends on its own track and options alone, whatever becomes of its folder's name.
 
 ## Other rules
 - Positions are metres on a flat grid, so latitude and longitude have to be projected first.
@@ -56,6 +57,8 @@ None.
 - Any signal that ends a step counts as a death. An error doesn't, unless it's in writing a note,
   which can leave the one before open. A run that dies before its first note isn't counted.
 - A second run in the same folder waits for the first. `status` doesn't wait.
+- A run keeps to the folder that had the name when it opened it, before its first note. It follows no
+  link inside that folder.
 - Running a published job again changes nothing. If simplified.csv has been taken away, that's an
   error, and it isn't published again. So upload it after a run has exited with 0.
 - A job from a build with other rules for ties and unfinished lines starts over by itself, and keeps

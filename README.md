@@ -31,6 +31,8 @@ and `run --verbose` shows the same before every step:
   even if it looks whole, and the summary then ends with `; ignored unfinished line 4`, say.
 - **The result** is `job/simplified.csv`: the header and the lines that stay, with any other columns.
   It appears whole or not at all. Each job needs a new or empty folder.
+- **A job's folder can be moved,** even during a run, which then finishes under the new name. If it's
+  removed before the job is done, the run exits with 1. Neither disturbs a new job under the old name.
 - **Exit codes** are 0 once it's published, 1 for an error or a track that's too big, and 2 for a
   wrong command line.
 - **Until it ends,** a job's folder holds 9 bytes for each point, or 15 with `--max-bytes`, besides

@@ -2,6 +2,8 @@
 import io
 import ./points
 
+pub const file_name = "draft"
+
 // At most this many bytes wait to be written, so that long lines don't pile up in memory.
 const buffer_bytes = 65_536
 
@@ -17,8 +19,8 @@ pub type Draft {
   claim @pending == @added[@size - @start..]
 
 // Carries on from the last save. A draft starts with its header, so only a new one has no bytes.
-pub fn open(path: Path, saved_size: Size) -> Draft {
-  file = io.open_to_write(path, create: saved_size == 0)
+pub fn open(folder: io.Folder, saved_size: Size) -> Draft {
+  file = folder.open_to_write(file_name, create: saved_size == 0)
   points.cut_back(file, saved_size)
   Draft { file, size: saved_size, start: proof_only(saved_size) }
 }

@@ -29,12 +29,10 @@ pub Refusal is Shown {
   }
 }
 
-fn notes_path(folder: Path) -> Path { "{folder}/notes" }
-
 // Returns the last note, once the simplified track is in the folder.
 pub fn run(
   track_path: Path,
-  folder: Path,
+  folder_path: Path,
   tolerance: Tolerance,
   budget: Budget? = none,
   is_verbose: Bool = false,
@@ -48,43 +46,43 @@ pub fn run(
     }
   }
 
-  work = Work { track: track.open(track_path), tolerance, budget, folder }
-  make_folder(folder)
+  source = track.open(track_path)
+  make_folder(folder_path)
+  work = Work { track: source, tolerance, budget, folder: io.Folder.open_to_edit(folder_path) }
 
   // The kernel drops this lock when its holder dies. So an open note that's found under the lock
   // can't belong to a run that's still going.
-  _lock = io.lock("{folder}/")
+  _lock = work.folder.lock()
   var notebook = open_notebook(work)
   if not notebook.latest.progress.stage.is_final() { take_steps(work, edit notebook, is_verbose) }
 
   if notebook.latest.progress.stage is :too_big(size) { fail Refusal.too_big(size) }
-  if not io.exists(steps.result_path(folder)) { fail Refusal.result_gone }
+  if not work.folder.exists(steps.result_name) { fail Refusal.result_gone }
   notebook.latest
 }
 
 // A folder that has notes is already durable, so a later run saves that sync.
 fn make_folder(path: Path) {
-  if not io.exists(notes_path(path)) { io.make_folders(path) }
+  if not io.exists("{path}/{notes.file_name}") { io.make_folders(path) }
 }
 
 fn open_notebook(work: Work) -> Notebook {
-  path = notes_path(work.folder)
-  if not io.exists(path) {
+  if not work.folder.exists(notes.file_name) {
     // The job overwrites and removes files in its folder, so none may be anyone else's.
-    if not io.list_names(work.folder).all(name => file_trees.is_unfinished(name)) {
+    if not work.folder.list_names().all(name => file_trees.is_unfinished(name)) {
       fail Refusal.folder_in_use
     }
 
     // Notes that outlasted their track in a power cut would be refused for ever.
     work.track.sync()
-    notes.create(path, Note {
+    notes.create(work.folder, Note {
       track: work.track.fingerprint,
       tolerance: work.tolerance,
       budget: work.budget,
     })
   }
 
-  notebook = notes.open(path)
+  notebook = notes.open(work.folder)
   if notebook.latest.track != work.track.fingerprint { fail track.Problem.changed }
   if notebook.latest.tolerance != work.tolerance or notebook.latest.budget != work.budget {
     fail Refusal.other_options(notebook.latest.tolerance, notebook.latest.budget)
@@ -96,7 +94,7 @@ fn open_notebook(work: Work) -> Notebook {
 fn take_steps(work: Work, edit notebook: Notebook, is_verbose: Bool) {
   // No step starts until a note that announces that very step has been written.
   claim before Work.take_step(_, progress, limit) {
-    last Notebook.write(_, written) returned _
+    last Notebook.write(_, _, written) returned _
       and written.is_step_open
       and written.progress == progress
       and written.pace.points == limit
@@ -104,7 +102,7 @@ fn take_steps(work: Work, edit notebook: Notebook, is_verbose: Bool) {
 
   // A run's first note accounts for the one that it found. Each later one saves the progress that
   // the last step returned, or withdraws a step that failed.
-  claim before Notebook.write(book, next) {
+  claim before Notebook.write(book, _, next) {
     if Work.take_step never called {
       Notebook.write never called and next.resumes((old notebook).latest)
     } else if Work.take_step failed _ {
@@ -116,7 +114,7 @@ fn take_steps(work: Work, edit notebook: Notebook, is_verbose: Bool) {
 
   // No note changes the job's track, distance or budget, and only an error stops a run before the
   // end.
-  claim before Notebook.write(book, next) {
+  claim before Notebook.write(book, _, next) {
     next.track == book.latest.track
       and next.tolerance == book.latest.tolerance
       and next.budget == book.latest.budget
@@ -125,13 +123,13 @@ fn take_steps(work: Work, edit notebook: Notebook, is_verbose: Bool) {
   claim if succeeds { notebook.latest.progress.stage.is_final() }
 
   var note = notebook.latest.as_found().opened()
-  notebook.write(note)
+  notebook.write(work.folder, note)
   while note.is_step_open {
     invariant notebook.latest == note and Work.take_step never failed
 
     if is_verbose { io.print_error(report.next_step(note)) }
     progress = work.take_step(note.progress, note.pace.points) catch e {
-      notebook.write(note.withdrawn()) catch lost {
+      notebook.write(work.folder, note.withdrawn()) catch lost {
         Log.line("brownout: the next run may count this error as a death: {lost}")
       }
 
@@ -139,19 +137,25 @@ fn take_steps(work: Work, edit notebook: Notebook, is_verbose: Bool) {
     }
 
     note = note.after_step(progress)
-    notebook.write(note)
+    notebook.write(work.folder, note)
   }
 }
 
 pub data Status { note: Note, is_running: Bool }
 
 // Changes nothing, and doesn't wait for a run to end.
-pub fn status(folder: Path) -> Status {
-  if not io.exists(notes_path(folder)) { fail Refusal.no_job }
-  opened = io.Folder.open_to_read(folder)
-  _lock = opened.lock(0s, shared: true) catch io.Error { reason: :busy, .. } {
-    return Status { note: notes.read_latest(notes_path(folder)), is_running: true }
+pub fn status(folder_path: Path) -> Status {
+  folder = io.Folder.open_to_read(folder_path) catch io.Error {
+    reason: :missing | :not_folder,
+    ..,
+  } {
+    fail Refusal.no_job
   }
 
-  Status { note: notes.read_latest(notes_path(folder)).as_found(), is_running: false }
+  if not folder.exists(notes.file_name) { fail Refusal.no_job }
+  _lock = folder.lock(0s, shared: true) catch io.Error { reason: :busy, .. } {
+    return Status { note: notes.read_latest(folder), is_running: true }
+  }
+
+  Status { note: notes.read_latest(folder).as_found(), is_running: false }
 }

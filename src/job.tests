@@ -7,6 +7,8 @@ import ./steps { Progress }
 
 with Fs, Disk, FileInfo, FileControl = FakeDisk.new()
 
+fn job_folder() -> io.Folder { io.Folder.open_to_edit("job") }
+
 const tolerance = 2
 
 data Options { within: Tolerance = tolerance, budget: Budget? = none }
@@ -27,7 +29,7 @@ fn begin(
   io.save("track", model.with_misses(model.csv(places), misses) + unfinished)
   io.make_folders("job")
   fingerprint = track.open("track").fingerprint
-  notes.create("job/notes", Note {
+  notes.create(job_folder(), Note {
     track: fingerprint,
     tolerance: options.within,
     budget: options.budget,
@@ -45,7 +47,7 @@ fn run_on_power_for(changes: Int, seed: Int, options: Options = Options {}) -> B
   has_finished
 }
 
-fn found_note() -> Note { notes.read_latest("job/notes").as_found() }
+fn found_note() -> Note { notes.read_latest(job_folder()).as_found() }
 
 type Changes = Int where 0 <= it <= 14
 type Short = Int where 1 <= it <= 6
@@ -152,10 +154,10 @@ fn bytes_read() -> Int {
 
 test "a run that saves one point reads only a few blocks, in any stage of a long job" {
   begin(model.wander(20_000), 1)
-  work = Work { track: track.open("track"), tolerance, folder: "job" }
+  work = Work { track: track.open("track"), tolerance, folder: job_folder() }
   var progress = Progress {}
   for _ in 0..each(0, 1, 3, 12) { progress = work.take_step(progress, 15_000) }
-  notes.create("job/notes", Note { ..found_note(), progress })
+  notes.create(job_folder(), Note { ..found_note(), progress })
 
   before = bytes_read()
   expect not run_on_power_for(changes_before_step + 7, 0)
@@ -360,7 +362,7 @@ test "a run that saves one point reads only a few blocks, in any stage of choosi
     track: track.open("track"),
     tolerance: options.within,
     budget: options.budget,
-    folder: "job",
+    folder: job_folder(),
   }
 
   stage = each("measuring", "ranking", "choosing")
@@ -370,7 +372,7 @@ test "a run that saves one point reads only a few blocks, in any stage of choosi
   }
 
   note.progress = work.take_step(note.progress, 15_000)
-  notes.create("job/notes", note)
+  notes.create(job_folder(), note)
   before = bytes_read()
   expect not run_on_power_for(changes_before_step + 5, 0, options)
   expect 0 < bytes_read() - before < 64_000
@@ -406,7 +408,13 @@ test "a short run advances through a long run of skipped lines, and reads only a
   io.save("track", "time,x,y\na,0,0\n{"06:05:00,,\n".repeat(20_000)}b,1,1\n")
   io.make_folders("job")
   options = fitting(100, tolerance)
-  work = Work { track: track.open("track"), tolerance, budget: options.budget, folder: "job" }
+  work = Work {
+    track: track.open("track"),
+    tolerance,
+    budget: options.budget,
+    folder: job_folder(),
+  }
+
   var note = Note {
     track: work.track.fingerprint,
     tolerance,
@@ -419,7 +427,7 @@ test "a short run advances through a long run of skipped lines, and reads only a
     note.progress = work.take_step(note.progress, 5000)
   }
 
-  notes.create("job/notes", note)
+  notes.create(job_folder(), note)
   before = bytes_read()
   expect not run_on_power_for(changes_before_step + 5, 0, options)
   expect 0 < bytes_read() - before < 64_000

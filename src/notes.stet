@@ -107,6 +107,8 @@ fn Note.restarted_unless_written(self) -> Note {
   Note { ..self, progress: Progress {} }
 }
 
+pub const file_name = "notes"
+
 // A slot has a disk block to itself. It holds a checksum, an entry's size and the entry.
 const slot_size = 4096
 const slot_header_size = 6
@@ -130,8 +132,8 @@ fn read_slots(file: io.File) -> List<u8> {
   file.read_exact(0, 2 * slot_size) else fail Damaged { file_name: file.name }
 }
 
-fn latest_entry(slots: [u8], file_name: Str) -> Entry {
-  damaged = Damaged { file_name }
+fn latest_entry(slots: [u8], name: Str) -> Entry {
+  damaged = Damaged { file_name: name }
   var entries = List<Entry>()
   for slot in slots.chunks(slot_size) {
     if checked_contents(slot) is some(contents) {
@@ -143,30 +145,30 @@ fn latest_entry(slots: [u8], file_name: Str) -> Entry {
 }
 
 // The file appears whole or not at all, so one with no good slot is damaged, and never just new.
-pub fn create(path: Path, note: Note) {
+pub fn create(folder: io.Folder, note: Note) {
   var slots = encode_slot(Entry { serial: 0, note })
   slots.grow_to(2 * slot_size, 0)
-  io.save(path, slots)
+  folder.save(file_name, slots)
 }
 
-pub fn read_latest(path: Path) -> Note {
-  file = io.open(path)
+pub fn read_latest(folder: io.Folder) -> Note {
+  file = folder.open(file_name)
   latest_entry(read_slots(file), file.name).note
 }
 
-pub type Notebook { path: Path, file: io.File, serial: Size, pub readonly latest: Note }
+pub type Notebook { file: io.File, serial: Size, pub readonly latest: Note }
 
 // Makes the latest note durable. The last run may have been killed before it was, and if we
 // overwrote the other slot first, one power cut could take both.
-pub fn open(path: Path) -> Notebook {
+pub fn open(folder: io.Folder) -> Notebook {
   claim if succeeds { points.are_writes_synced() }
 
-  file = io.open_to_write(path, create: false)
+  file = folder.open_to_write(file_name, create: false)
   slots = read_slots(file)
   entry = latest_entry(slots, file.name)
 
   // If it was killed in `create`, even the file's name may not be durable.
-  if entry.serial == 0 { io.sync_parent(path) }
+  if entry.serial == 0 { folder.sync() }
 
   // If it was killed just after a failed sync, no sync saves the note until it's written again.
   // A bad slot shows that a run got further than that, so the only good note is never put at risk.
@@ -177,10 +179,10 @@ pub fn open(path: Path) -> Notebook {
   }
 
   file.sync()
-  Notebook { path, file, serial: entry.serial, latest: entry.note }
+  Notebook { file, serial: entry.serial, latest: entry.note }
 }
 
-pub fn Notebook.write(edit self, note: Note) {
+pub fn Notebook.write(edit self, folder: io.Folder, note: Note) {
   claim if succeeds { io.File.write_at returned _ and @latest == note }
   claim if succeeds { points.are_writes_synced() }
 
@@ -197,7 +199,7 @@ pub fn Notebook.write(edit self, note: Note) {
   @file.sync() catch e {
     // The note would still read back, though no later sync would save it, so spoil it. That takes
     // a new handle, since ours now refuses every write.
-    io.open_to_write(@path, create: false).write_at(offset, [0; slot_header_size])
+    folder.open_to_write(file_name, create: false).write_at(offset, [0; slot_header_size])
     fail e
   }
 

@@ -10,48 +10,50 @@ import ./steps { Budget, Stage, Work }
 
 with Fs, Disk, FileInfo, FileControl = FakeDisk.new()
 
+fn here() -> io.Folder { io.Folder.open_to_edit(".") }
+
 fn note_after(saved_steps: Size) -> Note {
   io.save("track", "")
   Note { track: track.open("track").fingerprint, tolerance: 5, saved_steps }
 }
 
 fn notebook_with(count: Size) -> Notebook {
-  create("notes", note_after(0))
-  var notebook = open("notes")
-  for steps in 1..=count { notebook.write(note_after(steps)) }
+  create(here(), note_after(0))
+  var notebook = open(here())
+  for steps in 1..=count { notebook.write(here(), note_after(steps)) }
   notebook
 }
 
 test "the latest note is the one that's found" {
   count = each(0..4)
   _ = notebook_with(count)
-  expect open("notes").latest.saved_steps == count
+  expect open(here()).latest.saved_steps == count
 }
 
 test "any note reads back" (progress: Progress, pace: Pace, deaths: Size) {
   note = Note { ..note_after(0), progress, pace, deaths }
-  create("notes", note)
-  expect open("notes").latest == note
+  create(here(), note)
+  expect open(here()).latest == note
 }
 
 test "a torn note gives way to the one before" {
   _ = notebook_with(3)
   offset = slot_size + each(0..40)
   Fs.files["notes"][offset] ^= 0x10
-  expect open("notes").latest.saved_steps == 2
+  expect open(here()).latest.saved_steps == 2
 }
 
 test "a note whose sync failed isn't found" {
   var notebook = notebook_with(1)
   note = note_after(2)
   Fs.failing_changes = [1]
-  expect notebook.write(note) fails io.Error { .. }
-  expect open("notes").latest.saved_steps == 1
+  expect notebook.write(here(), note) fails io.Error { .. }
+  expect open(here()).latest.saved_steps == 1
 }
 
 test "a file with no good note is damaged" {
   io.save("notes", List.filled(each(0, 10, 2 * slot_size), u8(each(0, 255))))
-  expect open("notes") fails Damaged { .. }
+  expect open(here()) fails Damaged { .. }
 }
 
 test "only a note that was left open counts as a death" {
@@ -118,8 +120,8 @@ test "the largest notes fit their slot twice over" {
 
   expect encode_slot(Entry { serial: most, note }).size <= slot_size / 2
   var notebook = notebook_with(each(0, 1))
-  notebook.write(note)
-  expect open("notes").latest == note
+  notebook.write(here(), note)
+  expect open(here()).latest == note
 }
 
 test "opening doesn't write over the only good note, or a published job's" {
@@ -127,11 +129,11 @@ test "opening doesn't write over the only good note, or a published job's" {
   if each(true, false) {
     Fs.files["notes"][0] ^= 0x10
   } else {
-    notebook.write(Note { ..note_after(2), progress: Progress { stage: :published } })
+    notebook.write(here(), Note { ..note_after(2), progress: Progress { stage: :published } })
   }
 
   writes = Disk.write_at.calls.size
-  _ = open("notes")
+  _ = open(here())
   expect writes > 0 and Disk.write_at.calls.size == writes
 }
 
@@ -171,10 +173,14 @@ test "a job that the build before skipping stopped at a missed fix carries on fr
   note = (bytes.try_decode<Entry>(saved) else panic("it can't be read")).note
 
   io.save("track", "time,x,y\n{"t,0,0\n".repeat(1500)}t,,\nt,1,1\n")
-  io.make_folders("job")
-  work = Work { track: track.open("track"), tolerance: note.tolerance, folder: "job" }
+  work = Work {
+    track: track.open("track"),
+    tolerance: note.tolerance,
+    folder: io.Folder.open_or_create("job"),
+  }
+
   expect work.take_step(Progress {}, 1000) == note.progress
-  create("job/notes", Note { ..note, track: work.track.fingerprint })
+  create(work.folder, Note { ..note, track: work.track.fingerprint })
 
   expect report.published(job.run("track", "job", note.tolerance))
     == "kept 2 of 1,501 points, after 5 steps and 0 deaths; skipped 1 line"

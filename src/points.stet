@@ -3,6 +3,8 @@
 import io
 import ./geometry { Coordinate, Point, max_centimetres }
 
+pub const file_name = "points"
+
 const record_size = 9
 const mark_offset = 8
 
@@ -51,8 +53,8 @@ spec fn mark_at(records: [u8], position: Int) -> u8? {
 
 pub type PointFile { pub readonly file: io.File }
 
-pub fn open(path: Path, create: Bool) -> PointFile {
-  PointFile { file: io.open_to_write(path, create: create) }
+pub fn open(folder: io.Folder, create: Bool) -> PointFile {
+  PointFile { file: folder.open_to_write(file_name, create: create) }
 }
 
 pub fn PointFile.cut_to(self, saved_count: Size) { cut_back(@file, saved_count * record_size) }

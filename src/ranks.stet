@@ -5,6 +5,8 @@ import ./choice { Line }
 import ./geometry { Rank }
 import ./points { Damaged }
 
+pub const file_name = "ranks"
+
 // The length leaves out the line feed, so that the longest fits in two bytes. No point's line is
 // empty, so a block that the disk has lost doesn't read as records.
 const record_size = 6
@@ -12,8 +14,8 @@ const rank_offset = 2
 
 pub type RankFile { pub readonly file: io.File }
 
-pub fn open(path: Path, create: Bool) -> RankFile {
-  RankFile { file: io.open_to_write(path, create: create) }
+pub fn open(folder: io.Folder, create: Bool) -> RankFile {
+  RankFile { file: folder.open_to_write(file_name, create: create) }
 }
 
 pub fn RankFile.cut_to(self, saved_count: Size) {

@@ -4,6 +4,8 @@ import ./track { max_line_bytes }
 
 with Fs, Disk, FileInfo, FileControl = FakeDisk.new()
 
+fn here() -> io.Folder { io.Folder.open_to_edit(".") }
+
 const three: List<Line> = [
   Line { size: max_line_bytes, rank: top_rank },
   Line { size: 5, rank: 0 },
@@ -12,14 +14,14 @@ const three: List<Line> = [
 
 test "lines read back, wherever the writes were cut" {
   cut = each(0..=3)
-  stored = open("ranks", create: true)
+  stored = open(here(), create: true)
   stored.write(0, three[..cut])
   stored.write(cut, three[cut..])
   expect stored.read(0, 3) == three and stored.read(1, 2) == three[1..]
 }
 
 test "setting a rank changes nothing else, and mends one that's torn" (rank: Rank, torn: [u8; 4]) {
-  stored = open("ranks", create: true)
+  stored = open(here(), create: true)
   stored.write(0, three)
   stored.file.write_at(record_size + rank_offset, torn)
   stored.set_rank(1, rank)
@@ -27,7 +29,7 @@ test "setting a rank changes nothing else, and mends one that's torn" (rank: Ran
 }
 
 test "a file that's cut short, zeroed or has an impossible rank is damaged" {
-  stored = open("ranks", create: true)
+  stored = open(here(), create: true)
   stored.write(0, three)
   match each(0..3) {
     0 => stored.file.resize(17)

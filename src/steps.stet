@@ -94,7 +94,7 @@ spec fn Stage.is_ahead_of(self, earlier: Stage, count: Int) -> Bool {
 }
 
 // With a budget, `tolerance` is the greatest that may be chosen.
-pub data Work { track: Track, tolerance: Tolerance, budget: Budget? = none, folder: Path }
+pub data Work { track: Track, tolerance: Tolerance, budget: Budget? = none, folder: io.Folder }
 
 fn Work.search_tolerance(self, progress: Progress) -> Tolerance {
   claim result == if progress.chosen is some(chosen) { chosen.tolerance } else { @tolerance }
@@ -102,9 +102,7 @@ fn Work.search_tolerance(self, progress: Progress) -> Tolerance {
   progress.chosen?.tolerance else @tolerance
 }
 
-pub fn result_path(folder: Path) -> Path { "{folder}/simplified.csv" }
-fn draft_path(folder: Path) -> Path { "{folder}/draft" }
-fn points_path(folder: Path) -> Path { "{folder}/points" }
+pub const result_name = "simplified.csv"
 
 pub fn Work.take_step(self, progress: Progress, limit: StepPoints) -> Progress {
   // A step that succeeds does all the points that its note announced, or finishes its stage.
@@ -122,7 +120,7 @@ pub fn Work.take_step(self, progress: Progress, limit: StepPoints) -> Progress {
   claim if succeeds { points.are_writes_synced() }
   claim never uses files except [
     files.read,
-    io.open_to_write,
+    io.Folder.open_to_write,
     io.File.write_at,
     io.File.sync,
     points.cut_back,
@@ -265,7 +263,7 @@ fn Work.read_points(self, progress: Progress, from: Bookmark, limit: StepPoints)
 
   claim if succeeds and result.stage is :measuring(start, _) { start == Bookmark {} }
 
-  stored = points.open(points_path(@folder), create: from.offset == 0)
+  stored = points.open(@folder, create: from.offset == 0)
   stored.cut_to(from.index)
 
   var reader = @track.reader(0), index = from.index, skipped = from.skipped
@@ -320,7 +318,7 @@ fn Work.search_points(self, take search: Search, tolerance: Tolerance, limit: St
   claim if succeeds { points.are_writes_synced() }
   claim if succeeds { has_kept_course(old search, result, tolerance) }
 
-  stored = points.open(points_path(@folder), create: false)
+  stored = points.open(@folder, create: false)
   var left: Int = limit, has_marked = false
   while left > 0 and search.scan is some(scan) {
     invariant every all: List<Point> {
@@ -360,8 +358,8 @@ fn Work.write_points(
 ) -> Progress {
   claim if succeeds { points.are_writes_synced() }
 
-  stored = points.open(points_path(@folder), create: false)
-  var output = draft.open(draft_path(@folder), draft_size)
+  stored = points.open(@folder, create: false)
+  var output = draft.open(@folder, draft_size)
   var reader = @track.reader(from.offset), kept_count = progress.kept_count
   var checksum = progress.writing_checksum
   if from.offset == 0 {
@@ -418,7 +416,7 @@ fn Work.write_points(
 
   // This is the same track that was measured, so only damage could give it another size.
   if has_ended and progress.chosen is some(chosen) and size != chosen.size {
-    fail Damaged { file_name: "{@folder}" }
+    fail Damaged { file_name: @folder.name }
   }
 
   next = Bookmark { index, skipped, offset: reader.position() }
@@ -433,14 +431,14 @@ fn Work.write_points(
 
 fn Work.publish(self, result_size: Size) {
   // The folder is synced below, either way.
-  if @budget is not none { io.remove(ranks_path(@folder), durable: false) }
+  if @budget is not none { @folder.remove(ranks.file_name, durable: false) }
 
-  if not io.exists(draft_path(@folder)) and io.exists(result_path(@folder)) {
-    io.sync(@folder)  // A run died after the rename, perhaps before it was durable.
+  if not @folder.exists(draft.file_name) and @folder.exists(result_name) {
+    @folder.sync()  // A run died after the rename, perhaps before it was durable.
   } else {
-    _ = points.checked_size(io.open(draft_path(@folder)), result_size)
-    io.rename(draft_path(@folder), result_path(@folder))
+    _ = points.checked_size(@folder.open(draft.file_name), result_size)
+    @folder.rename(draft.file_name, result_name)
   }
 
-  io.remove(points_path(@folder))
+  @folder.remove(points.file_name)
 }

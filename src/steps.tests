@@ -4,10 +4,12 @@ import ./model { Miss, Small }
 
 with Fs, Disk, FileInfo, FileControl = FakeDisk.new()
 
+fn job_folder() -> io.Folder { io.Folder.open_to_edit("job") }
+
 fn work_on(csv: Str, tolerance: Tolerance) -> Work {
   io.save("track", csv)
   io.make_folders("job")
-  Work { track: track.open("track"), tolerance, folder: "job" }
+  Work { track: track.open("track"), tolerance, folder: job_folder() }
 }
 
 fn finish(work: Work, take progress: Progress, limit: StepPoints) -> Text {
@@ -169,7 +171,7 @@ fn points_of(csv: Str, limit: StepPoints) -> List<Point>? {
     progress = work.take_step(progress, limit) catch Problem(_) { return none }
   }
 
-  points.open("job/points", create: false).read(0, progress.point_count)
+  points.open(work.folder, create: false).read(0, progress.point_count)
 }
 
 fn position_text(point: Point) -> Text { "{model.metres(point.x)},{model.metres(point.y)}" }
@@ -269,7 +271,7 @@ test "whichever working file is cut short at whichever step, no part of a track 
   var progress = Progress {}
   for _ in 0..each(0..12) { progress = work.take_step(progress, limit) }
 
-  path = if each(true, false) { points_path("job") } else { draft_path("job") }
+  path: Path = "job/{each("points", "draft")}"
   if not io.exists(path) { return }
   file = io.open_to_write(path)
   file.resize(max(file.size() - lost_bytes, 0))
@@ -307,7 +309,7 @@ test "a job that starts over keeps nothing that it marked or wrote by other rule
     if progress.stage is not :publishing { progress = earlier.take_step(progress, limit) }
   }
 
-  work = Work { track: track.open("track"), tolerance: 4, folder: "job" }
+  work = Work { track: track.open("track"), tolerance: 4, folder: job_folder() }
   expect finish(work, Progress {}, limit) == model.simplified_csv(places, 4)
 }
 
@@ -401,7 +403,7 @@ test "a rank that the disk has changed can't take a result over its budget" {
   work = fitting("time,x,y\na,0,0\nb,1,9\nc,2,0\n", Budget { max_bytes: 21 }, 900)
   var progress = Progress {}
   while progress.stage is not :choosing(_) { progress = work.take_step(progress, 9) }
-  ranks.open(ranks_path("job"), create: false).set_rank(1, 0)
+  ranks.open(work.folder, create: false).set_rank(1, 0)
   expect conclude(work, progress, each(1, 9)) fails Damaged { .. }
   expect not io.exists("job/simplified.csv")
 }
@@ -412,8 +414,8 @@ test "ranks that are cut short at any step give no other result" (small: Few, lo
   work = fitting(model.csv(places), Budget { max_bytes: expected.size }, 20)
   var progress = Progress {}
   for _ in 0..each(0..16) { progress = work.take_step(progress, 5) }
-  if not io.exists(ranks_path("job")) { return }
-  file = io.open_to_write(ranks_path("job"))
+  if not io.exists("job/ranks") { return }
+  file = io.open_to_write("job/ranks")
   file.resize(max(file.size() - lost_bytes, 0))
 
   _ = conclude(work, progress, 5) catch Damaged(_) {

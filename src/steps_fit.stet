@@ -10,8 +10,6 @@ pub type MaxBytes = Int where 1 <= it <= 1_000_000_000, "must be from 1 to 10000
 // The most that the result may take, and the least tolerance that may be chosen.
 pub data Budget { max_bytes: MaxBytes, finest: Tolerance = 0 }
 
-fn ranks_path(folder: Path) -> Path { "{folder}/ranks" }
-
 fn Work.given_budget(self) -> Budget { @budget else panic("only a job with a budget chooses") }
 
 fn Work.measure_lines(
@@ -48,7 +46,7 @@ fn Work.measure_lines(
     }
   }
 
-  stored = ranks.open(ranks_path(@folder), create: from.offset == 0)
+  stored = ranks.open(@folder, create: from.offset == 0)
   stored.cut_to(from.index)
 
   var reader = @track.reader(from.offset)
@@ -131,8 +129,8 @@ fn Work.rank_points(self, progress: Progress, take ranking: Ranking, limit: Step
   }
 
   finest = @given_budget().finest
-  stored = points.open(points_path(@folder), create: false)
-  ranked = ranks.open(ranks_path(@folder), create: false)
+  stored = points.open(@folder, create: false)
+  ranked = ranks.open(@folder, create: false)
   var left: Int = limit, has_ranked = false
   while left > 0 and ranking.search.scan is some(scan) {
     invariant every all: List<Point> {
@@ -175,7 +173,7 @@ fn Work.choose(self, progress: Progress, take choice: Choice, limit: StepPoints)
   }
 
   max_bytes = @given_budget().max_bytes
-  stored = ranks.open(ranks_path(@folder), create: false)
+  stored = ranks.open(@folder, create: false)
   var left: Int = limit
   while left > 0 {
     invariant left >= 0 and ranks_read() == limit - left
@@ -207,6 +205,6 @@ fn Work.choose(self, progress: Progress, take choice: Choice, limit: StepPoints)
 }
 
 fn Work.remove_working_files(self) {
-  io.remove(ranks_path(@folder))
-  io.remove(points_path(@folder))
+  @folder.remove(ranks.file_name)
+  @folder.remove(points.file_name)
 }

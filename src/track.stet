@@ -40,7 +40,7 @@ pub data Fingerprint { size: Size, modified: system.FileTime, ends_checksum: u32
 
 const sampled_bytes = 4096
 
-pub type Track { path: Path, file: io.File, pub readonly fingerprint: Fingerprint }
+pub type Track { file: io.File, pub readonly fingerprint: Fingerprint }
 
 pub fn open(path: Path) -> Track {
   // Opening a pipe would wait for its writer, and a pipe can't be resumed anyway.
@@ -48,7 +48,7 @@ pub fn open(path: Path) -> Track {
 
   file = io.open(path)
   fingerprint = fingerprint_of(file)
-  Track { path, file, fingerprint }
+  Track { file, fingerprint }
 }
 
 fn fingerprint_of(file: io.File) -> Fingerprint {
@@ -64,7 +64,7 @@ fn fingerprint_of(file: io.File) -> Fingerprint {
 // logger, since the program's limits don't reach the track's folder.
 pub fn Track.sync(self) {
   // A disk that's read-only, or that has no syncs, has nothing waiting to be saved.
-  io.sync(@path) catch io.Error { reason: :read_only | :invalid | :unsupported, .. } {}
+  @file.sync() catch io.Error { reason: :read_only | :invalid | :unsupported, .. } {}
 }
 
 pub fn Track.check_unchanged(self) {
