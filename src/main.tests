@@ -503,3 +503,16 @@ test "whenever its folder's name goes to another job, a run keeps to its own" wi
     expect read_file("old/simplified.csv") == expected
   })
 }
+
+const position_in_header = "line 1 has a column that would pass as an x or y, but the track's first line must begin with the columns time,x,y and have only names"
+
+test "a header that has run into a fix is refused" with scenarios {
+  csv = each(
+    "time,x,y,sa1,0,0,7\n2,500,0,7\n3,514,520,0,7\n5,530,0,7\n",
+    "time,x,y,v\ra,0,0,1\rb,1,1,1\rc,2,2,1\r\n",
+  )
+  with_track(csv, () => {
+    expect run_command("run track job --within 10") == refusal(position_in_header)
+    expect read_file("job/simplified.csv") is none
+  })
+}
