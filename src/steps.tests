@@ -190,6 +190,18 @@ test "a half-written line that runs into the next never gives a position that wa
   }
 }
 
+test "a header never hides a position or half of one, wherever it's torn" (point: Point) {
+  half_written = `time,x,y,temp2,"a, b"`.first_bytes(each(0..=21))
+  (x, y) = (model.metres(point.x), model.metres(point.y))
+  position = each("{x},{y},ok,ok", " {x}\t,", ",{y}\r")
+  expect points_of("{half_written}t,{position}\nt,0,0\n", 9) is none
+}
+
+test "a header's names may have digits, so long as none would pass as an x or y" {
+  name = each("temp2", "2nd", `"2"`, `"a,2,b"`, "", "-", "1.234", "10000000.01")
+  expect points_of("time,x,y,{name}\nt,0,0\n", 9) == [Point { x: 0, y: 0 }]
+}
+
 test "commas in other columns never move a position, and are fine in quotes" (
   point: Point,
   time: List<Small>,
