@@ -23,12 +23,18 @@ and `run --verbose` shows the same before every step:
 
 - **The track** is CSV whose header begins `time,x,y`. x and y are metres on a flat grid such as
   UTM, with up to two decimals and within 10,000 km of zero. `--within` is in metres too.
-  A line can have up to 65,536 bytes, and no more columns than the header.
+  A line can have up to 65,536 bytes, and no more columns than the header. It may have fewer.
+- **The header has only names.** One with a column that would pass as an x or y is refused, since it
+  has probably run into a fix. Names like `temp2` and `"2"` are fine.
 - **Missed fixes and blank lines are skipped.** A missed fix has both its x and y columns, with at
   most white space in them, as in `06:05,,`. The result is that of the track without those lines, and
   the summary adds `; skipped 2 lines`, say. Any other bad line, such as `3,50,` or `3,`, stops the job.
 - **The logger has to end every line** with a line feed. Whatever follows the last one is ignored,
   even if it looks whole, and the summary then ends with `; ignored unfinished line 4`, say.
+- **Not every torn line can be noticed.** Tears and stray commas are only sure to give no false
+  position if the header is whole, every line has all its columns, missed fixes too, and the logger
+  never follows a torn line with a bare line ending. Under a header of five columns, say,
+  `101,512350.5,46` running into `102,,` looks like a good line, and is taken as it stands.
 - **The result** is `job/simplified.csv`: the header and the lines that stay, with any other columns.
   It appears whole or not at all. Each job needs a new or empty folder.
 - **A job's folder can be moved,** even during a run, which then finishes under the new name. If it's
@@ -132,8 +138,8 @@ give the same answer as doing it all in one go.
 - Just which lines are skipped, and the line numbers in messages. That across kills and power cuts,
   the count adds up, and the result, distance and size needed are those of the track without them.
 - That a line with a stray comma, or a half-written one that runs into the next, never gives a
-  position that wasn't logged. The tests only start from lines with all the header's columns, and
-  shorter lines can break this rule: see REVIEWS.md.
+  position that wasn't logged. That's within the limit under "Not every torn line can be noticed".
+  That a header with an x or y in it is refused.
 - That the point that stays is really the farthest, and that no near one stays. The proofs use the
   program's own measure of distance, which is only proved never to call a far point near.
 - That the work for n positions that hop at random about a small grid only grows as n log n.

@@ -41,7 +41,7 @@ test "matches the model" (small: List<(Small, Small)>, reach: Small) with scenar
 }
 
 test "a track with nothing between its endpoints stays as it is" with scenarios {
-  csv = each("time,x,y\n", "time,x,y\na,1,1\n", "time,x,y\na,1,1\nb,1,1\n")
+  csv = each("time,x,y\n", "\u{feff}time,x,y\n", "time,x,y\na,1,1\n", "time,x,y\na,1,1\nb,1,1\n")
   with_track(csv, () => {
     expect run_command(run_walk).exit_code == 0
     expect read_file("job/simplified.csv") == csv
@@ -49,7 +49,7 @@ test "a track with nothing between its endpoints stays as it is" with scenarios 
 }
 
 test "a track needs its header" with scenarios {
-  with_track(each("", "a,1,2\n", "time,lat,lon\na,1,2\n", "\ntime,x,y\n"), () => {
+  with_track(each("", "time,lat,lon\na,1,2\n", "\ntime,x,y\n"), () => {
     expect run_command(run_walk)
       == refusal("the track's first line must begin with the columns time,x,y")
   })
@@ -510,6 +510,8 @@ test "a header that has run into a fix is refused" with scenarios {
   csv = each(
     "time,x,y,sa1,0,0,7\n2,500,0,7\n3,514,520,0,7\n5,530,0,7\n",
     "time,x,y,v\ra,0,0,1\rb,1,1,1\rc,2,2,1\r\n",
+    "time,x1,0,0\n",
+    "a,1,2\n",
   )
   with_track(csv, () => {
     expect run_command("run track job --within 10") == refusal(position_in_header)

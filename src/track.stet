@@ -15,6 +15,7 @@ pub const max_line_bytes = 65_536
 pub type Problem =
   | no_line_feed
   | bad_header
+  | position_in_header
   | bad_line(Size)
   | extra_columns(Size)
   | long_line(Size)
@@ -25,6 +26,7 @@ pub Problem is Shown {
     match self {
       :no_line_feed => "the track has no line feed, and every line must end in one"
       :bad_header => "the track's first line must begin with the columns time,x,y"
+      :position_in_header => "line 1 has a column that would pass as an x or y, but the track's first line must begin with the columns time,x,y and have only names"
       :bad_line(number) => "line {number}: expected time,x,y in metres from -10000000 to 10000000, with at most two decimals"
       :extra_columns(number) => "line {number} has more columns than the header"
       :long_line(1) => "line 1 is longer than {max_line_bytes} bytes, and may lack its line feed"
@@ -90,7 +92,14 @@ pub fn Track.unfinished_line(self, point_count: Size, skipped_count: Size) -> Si
 pub fn read_header(edit reader: io.Reader) -> List<u8> {
   if reader.fill(1) == 0 { fail Problem.bad_header }
   header = next_line(edit reader, 1) else fail Problem.no_line_feed
-  if not is_header(header) { fail Problem.bad_header }
+  names = header.strip_prefix("\u{feff}") else header
+
+  // A header that has run into a fix would hide it, and leave room for torn lines after it.
+  if any_column(names, name => parse_coordinate(name) is not none) {
+    fail Problem.position_in_header
+  }
+
+  if not is_header(names) { fail Problem.bad_header }
   header
 }
 
@@ -194,7 +203,7 @@ fn next_line(edit reader: io.Reader, number: Size) -> List<u8>? {
 }
 
 fn is_header(line: [u8]) -> Bool {
-  fields = first_fields(line.strip_prefix("\u{feff}") else line) else return false
+  fields = first_fields(line) else return false
   fields.time == "time".bytes and fields.x == "x".bytes and fields.y == "y".bytes
 }
 
@@ -223,6 +232,16 @@ pub fn column_count(line: [u8]) -> Int {
   var count = 1, rest = line
   while cut_column(rest).1 is some(after) { (count, rest) = (count + 1, after) }
   count
+}
+
+// Each column is tested without the white space around it.
+fn any_column(line: [u8], is_match: fn([u8]) -> Bool) -> Bool {
+  var rest = line
+  loop {
+    (column, after) = cut_column(rest)
+    if is_match(column.trim()) { return true }
+    rest = after else return false
+  }
 }
 
 // Returns the first column, and what follows its comma. A column that begins with a quote runs at

@@ -48,7 +48,7 @@ test "a line with a position, or half of one, isn't skipped" (point: Point) {
   expect not is_skipped("{each("", "t", `"t,,,"`)},{position}{each("", "\r", ",,")}")
 }
 
-expect is_header(each("time,x,y", "time, x, y\r", "time,x,y,volts", "\u{feff}time,x,y"))
+expect is_header(each("time,x,y", "time, x, y\r", "time,x,y,volts"))
 expect not is_header(each("", "time,lat,lon", "time,y,x", "time,x", "06:00,1,2"))
 
 test "a track that's edited is noticed" with Fs, Disk, FileInfo, FileControl = FakeDisk.new() {
