@@ -518,3 +518,28 @@ test "a header that has run into a fix is refused" with scenarios {
     expect read_file("job/simplified.csv") is none
   })
 }
+
+test "a badly closed quote is named, in a fix, a missed fix or the header" with scenarios {
+  (csv, number) = each(
+    ("time,x,y,note\n1,0,0,ok\n2,,,\"no f3,50,20,\"ok\"\n4,100,0,ok\n", 3),
+    ("time,x,y,note\n1,0,0,\"\"\n\n2,10,0,\"o3,50,20,\"\"\n4,100,0,\"\"\n", 4),
+    ("time,x,y,\"note\n1,0,0,ok\n", 1),
+    ("\u{feff}\"time,x,y\n1,0,0\n", 1),
+  )
+  with_track(csv, () => {
+    expect run_command("run track job --within 10")
+      == refusal("line {number} has a quoted column that doesn't end with its closing quote")
+    expect read_file("job/simplified.csv") is none
+  })
+}
+
+test "closed quotes, quotes in plain text and names with digits are published" with scenarios {
+  csv = "time,x,y,temp2,\"2\"\r\n1,0,0\r\n2,,\r\n3,50,20,5\" snow, \"said \"\"hi\"\", left\" \r\n4,100,0,,\"\"\r\n"
+  with_track(csv, () => {
+    expect run_command("run track job --within 10") == CommandResult {
+      stdout: "kept 3 of 3 points, after 4 steps and 0 deaths; skipped 1 line\n",
+    }
+
+    expect read_file("job/simplified.csv") == csv.replace("2,,\r\n", "")
+  })
+}
