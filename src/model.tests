@@ -79,6 +79,35 @@ pub fn with_misses(text: Str, misses: [(u8, Miss)]) -> Text {
   lines.join("")
 }
 
+// Where a reader has got to in a column. After a quote has closed it, a second one opens it again.
+type Quoting = blank | plain | open | closed | after | bad
+
+pub table Symbol | byte: u8 {
+  quote  | '"'
+  comma  | ','
+  space  | ' '
+  tab    | '\t'
+  letter | 'a'
+}
+
+table quoting_after(quoting: Quoting, symbol: Symbol) -> Quoting {
+  :bad              | _              => :bad
+  :open             | :quote         => :closed
+  :open             | _              => :open
+  _                 | :comma         => :blank
+  :blank or :closed | :quote         => :open
+  :blank            | :space or :tab => :blank
+  :blank or :plain  | _              => :plain
+  _                 | :space or :tab => :after
+  _                 | _              => :bad
+}
+
+pub fn closes_its_quotes(symbols: [Symbol]) -> Bool {
+  var quoting = Quoting.blank
+  for symbol in symbols { quoting = quoting_after(quoting, symbol) }
+  quoting is not :open | :bad
+}
+
 pub fn simplified_csv(track: [Place], tolerance: Int) -> Text {
   csv_of(track, kept(track, tolerance))
 }

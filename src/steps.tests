@@ -1,6 +1,6 @@
 import file_details
 import system { FakeDisk }
-import ./model { Miss, Small }
+import ./model { Miss, Small, Symbol }
 
 with Fs, Disk, FileInfo, FileControl = FakeDisk.new()
 
@@ -221,6 +221,25 @@ test "commas in other columns never move a position, and are fine in quotes" (
 fn column_of(numbers: [Small], is_quoted: Bool) -> Text {
   text = numbers.map(number => "{number}").join(",")
   if is_quoted { "\"{text}\"" } else { text }
+}
+
+test "a fix, a missed fix or a header is taken just if its quoted columns are well closed" (
+  symbols: List<Symbol>,
+) {
+  // Long lines are nearly all bad, so this tries their beginnings too.
+  drawn = symbols.first_items(each(2, 3, 4, 5, 6, 8, symbols.size))
+  columns = drawn.map(symbol => symbol.byte).utf8_lossy()
+  header = "time,x,y,{",".repeat(drawn.size)}\n"
+  csv = "{each("{header}t,1,2", "{header}t,,", "time,x,y")},{columns}{each("\n", "\r\n")}"
+  expect (points_of(csv, 9) is not none) == model.closes_its_quotes(drawn)
+}
+
+test "a line that's torn in or around its quotes never swallows the next fix" {
+  (time, note) = (each("t", `"Jan 8, 06:00"`), each("ok", `""`, `"ok"`, `", ""hi"""`))
+  half_written = "{time},{each("1,2", ",")},\"no, \"\"fix\"\"\"".first_bytes(each(0..=32))
+  if points_of("time,x,y,note\n{half_written}{time},50,20,{note}\n", 9) is some(found) {
+    expect found == [Point { x: 5000, y: 2000 }]
+  }
 }
 
 // Pads a track with spaces, so that any two have the same size and the same ends.
