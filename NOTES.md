@@ -23,6 +23,7 @@ None.
    with its skipped lines deleted.
 10. A line with a position, or half of one, is never skipped, and the count of skipped lines is exact.
 11. A job's result depends on its own track and options alone, whatever becomes of its folder's name.
+12. A line with a badly closed quoted column is never skipped or published.
 
 ## Other rules
 - Positions are metres on a flat grid, so latitude and longitude have to be projected first.
@@ -42,7 +43,7 @@ None.
   point that `status` and `--verbose` name stays the same through a run of them.
 - A line with more columns than the header is bad, even with no position, since its x and y may have
   shifted. It may have fewer. A comma in the time or in another column needs double quotes around
-  that column, and quotes can't hold a line feed.
+  that column, and quotes can't hold a line feed. Any white space may come before or after them.
 - A track that isn't empty but has no line feed is refused. Only 65,536 bytes are searched for one,
   so the message for any overlong first line mentions the line feed too.
 - Line numbers count every line of the file, and have no commas, even in the summary.

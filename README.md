@@ -26,6 +26,9 @@ and `run --verbose` shows the same before every step:
   A line can have up to 65,536 bytes, and no more columns than the header. It may have fewer.
 - **The header has only names.** One with a column that would pass as an x or y is refused, since it
   has probably run into a fix. Names like `temp2` and `"2"` are fine.
+- **A column that begins with a double quote has to end with its closing one,** white space aside.
+  Otherwise the job stops and names the line, even a missed fix or the header. `""` inside quotes
+  doesn't close them, and a quote elsewhere, as in `5" snow`, is plain text.
 - **Missed fixes and blank lines are skipped.** A missed fix has both its x and y columns, with at
   most white space in them, as in `06:05,,`. The result is that of the track without those lines, and
   the summary adds `; skipped 2 lines`, say. Any other bad line, such as `3,50,` or `3,`, stops the job.
@@ -140,6 +143,8 @@ give the same answer as doing it all in one go.
 - That a line with a stray comma, or a half-written one that runs into the next, never gives a
   position that wasn't logged. That's within the limit under "Not every torn line can be noticed".
   That a header with an x or y in it is refused.
+- Just which quotes are badly closed, and that a line torn inside its quotes doesn't swallow the next
+  fix. It still can if a column of that fix's plain text ends with a quote, as `5"` does.
 - That the point that stays is really the farthest, and that no near one stays. The proofs use the
   program's own measure of distance, which is only proved never to call a far point near.
 - That the work for n positions that hop at random about a small grid only grows as n log n.

@@ -83,11 +83,11 @@ pub fn with_misses(text: Str, misses: [(u8, Miss)]) -> Text {
 type Quoting = blank | plain | open | closed | after | bad
 
 pub table Symbol | byte: u8 {
-  quote  | '"'
-  comma  | ','
-  space  | ' '
-  tab    | '\t'
-  letter | 'a'
+  quote          | '"'
+  comma          | ','
+  space          | ' '
+  tab            | '\t'
+  letter         | 'a'
 }
 
 table quoting_after(quoting: Quoting, symbol: Symbol) -> Quoting {

@@ -18,6 +18,7 @@ pub type Problem =
   | position_in_header
   | bad_line(Size)
   | extra_columns(Size)
+  | bad_quote(Size)
   | long_line(Size)
   | changed
 
@@ -29,6 +30,8 @@ pub Problem is Shown {
       :position_in_header => "line 1 has a column that would pass as an x or y, but the track's first line must begin with the columns time,x,y and have only names"
       :bad_line(number) => "line {number}: expected time,x,y in metres from -10000000 to 10000000, with at most two decimals"
       :extra_columns(number) => "line {number} has more columns than the header"
+      :bad_quote(number) =>
+        "line {number} has a quoted column that doesn't end with its closing quote"
       :long_line(1) => "line 1 is longer than {max_line_bytes} bytes, and may lack its line feed"
       :long_line(number) => "line {number} is longer than {max_line_bytes} bytes"
       :changed => "the track isn't the one that this job began with, so use a new folder"
@@ -99,6 +102,7 @@ pub fn read_header(edit reader: io.Reader) -> List<u8> {
     fail Problem.position_in_header
   }
 
+  if has_bad_quote(names) { fail Problem.bad_quote(1) }
   if not is_header(names) { fail Problem.bad_header }
   header
 }
@@ -154,12 +158,14 @@ pub fn read_points(
     every offset, point in result { was_read_as(first + offset, point) }
   }
 
-  // Any other line stops the job, and so does one with too many columns, even if it has no
-  // position.
+  // Any other line stops the job, and so does one with too many columns or a badly closed quote,
+  // even if it has no position.
   claim if succeeds {
     every read_line(_, _, _) returned line {
       if line is some(whole) {
-        column_count(whole) <= columns and (is_skipped(whole) or parse_point(whole) is not none)
+        column_count(whole) <= columns
+          and not has_bad_quote(whole)
+          and (is_skipped(whole) or parse_point(whole) is not none)
       }
     }
   }
@@ -175,6 +181,9 @@ pub fn read_points(
 
     // After a stray comma, the numbers in the places of x and y may not be the position.
     if column_count(line) > columns { fail Problem.extra_columns(line_number(index, skipped)) }
+
+    // A quote that was torn can hide the whole of the next line.
+    if has_bad_quote(line) { fail Problem.bad_quote(line_number(index, skipped)) }
 
     if parse_point(line) is some(point) {
       points.push(point)
@@ -234,6 +243,12 @@ pub fn column_count(line: [u8]) -> Int {
   count
 }
 
+// Whether a column begins with a quote, and doesn't end with the closing one.
+fn has_bad_quote(line: [u8]) -> Bool {
+  line.has('"')
+    and any_column(line, column => column.first() == '"' and skip_quoted(column, 0) < column.size)
+}
+
 // Each column is tested without the white space around it.
 fn any_column(line: [u8], is_match: fn([u8]) -> Bool) -> Bool {
   var rest = line
@@ -245,12 +260,18 @@ fn any_column(line: [u8], is_match: fn([u8]) -> Bool) -> Bool {
 }
 
 // Returns the first column, and what follows its comma. A column that begins with a quote runs at
-// least to the closing one, and "" doesn't close it.
+// least to the closing one.
 fn cut_column(line: [u8]) -> ([u8], [u8]?) {
-  var at = line.skip(0, " ")
-  while line.get(at) == '"' and line[at + 1..].find('"') is some(quoted) { at += quoted + 2 }
+  at = skip_quoted(line, line.size - line.trim_start().size)
   comma = at + (line[at..].find(',') else return (line, none))
   (line[..comma], line[comma + 1..])
+}
+
+// Returns the place after any closed quotes that begin at `at`. A "" inside them is passed as the
+// end of one pair and the start of the next.
+fn skip_quoted(line: [u8], take at: Size) -> Size {
+  while line.get(at) == '"' and line[at + 1..].find('"') is some(quoted) { at += quoted + 2 }
+  at
 }
 
 fn parse_coordinate(field: [u8]) -> Coordinate? {
