@@ -543,3 +543,26 @@ test "closed quotes, quotes in plain text and names with digits are published" w
     expect read_file("job/simplified.csv") == csv.replace("2,,\r\n", "")
   })
 }
+
+fn zeros(count: Size) -> Text { "\u{0}".repeat(count) }
+
+test "zeros at the start of a line aren't published, and take none of the limit" with scenarios {
+  (csv, options, summary, published) = each(
+    (
+      "time,x,y\n1,0,0\n2,10,10\n{zeros(20)}3,50,10\n4,90,10\n{zeros(30)}5,100,0\n",
+      "--max-bytes 46",
+      "kept 3 of 5 points within 7.85 m, in 31 of 46 bytes, after 0 deaths",
+      "time,x,y\n1,0,0\n3,50,10\n5,100,0\n",
+    ),
+    (
+      "time,x,y\n{zeros(3)}\"Jan 8, 06:00\",0,0\n{zeros(3)}2,,\n{zeros(4)}\n3,50,20\n4,100,0\n{zeros(4)}",
+      "--within 10",
+      "kept 3 of 3 points, after 4 steps and 0 deaths; skipped 2 lines; ignored unfinished line 7",
+      "time,x,y\n\"Jan 8, 06:00\",0,0\n3,50,20\n4,100,0\n",
+    ),
+  )
+  with_track(csv, () => {
+    expect run_command("run track job {options}") == CommandResult { stdout: "{summary}\n" }
+    expect read_file("job/simplified.csv") == published
+  })
+}
