@@ -79,6 +79,17 @@ pub fn with_misses(text: Str, misses: [(u8, Miss)]) -> Text {
   lines.join("")
 }
 
+// Puts runs of zeros at the starts of a track's lines, which are counted in the same way. The last
+// place is after the last line.
+pub fn with_zeros(text: Str, runs: [(u8, u8)]) -> Text {
+  var lines: List<Text> = text.split('\n').map(line => "{line}")
+  for (place, count) in runs {
+    lines[1 + Int(place) % (lines.size - 1)].insert(0, "\u{0}".repeat(count))
+  }
+
+  lines.join("\n")
+}
+
 // Where a reader has got to in a column. After a quote has closed it, a second one opens it again.
 type Quoting = blank | plain | open | closed | after | bad
 

@@ -516,3 +516,25 @@ test "a fix that's filled in or blanked after it was read is noticed" {
   overwrite_unnoticed(work, after)
   expect conclude(work, progress, each(1, 9)) fails Problem.changed
 }
+
+// How a job ends, and what it publishes.
+fn outcome(csv: Str, budget: Budget?, attempts: [(Short, Short)]) -> (Progress, Text?) {
+  io.remove_tree("job")
+  work = Work { ..work_on(csv, 4), budget }
+  progress = conclude(work, after_attempts(work, attempts), 5)
+  published = if progress.stage is :published { io.read_text("job/simplified.csv") } else { none }
+  (Progress { ..progress, unfinished_line: none }, published)
+}
+
+test "zeros at the starts of lines change no result, count, choice or size needed" (
+  small: List<(Small, Small)>,
+  misses: List<(u8, Miss)>,
+  zeros: List<(u8, u8)>,
+  reach: Reach?,
+  attempts: List<(Short, Short)>,
+) {
+  places = model.places(small)
+  csv = model.with_misses(model.csv(places), misses)
+  budget = reach.map(within => Budget { max_bytes: model.simplified_csv(places, within).size })
+  expect outcome(model.with_zeros(csv, zeros), budget, attempts) == outcome(csv, budget, [])
+}

@@ -110,6 +110,15 @@ pub fn read_header(edit reader: io.Reader) -> List<u8> {
 // Returns the next line, or none if no whole line is left. It comes after `index` points and
 // `skipped` other lines, so unless it's skipped too, it's that of the point with this index.
 pub fn read_line(edit reader: io.Reader, index: Size, skipped: Size) -> List<u8>? {
+  // The line is all that was read, from its first byte that isn't zero.
+  claim if succeeds and result is some(line) {
+    last io.Reader.read_until returned some(found)
+      and line.size <= found.size
+      and line == found[found.size - line.size..]
+      and line.first() != 0
+      and every at in 0..found.size - line.size { found[at] == 0 }
+  }
+
   next_line(edit reader, line_number(index, skipped))
 }
 
