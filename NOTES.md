@@ -24,6 +24,8 @@ None.
 10. A line with a position, or half of one, is never skipped, and the count of skipped lines is exact.
 11. A job's result depends on its own track and options alone, whatever becomes of its folder's name.
 12. A line with a badly closed quoted column is never skipped or published.
+13. The published track, and any chosen distance or size needed, are exactly those of the same track
+    without the zeros at the starts of its lines after the header, unless they make a line too long.
 
 ## Other rules
 - Positions are metres on a flat grid, so latitude and longitude have to be projected first.
@@ -38,7 +40,7 @@ None.
 - Missed fixes and blank lines after the header are skipped. Any other line with no exact position
   stops the job, and its number is reported. No position is rounded.
 - White space is what may surround a number: spaces, tabs, carriage returns and form feeds. An x or
-  y of `""` isn't empty, and a line of zero bytes (NULs) isn't blank, so both stop the job.
+  y of `""` isn't empty, so it stops the job.
 - A skipped line counts as one point toward a step's length, so it can add to a job's steps. The
   point that `status` and `--verbose` name stays the same through a run of them.
 - A line with more columns than the header is bad, even with no position, since its x and y may have
@@ -52,6 +54,7 @@ None.
   noticed at once. Any other is noticed by a checksum when the writing ends, unless it's to lines
   that were already written or ignored, or hadn't yet been read. The result is then one version's,
   whole. With `--max-bytes` the checksum is also compared before choosing, so a refusal is too.
+  The checksum leaves out the lines' leading zeros.
 - A new job first syncs the track's bytes, so that its notes can't outlast them. A power cut before
   that may lose what the logger hadn't synced. The logger has to sync the track's name itself.
 - A job's first step is 1,000 points. Every job learns its pace afresh.

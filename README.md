@@ -32,6 +32,10 @@ and `run --verbose` shows the same before every step:
 - **Missed fixes and blank lines are skipped.** A missed fix has both its x and y columns, with at
   most white space in them, as in `06:05,,`. The result is that of the track without those lines, and
   the summary adds `; skipped 2 lines`, say. Any other bad line, such as `3,50,` or `3,`, stops the job.
+- **Zero bytes at the start of a whole line** after the header, which a power cut can leave, are no
+  part of it. They aren't published, and count toward no size but the limit on a line. A whole line of
+  only zeros is blank. Zeros anywhere else are ordinary bytes, and not white space: in the time or a
+  further column they're published and counted, and in an x or y or before the header they stop the job.
 - **The logger has to end every line** with a line feed. Whatever follows the last one is ignored,
   even if it looks whole, and the summary then ends with `; ignored unfinished line 4`, say.
 - **Not every torn line can be noticed.** Tears and stray commas are only sure to give no false

@@ -538,3 +538,23 @@ test "zeros at the starts of lines change no result, count, choice or size neede
   budget = reach.map(within => Budget { max_bytes: model.simplified_csv(places, within).size })
   expect outcome(model.with_zeros(csv, zeros), budget, attempts) == outcome(csv, budget, [])
 }
+
+test "leading zeros count toward the limit on a line" {
+  line = each("", "a,0,0")
+  longest = "\u{0}".repeat(track.max_line_bytes - line.size - 1) + "{line}\n"
+  expect finish(work_on("time,x,y\n\u{0}{longest}", 0), Progress {}, 9) fails Problem.long_line(2)
+  expect finish(work_on("time,x,y\n{longest}", 0), Progress {}, 9)
+    == if line.is_empty() { "time,x,y\n" } else { "time,x,y\n{line}\n" }
+}
+
+test "zeros anywhere else are ordinary bytes" {
+  (csv, problem) = each(
+    ("\u{0}time,x,y\n", Problem.bad_header),
+    ("time,x,y\n \u{0}\n", Problem.bad_line(2)),
+    ("time,x,y\n1,0,0\n\u{0}\u{0}\n3,5\u{0}\u{0}0,20\n4,100,0\n", Problem.bad_line(4)),
+  )
+  expect finish(work_on(csv, 0), Progress {}, 9) fails Problem(problem)
+
+  copied = "time,x,y,\u{0}\n \u{0}a\u{0},0,0,\u{0}\n"
+  expect finish(work_on(copied, 0), Progress {}, 9) == copied
+}

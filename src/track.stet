@@ -119,7 +119,14 @@ pub fn read_line(edit reader: io.Reader, index: Size, skipped: Size) -> List<u8>
       and every at in 0..found.size - line.size { found[at] == 0 }
   }
 
-  next_line(edit reader, line_number(index, skipped))
+  var line = try next_line(edit reader, line_number(index, skipped))
+
+  // A power cut can leave zeros at the track's end, and the logger then appends to them.
+  if line.first() == 0 {
+    line.remove_range(0, line.find_where(byte => byte != 0) else line.size)
+  }
+
+  line
 }
 
 // The line with this index has been read, and gives this point.
