@@ -65,9 +65,9 @@ None.
   link inside that folder.
 - Running a published job again changes nothing. If simplified.csv has been taken away, that's an
   error, and it isn't published again. So upload it after a run has exited with 0.
-- A job from a build with other rules for ties and unfinished lines starts over by itself, and keeps
-  its counts of steps and deaths. If its writing was over, its result and summary stay the old ones.
-- A job that an earlier build stopped at a missed fix or a blank line carries on from its last note.
+- A job from a build with other rules for ties or lines starts over by itself, and keeps its counts
+  of steps and deaths. If its writing was over, or it had been found too big, its answer stays the
+  old one, and only a new folder gives today's.
 - A job keeps to its `--max-bytes`, `--finest` and `--within`. A run that changes one, or adds or
   drops the limit, is refused. Giving a default outright is no change, and the refusal names the
   defaults too.

@@ -156,9 +156,8 @@ give the same answer as doing it all in one go.
   the spells of power that finish a plain job finish one with a limit. That a job with a limit takes
   at most four times as long as one with `--within 0`, on a million wandering points.
 - The command line, its defaults and the summaries.
-- That a job from the build before `--max-bytes` carries on, and so does one that an earlier build
-  stopped at a missed fix. That one from a build with other rules for ties starts over unless its
-  writing was done, and keeps none of its old marks or lines.
+- That a job from a build with other rules for ties or lines starts over, unless it had been written
+  or found too big, and keeps none of its old marks or lines.
 - That notes read back, and that a note with the most waiting spans fits its 4 KB slot. It takes
   less than half.
 - That the steps add up, across runs, to a job that finishes and publishes the same bytes, whole, or

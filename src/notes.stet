@@ -78,12 +78,26 @@ data Entry { serial: Size, note: Note }
 
 Entry is Bytes {
   is_saved = true
+  version = 4
+
+  // The third version took any header and any quotes, and kept the zeros at the starts of lines.
+  // No result may mix an earlier version's rules with today's. A refusal mixes none, so it stands.
+  fn upgrade(take old: EntryV3) -> Entry {
+    is_refused = old.note.progress.stage is :giving_up(_) | :too_big(_)
+    note = if is_refused { old.note } else { old.note.restarted_unless_written() }
+    Entry { serial: old.serial, note }
+  }
+}
+
+data EntryV3 { serial: Size, note: Note }
+
+EntryV3 is Bytes {
   version = 3
 
   // The second version read an unfinished last line as a point, and kept the first of equally far
-  // points. No result may mix those rules with today's.
-  fn upgrade(take old: EntryV2) -> Entry {
-    Entry { serial: old.serial, note: old.note.restarted_unless_written() }
+  // points.
+  fn upgrade(take old: EntryV2) -> EntryV3 {
+    EntryV3 { serial: old.serial, note: old.note.restarted_unless_written() }
   }
 }
 

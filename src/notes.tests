@@ -137,19 +137,34 @@ test "opening doesn't write over the only good note, or a published job's" {
   expect writes > 0 and Disk.write_at.calls.size == writes
 }
 
-test "a job from an earlier version starts over, unless it's been written" (progress: Progress) {
+// Only today's Entry is encoded with its version, so an EntryV2 would read back as the first.
+fn as_saved_by(version: u8, entry: Entry) -> List<u8> {
+  if version == 1 {
+    return bytes.encode(EntryV1 { serial: entry.serial, note: entry.note })
+  }
+
+  version_offset = 7
+  var saved = bytes.encode(entry)
+  expect saved[version_offset] == 4
+  saved[version_offset] = version
+  saved
+}
+
+test "a job from an earlier version starts over, unless it has its answer" (progress: Progress) {
   note = Note { ..note_after(7), progress }
-  saved = each(bytes.encode(EntryV1 { serial: 9, note }), bytes.encode(EntryV2 { serial: 9, note }))
+  version = u8(each(1..=3))
+  saved = as_saved_by(version, Entry { serial: 9, note })
   found = bytes.try_decode<Entry>(saved)
   expected = match progress.stage {
     :publishing | :published => note
+    :giving_up(_) | :too_big(_) if version == 3 => note  // No earlier one had these stages.
     else => note_after(7)
   }
 
   expect found == Entry { serial: 9, note: expected }
 }
 
-test "a job from the build before budgets carries on from where it was" {
+test "a job from the build before budgets starts over, with its options, counts and pace" {
   // That build left this note when it was killed in a search of a million points.
   saved = codec.from_hex(
     "830000b416a79d0317877b020117b9228e323a5e4e85bbed018377dec6f2fcfa621bbf31406b1b4af446201bdb8e8c"
@@ -160,10 +175,10 @@ test "a job from the build before budgets carries on from where it was" {
   note = (bytes.try_decode<Entry>(saved) else panic("it can't be read")).note
   expect note.tolerance == 10_000 and note.budget is none and note.progress.chosen is none
   expect report.next_step(note)
-    == "after 22 steps and 0 deaths: up to 1,000,000 points, searching between points 779,962 and 1,000,000, from 982,646"
+    == "after 22 steps and 0 deaths: up to 1,000,000 points, reading from point 1"
 }
 
-test "a job that the build before skipping stopped at a missed fix carries on from where it was" {
+test "a job that the build before skipping stopped at a missed fix starts over, and finishes" {
   // That build left this note after one saved step of the track below.
   saved = codec.from_hex(
     "830000b416a79d0303887b020117b9228e323a5e4e853299bbed008377dec6f2fcfa621bf938406b1b9596ae38"
@@ -179,10 +194,25 @@ test "a job that the build before skipping stopped at a missed fix carries on fr
     folder: io.Folder.open_or_create("job"),
   }
 
-  expect work.take_step(Progress {}, 1000) == note.progress
+  expect note.progress == Progress {}
   create(work.folder, Note { ..note, track: work.track.fingerprint })
 
   expect report.published(job.run("track", "job", note.tolerance))
     == "kept 2 of 1,501 points, after 5 steps and 0 deaths; skipped 1 line"
+  expect io.read_text("job/simplified.csv") == "time,x,y\nt,0,0\nt,1,1\n"
+}
+
+test "a job from the build that kept leading zeros starts over, and publishes none" {
+  // That build left this note when it was killed in its second step of the track below.
+  saved = codec.from_hex(
+    "830000b416a79d0302887b020117b9228e323a5e4e853299bbed018377dec6f2fcfa621b4851406b1b8918c0"
+      + "221bd4d944881939238255a053db0119de050118648a7712e6492c4b027e5684bb8c6b92f6dfaee964fcc1c5"
+      + "7983a1a002c799cb19e803197b170000e01b787a00a100e0000019e80300e000"
+  ) else panic("that's hex")
+  note = (bytes.try_decode<Entry>(saved) else panic("it can't be read")).note
+
+  io.save("track", "time,x,y\n\u{0}\u{0}{"t,0,0\n".repeat(1500)}t,1,1\n")
+  create(io.Folder.open_or_create("job"), Note { ..note, track: track.open("track").fingerprint })
+  expect job.run("track", "job", note.tolerance).deaths == 1
   expect io.read_text("job/simplified.csv") == "time,x,y\nt,0,0\nt,1,1\n"
 }
