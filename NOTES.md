@@ -63,6 +63,7 @@ None.
 - A second run in the same folder waits for the first. `status` doesn't wait.
 - A run keeps to the folder that had the name when it opened it, before its first note. It follows no
   link inside that folder.
+- A command that can't print its answer says so on standard error, if it can.
 - Running a published job again changes nothing. If simplified.csv has been taken away, that's an
   error, and it isn't published again. So upload it after a run has exited with 0.
 - A job from a build with other rules for ties or lines starts over by itself, and keeps its counts

@@ -47,7 +47,8 @@ and `run --verbose` shows the same before every step:
 - **A job's folder can be moved,** even during a run, which then finishes under the new name. If it's
   removed before the job is done, the run exits with 1. Neither disturbs a new job under the old name.
 - **Exit codes** are 0 once it's published, 1 for an error or a track that's too big, and 2 for a
-  wrong command line.
+  wrong command line. They're the same for a `run` that can't print, as when its log is full. A
+  `status` that can't print exits with 1.
 - **Until it ends,** a job's folder holds 9 bytes for each point, or 15 with `--max-bytes`, besides
   8 KB of notes and the result.
 

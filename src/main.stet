@@ -87,9 +87,21 @@ fn carry_out(command: Command) -> Text {
   }
 }
 
-fn main() -> u8 {
-  command = cli.read<Command>("brownout") catch e { return cli.report(e) }
-  answer = carry_out(command) catch e { return io.report(1, "brownout: {e}") }
-  Console.print(answer)
+// Returns the exit code. A boot script waits for a run's 0, which a full log mustn't hold up.
+fn print_answer(answer: Str, is_run: Bool) -> u8 {
+  io.write_stdout("{answer}\n") catch e {
+    return io.report(if is_run { 0 } else { 1 }, "brownout: {e}")
+  }
+
   0
+}
+
+fn main() -> u8 {
+  command = cli.read<Command>("brownout", prints_help: false) catch e {
+    if e.reason is not :help { return cli.report(e) }
+    return print_answer(e.help.map(line => "{line}").join("\n"), is_run: e.command == "run")
+  }
+
+  answer = carry_out(command) catch e { return io.report(1, "brownout: {e}") }
+  print_answer(answer, is_run: command is :run(_, _, _))
 }

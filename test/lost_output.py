@@ -16,6 +16,8 @@ for job, redirect in enumerate([">/dev/full", ">/dev/full 2>&1", ">&-", ">&- 2>&
         (f"run track big{job} --max-bytes 1", 1),
         (f"status big{job}", 1),
         (f"run track job{job}", 2),
+        ("run --help", 0),
+        ("status --help", 1),
     ]:
         run = subprocess.run(f'"$PROGRAM" {arguments} {redirect}', shell=True, stdout=unread)
         assert run.returncode == expected, run
