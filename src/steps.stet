@@ -269,7 +269,7 @@ fn Work.read_points(self, progress: Progress, from: Bookmark, limit: StepPoints)
   var reader = @track.reader(0), index = from.index, skipped = from.skipped
   var checksum = progress.reading_checksum
   header = track.read_header(edit reader)
-  columns = track.column_count(header)
+  columns = track.layout_of(header).columns
   if from.offset == 0 {
     track.add_to_checksum(edit checksum, header)
   } else {

@@ -102,7 +102,7 @@ pub fn read_header(edit reader: io.Reader) -> List<u8> {
     fail Problem.position_in_header
   }
 
-  if has_bad_quote(names) { fail Problem.bad_quote(1) }
+  if layout_of(names).has_bad_quote { fail Problem.bad_quote(1) }
   if not is_header(names) { fail Problem.bad_header }
   header
 }
@@ -179,8 +179,8 @@ pub fn read_points(
   claim if succeeds {
     every read_line(_, _, _) returned line {
       if line is some(whole) {
-        column_count(whole) <= columns
-          and not has_bad_quote(whole)
+        layout_of(whole).columns <= columns
+          and not layout_of(whole).has_bad_quote
           and (is_skipped(whole) or parse_point(whole) is not none)
       }
     }
@@ -196,10 +196,11 @@ pub fn read_points(
     add_to_checksum(edit checksum, line)
 
     // After a stray comma, the numbers in the places of x and y may not be the position.
-    if column_count(line) > columns { fail Problem.extra_columns(line_number(index, skipped)) }
+    layout = layout_of(line)
+    if layout.columns > columns { fail Problem.extra_columns(line_number(index, skipped)) }
 
     // A quote that was torn can hide the whole of the next line.
-    if has_bad_quote(line) { fail Problem.bad_quote(line_number(index, skipped)) }
+    if layout.has_bad_quote { fail Problem.bad_quote(line_number(index, skipped)) }
 
     if parse_point(line) is some(point) {
       points.push(point)
@@ -235,10 +236,10 @@ fn is_header(line: [u8]) -> Bool {
 data Fields { time: [u8], x: [u8], y: [u8] }
 
 fn first_fields(line: [u8]) -> Fields? {
-  (time, after_time) = cut_column(line)
-  (x, after_x) = cut_column(try after_time)
-  (y, _) = cut_column(try after_x)
-  Fields { time: time.trim(), x: x.trim(), y: y.trim() }
+  time = cut_column(line)
+  x = cut_column(try time.rest)
+  y = cut_column(try x.rest)
+  Fields { time: time.column.trim(), x: x.column.trim(), y: y.column.trim() }
 }
 
 // Whether this is a blank line, or a missed fix such as `06:05,,`. Neither is a point.
@@ -253,41 +254,46 @@ pub fn is_skipped(line: [u8]) -> Bool {
   fields.x.is_empty() and fields.y.is_empty()
 }
 
-pub fn column_count(line: [u8]) -> Int {
-  var count = 1, rest = line
-  while cut_column(rest).1 is some(after) { (count, rest) = (count + 1, after) }
-  count
-}
+pub data Layout { columns: Int, has_bad_quote: Bool }
 
-// Whether a column begins with a quote, and doesn't end with the closing one.
-fn has_bad_quote(line: [u8]) -> Bool {
-  line.has('"')
-    and any_column(line, column => column.first() == '"' and skip_quoted(column, 0) < column.size)
+pub fn layout_of(line: [u8]) -> Layout {
+  var columns = 0, has_bad_quote = false, rest = line
+  loop {
+    cut = cut_column(rest)
+    columns += 1
+    if cut.has_bad_quote { has_bad_quote = true }
+    rest = cut.rest else return Layout { columns, has_bad_quote }
+  }
 }
 
 // Each column is tested without the white space around it.
 fn any_column(line: [u8], is_match: fn([u8]) -> Bool) -> Bool {
   var rest = line
   loop {
-    (column, after) = cut_column(rest)
-    if is_match(column.trim()) { return true }
-    rest = after else return false
+    cut = cut_column(rest)
+    if is_match(cut.column.trim()) { return true }
+    rest = cut.rest else return false
   }
 }
 
-// Returns the first column, and what follows its comma. A column that begins with a quote runs at
-// least to the closing one.
-fn cut_column(line: [u8]) -> ([u8], [u8]?) {
-  at = skip_quoted(line, line.size - line.trim_start().size)
-  comma = at + (line[at..].find(',') else return (line, none))
-  (line[..comma], line[comma + 1..])
+data Cut {
+  column: [u8],
+  has_bad_quote: Bool,  // it begins with a quote, and doesn't end with the closing one
+  rest: [u8]?,          // what follows its comma
 }
 
-// Returns the place after any closed quotes that begin at `at`. A "" inside them is passed as the
-// end of one pair and the start of the next.
-fn skip_quoted(line: [u8], take at: Size) -> Size {
+// Cuts off the first column. One that begins with a quote runs at least to the closing one, and ""
+// doesn't close it.
+inline fn cut_column(line: [u8]) -> Cut {
+  var at = line.size - line.trim_start().size
+  is_quoted = line.get(at) == '"'
   while line.get(at) == '"' and line[at + 1..].find('"') is some(quoted) { at += quoted + 2 }
-  at
+  (unquoted, rest) = line[at..].cut(',')
+  Cut {
+    column: line[..at + unquoted.size],
+    has_bad_quote: is_quoted and not unquoted.trim().is_empty(),
+    rest,
+  }
 }
 
 fn parse_coordinate(field: [u8]) -> Coordinate? {

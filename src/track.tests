@@ -28,8 +28,8 @@ test "every point reads back" (point: Point) {
 }
 
 expect parse_point(`"Jan 7, 2027",1,2`) == Point { x: 100, y: 200 }
-expect column_count(each("a,1,2,", `a,1,2,5"`, `5",1,2,6"`, `a,1,2, "b, ""c, d"", e"`)) == 4
-expect column_count(`a,1,2,"never, closed`) == 5
+expect layout_of(each("a,1,2,", `a,1,2,5"`, `5",1,2,6"`, `a,1,2, "b, ""c, d"", e"`)).columns == 4
+expect layout_of(`a,1,2,"never, closed`).columns == 5
 
 test "blank lines and missed fixes are skipped" {
   expect is_skipped(each("", "\r", " \t \r"))
