@@ -1,7 +1,10 @@
 # Notes
 
 ## Open questions
-None.
+- Does a quote after a tab begin a quoted column? It does here, since the rule for quotes sets white
+  space aside.
+- A torn quote can be closed by a quote that ends the next line's plain text, as when `2,,,"no f` runs
+  into `3,50,20,5"`. That's a good missed fix to any reader, so it's skipped. Is that acceptable?
 
 ## Rules that must always hold
 1. The finished track is the same, ties included, byte for byte, wherever the kills and power cuts

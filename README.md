@@ -114,6 +114,10 @@ give the same answer as doing it all in one go.
   once, as a point or as skipped, and fails at a line that's neither. By the program's own parsing,
   neither the x nor the y of a skipped line is a coordinate. Points are numbered, measured and written
   as if the skipped lines had been deleted.
+- **A badly closed quote stops the reading.** A step of reading fails at a line after the header that
+  has one, by the program's own parsing, even if it would otherwise be skipped.
+- **A line loses its leading zeros, and nothing else.** Reading, measuring and writing all get each
+  line after the header from its first byte that isn't zero.
 - **The smallest distance that fits is chosen, wherever the kills fall.** Measuring stores the size
   of each point's line. Ranking stays on course to say just which points a plain job keeps, at every
   distance from `--finest` up, and a step that dies only sets ranks that will be set again. Choosing
@@ -135,6 +139,8 @@ give the same answer as doing it all in one go.
 - **A job keeps to its notes' track and options.** No step is taken unless the distances, the limit and
   the track's fingerprint (its size, time and ends) are those in the notes. A step that reads lines
   checks the fingerprint again afterward. That this notices a changed track is only tested.
+- **A command opens its folder at most once,** and reaches the job's files only through that. Its
+  only other use of the folder's name is to make the folder, if there are no notes under that name.
 
 ## What's only tested
 
@@ -143,11 +149,14 @@ give the same answer as doing it all in one go.
   program is compared with a plain model.
 - That a track that's cut off anywhere after its header, or ends in rubbish, gives the result of its
   whole lines alone, and that one with no line feed is refused.
+- That leading zeros change no result, distance or size needed, and count toward the limit on a line.
+- That a run whose folder is moved or removed, before any of its file operations, finishes its own job
+  or exits with 1, and leaves alone the job that takes the name.
 - Just which lines are skipped, and the line numbers in messages. That across kills and power cuts,
   the count adds up, and the result, distance and size needed are those of the track without them.
 - That a line with a stray comma, or a half-written one that runs into the next, never gives a
   position that wasn't logged. That's within the limit under "Not every torn line can be noticed".
-  That a header with an x or y in it is refused.
+  That a header with an x or y in it, or a badly closed quote, is refused.
 - Just which quotes are badly closed, and that a line torn inside its quotes doesn't swallow the next
   fix. It still can if a column of that fix's plain text ends with a quote, as `5"` does.
 - That the point that stays is really the farthest, and that no near one stays. The proofs use the
@@ -156,7 +165,7 @@ give the same answer as doing it all in one go.
 - That sizes and ranks read back from their file, that choosing takes at most six passes, and that
   the spells of power that finish a plain job finish one with a limit. That a job with a limit takes
   at most four times as long as one with `--within 0`, on a million wandering points.
-- The command line, its defaults and the summaries.
+- The command line, its defaults and the summaries, and the exit codes when output is lost.
 - That a job from a build with other rules for ties or lines starts over, unless it had been written
   or found too big, and keeps none of its old marks or lines.
 - That notes read back, and that a note with the most waiting spans fits its 4 KB slot. It takes
