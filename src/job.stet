@@ -144,11 +144,8 @@ fn take_steps(work: Work, edit notebook: Notebook, is_verbose: Bool) {
 pub data Status { note: Note, is_running: Bool }
 
 // Changes nothing, and doesn't wait for a run to end.
-pub fn status(folder_path: Path) -> Status {
-  folder = io.Folder.open_to_read(folder_path) catch io.Error {
-    reason: :missing | :not_folder,
-    ..,
-  } {
+pub fn status(path: Path) -> Status {
+  folder = io.Folder.open_to_read(path) catch io.Error { reason: :missing | :not_folder, .. } {
     fail Refusal.no_job
   }
 

@@ -433,3 +433,9 @@ test "a short run advances through a long run of skipped lines, and reads only a
   expect 0 < bytes_read() - before < 64_000
   expect found_note().progress != note.progress and status_line().contains(stage)
 }
+
+test "a job finishes on a disk that can't sync folders" {
+  io.save("track", "time,x,y\n")
+  Fs.can_sync_folders = false
+  expect run("track", "job", tolerance).progress.stage is :published
+}
