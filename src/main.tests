@@ -566,3 +566,55 @@ test "zeros at the start of a line aren't published, and take none of the limit"
     expect read_file("job/simplified.csv") == published
   })
 }
+
+test "distance is to the segment, so a point beyond its end stays" with scenarios {
+  with_track("time,x,y\n1,0,0\n2,60,0\n3,100,0\n4,10,0\n", () => {
+    expect run_command("run track job --within 50")
+      == CommandResult { stdout: "kept 3 of 4 points, after 4 steps and 0 deaths\n" }
+    expect read_file("job/simplified.csv") == "time,x,y\n1,0,0\n3,100,0\n4,10,0\n"
+  })
+}
+
+test "a point at exactly the distance is dropped, however that's spelled" with scenarios {
+  with_track("time,x,y\n1,-10000000,10000000\n2,-9999997,9999996\n3,-10000000,10000000\n", () => {
+    for within in ["5", "5.00"] {
+      expect run_command("run track job --within {within}")
+        == CommandResult { stdout: "kept 2 of 3 points, after 4 steps and 0 deaths\n" }
+    }
+  })
+}
+
+test "a quote after a tab begins a quoted column" with scenarios {
+  csv = "\u{feff}time,x,y,note\n1,0,0,\t\"den, north\"\n2,50,20\n3,100,0\n"
+  with_track(csv, () => {
+    expect run_command("run track job --max-bytes 52") == CommandResult {
+      stdout: "kept 2 of 3 points within 20.00 m, in 45 of 52 bytes, after 0 deaths\n",
+    }
+
+    expect read_file("job/simplified.csv") == csv.replace("2,50,20\n", "")
+  })
+}
+
+test "a torn quote that the next line's plain text closes is taken as it stands" with scenarios {
+  with_track("time,x,y,note\n1,0,0,ok\n2,,,\"no f3,50,20,5\"\n4,100,0,ok\n", () => {
+    expect run_command("run track job --within 10") == CommandResult {
+      stdout: "kept 2 of 2 points, after 4 steps and 0 deaths; skipped 1 line\n",
+    }
+  })
+}
+
+test "a folder that only has a result holds no job" with scenarios {
+  with_track(walk, () => {
+    write_file("job/simplified.csv", "time,x,y\n")
+    expect run_command(run_walk) == refusal("a new job needs an empty folder")
+    expect run_command("status job") == refusal("no job has begun in that folder")
+  })
+}
+
+test "--finest needs --max-bytes" with scenarios {
+  with_track(walk, () => {
+    ran = run_command("run track job --within 10 --finest 1")
+    expect ran.exit_code == 2 and ran.stdout.is_empty()
+    expect ran.stderr.contains("--finest needs --max-bytes")
+  })
+}
