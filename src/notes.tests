@@ -164,15 +164,26 @@ test "a job from an earlier version starts over, unless it has its answer" (prog
   expect found == Entry { serial: 9, note: expected }
 }
 
+// Reads an entry that was copied from a real build's notes.
+fn note_from_hex(hex: Str) -> Note {
+  saved = codec.from_hex(hex) else panic("that's hex")
+  (bytes.try_decode<Entry>(saved) else panic("it can't be read")).note
+}
+
+// Runs the job of such a note to its end, on a copy of its track.
+fn finish_from(note: Note) -> Note {
+  create(io.Folder.open_or_create("job"), Note { ..note, track: track.open("track").fingerprint })
+  job.run("track", "job", note.tolerance, note.budget)
+}
+
 test "a job from the build before budgets starts over, with its options, counts and pace" {
   // That build left this note when it was killed in a search of a million points.
-  saved = codec.from_hex(
+  note = note_from_hex(
     "830000b416a79d0317877b020117b9228e323a5e4e85bbed018377dec6f2fcfa621bbf31406b1b4af446201bdb8e8c"
       + "801b511b70018255a053db011a40420f16191027877712027e5684bb8c6b92f6dfaee9c1b9658200d472e88388"
       + "27c0ab5ed1822c65a1a0621ad239011f546c8586621a202a1ad8840e82c090f8bb1ab9e60b1a3f420f1a75fe0e"
       + "a102c090f8bb001abf12081b1057e2b400e000001a40420f00"
-  ) else panic("that's hex")
-  note = (bytes.try_decode<Entry>(saved) else panic("it can't be read")).note
+  )
   expect note.tolerance == 10_000 and note.budget is none and note.progress.chosen is none
   expect report.next_step(note)
     == "after 22 steps and 0 deaths: up to 1,000,000 points, reading from point 1"
@@ -180,39 +191,71 @@ test "a job from the build before budgets starts over, with its options, counts 
 
 test "a job that the build before skipping stopped at a missed fix starts over, and finishes" {
   // That build left this note after one saved step of the track below.
-  saved = codec.from_hex(
+  note = note_from_hex(
     "830000b416a79d0303887b020117b9228e323a5e4e853299bbed008377dec6f2fcfa621bf938406b1b9596ae38"
       + "1b44ac8c49193b238255a053db0019de0501028977122c4b027e5684bb8c6b92f6dfaee964fcc1c57982a1a002"
       + "c719e803197917e01badb71b5700e0000019e80300e000"
-  ) else panic("that's hex")
-  note = (bytes.try_decode<Entry>(saved) else panic("it can't be read")).note
+  )
 
   io.save("track", "time,x,y\n{"t,0,0\n".repeat(1500)}t,,\nt,1,1\n")
-  work = Work {
-    track: track.open("track"),
-    tolerance: note.tolerance,
-    folder: io.Folder.open_or_create("job"),
-  }
-
   expect note.progress == Progress {}
-  create(work.folder, Note { ..note, track: work.track.fingerprint })
-
-  expect report.published(job.run("track", "job", note.tolerance))
+  expect report.published(finish_from(note))
     == "kept 2 of 1,501 points, after 5 steps and 0 deaths; skipped 1 line"
   expect io.read_text("job/simplified.csv") == "time,x,y\nt,0,0\nt,1,1\n"
 }
 
 test "a job from the build that kept leading zeros starts over, and publishes none" {
   // That build left this note when it was killed in its second step of the track below.
-  saved = codec.from_hex(
+  note = note_from_hex(
     "830000b416a79d0302887b020117b9228e323a5e4e853299bbed018377dec6f2fcfa621b4851406b1b8918c0"
       + "221bd4d944881939238255a053db0119de050118648a7712e6492c4b027e5684bb8c6b92f6dfaee964fcc1c5"
       + "7983a1a002c799cb19e803197b170000e01b787a00a100e0000019e80300e000"
-  ) else panic("that's hex")
-  note = (bytes.try_decode<Entry>(saved) else panic("it can't be read")).note
+  )
 
   io.save("track", "time,x,y\n\u{0}\u{0}{"t,0,0\n".repeat(1500)}t,1,1\n")
-  create(io.Folder.open_or_create("job"), Note { ..note, track: track.open("track").fingerprint })
-  expect job.run("track", "job", note.tolerance).deaths == 1
+  expect finish_from(note).deaths == 1
   expect io.read_text("job/simplified.csv") == "time,x,y\nt,0,0\nt,1,1\n"
+}
+
+// Takes the steps that led to such a note again, for their working files, and then finishes from
+// it.
+fn carry_on_from(note: Note) -> Text {
+  io.save("track", "time,x,y\n1,0,0\n\n2,10,10\n3,50,10\n4,90,10\n5,100,0\n")
+  work = Work {
+    track: track.open("track"),
+    tolerance: note.tolerance,
+    budget: note.budget,
+    folder: io.Folder.open_or_create("job"),
+  }
+
+  var progress = Progress {}
+  for _ in 0..note.saved_steps { progress = work.take_step(progress, 2) }
+  expect progress == note.progress
+
+  summary = report.published(finish_from(note))
+  expect io.read_text("job/simplified.csv") == "time,x,y\n1,0,0\n3,50,10\n5,100,0\n"
+  summary
+}
+
+test "a plain job from the fourth version carries on where it was" {
+  // It was in the middle of writing, with --within 8.
+  note = note_from_hex(
+    "830000b416a79d0408887b020117b9228e323a5e4e853299bbed018377dec6f2fcfa621b9033856b001b7d72"
+      + "62a118308255a053db0119fb42071920038a7712e6492c4b027e5684bb8c6b92f6dfaee964fcc2294e83a1a0"
+      + "02c799cb0110010f01e01b203d782d1be421fcaee000010500e000"
+  )
+  expect note.tolerance == 800 and note.budget is none
+  expect carry_on_from(note) == "kept 3 of 5 points, after 9 steps and 1 death; skipped 1 line"
+}
+
+test "a job with a budget from the fourth version carries on where it was" {
+  // It was in the middle of measuring, with --max-bytes 46 --finest 7.8 --within 8.
+  note = note_from_hex(
+    "830000b416a79d0405887b020117b9228e323a5e4e853299bbed018377dec6f2fcfa621b9033856b001b7d72"
+      + "62a118308255a053db0119d613041920038a7712e6492c4b027e5684bb8c6b92f6dfaee964fcc2500f83a1a0"
+      + "02c799cb0110011be421fcae01e01b203d782d00e0000005098211094024182e190c0300"
+  )
+  expect note.tolerance == 800 and note.budget == Budget { max_bytes: 46, finest: 780 }
+  expect carry_on_from(note)
+    == "kept 3 of 5 points within 7.85 m, in 31 of 46 bytes, after 1 death; skipped 1 line"
 }
