@@ -1,6 +1,6 @@
 // The simplified track, while it's being written. Each step opens it, adds lines and saves them.
 import io
-import ./points
+import ./job_files
 
 pub const file_name = "draft"
 
@@ -21,7 +21,7 @@ pub type Draft {
 // Carries on from the last save. A draft starts with its header, so only a new one has no bytes.
 pub fn open(folder: io.Folder, saved_size: Size) -> Draft {
   file = folder.open_to_write(file_name, create: saved_size == 0)
-  points.cut_back(file, saved_size)
+  job_files.cut_back(file, saved_size)
   Draft { file, size: saved_size, start: proof_only(saved_size) }
 }
 

@@ -7,8 +7,8 @@ import bytes { Bytes }
 import crc
 import io
 import ./geometry { Tolerance }
+import ./job_files { Damaged, are_writes_synced }
 import ./pace { Pace, max_step_points }
-import ./points { Damaged }
 import ./steps { Budget, Progress }
 import ./track { Fingerprint }
 
@@ -175,7 +175,7 @@ pub type Notebook { file: io.File, serial: Size, pub readonly latest: Note }
 // Makes the latest note durable. The last run may have been killed before it was, and if we
 // overwrote the other slot first, one power cut could take both.
 pub fn open(folder: io.Folder) -> Notebook {
-  claim if succeeds { points.are_writes_synced() }
+  claim if succeeds { are_writes_synced() }
 
   file = folder.open_to_write(file_name, create: false)
   slots = read_slots(file)
@@ -198,7 +198,7 @@ pub fn open(folder: io.Folder) -> Notebook {
 
 pub fn Notebook.write(edit self, folder: io.Folder, note: Note) {
   claim if succeeds { io.File.write_at returned _ and @latest == note }
-  claim if succeeds { points.are_writes_synced() }
+  claim if succeeds { are_writes_synced() }
 
   // No write touches the slot that has the latest note.
   claim before io.File.write_at(_, at, written) {

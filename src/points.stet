@@ -2,6 +2,7 @@
 // start at any of them. A record is x, y and a mark that says whether the search has kept it.
 import io
 import ./geometry { Coordinate, Point, max_centimetres }
+import ./job_files { Damaged }
 
 pub const file_name = "points"
 
@@ -11,33 +12,6 @@ const mark_offset = 8
 // Neither mark is 0, so a block that the disk has lost doesn't read as points.
 const unkept_mark: u8 = '-'
 const kept_mark: u8 = 'K'
-
-// One of the job's own files doesn't hold what the job saved in it.
-pub data Damaged { file_name: Text }
-
-pub Damaged is Shown {
-  fn text(self) -> LogLine { "{@file_name} is damaged, so start again in a new folder" }
-}
-
-// Returns the size of a file, which mustn't have lost any of the bytes that were saved in it.
-pub fn checked_size(file: io.File, saved_size: Size) -> Size {
-  size = file.size()
-  if size < saved_size { fail Damaged { file_name: file.name } }
-  size
-}
-
-// Removes whatever a step that died added to a file. Overwriting it wouldn't do, since space that a
-// file gained before a failed sync can stay lost until it's cut off.
-pub fn cut_back(file: io.File, saved_size: Size) {
-  if checked_size(file, saved_size) > saved_size { file.resize(saved_size) }
-}
-
-// Each write so far has been followed by a sync of the file that it went to.
-pub spec fn are_writes_synced() -> Bool {
-  after io.File.write_at(written, _, _) returned _ {
-    any io.File.sync(synced) returned _ { synced.name == written.name }
-  }
-}
 
 // The record at this position in `records` is of this point, whether or not it's been kept.
 spec fn has_point(records: [u8], position: Int, point: Point) -> Bool {
@@ -57,7 +31,9 @@ pub fn open(folder: io.Folder, create: Bool) -> PointFile {
   PointFile { file: folder.open_to_write(file_name, create: create) }
 }
 
-pub fn PointFile.cut_to(self, saved_count: Size) { cut_back(@file, saved_count * record_size) }
+pub fn PointFile.cut_to(self, saved_count: Size) {
+  job_files.cut_back(@file, saved_count * record_size)
+}
 
 pub fn PointFile.write(self, first: Size, points: [Point]) {
   claim if succeeds { io.File.write_at returned _ }

@@ -3,7 +3,7 @@
 import io
 import ./choice { Line }
 import ./geometry { Rank }
-import ./points { Damaged }
+import ./job_files { Damaged }
 
 pub const file_name = "ranks"
 
@@ -19,7 +19,7 @@ pub fn open(folder: io.Folder, create: Bool) -> RankFile {
 }
 
 pub fn RankFile.cut_to(self, saved_count: Size) {
-  points.cut_back(@file, saved_count * record_size)
+  job_files.cut_back(@file, saved_count * record_size)
 }
 
 pub fn RankFile.write(self, first: Size, lines: [Line]) {

@@ -12,8 +12,9 @@ import ./choice {
 }
 import ./draft { Draft }
 import ./geometry { Point, Segment, Tolerance }
+import ./job_files { Damaged, are_writes_synced }
 import ./pace { StepPoints }
-import ./points { Damaged, PointFile }
+import ./points { PointFile }
 import ./ranking { Ranking, first_rank, is_rank, is_ranked_so_far, is_ranking_of }
 import ./ranks { RankFile }
 import ./search { Search, is_kept, is_on_course, is_search_of, is_to_come, stays }
@@ -117,13 +118,13 @@ pub fn Work.take_step(self, progress: Progress, limit: StepPoints) -> Progress {
   claim before io.Reader.read_until(_, _, max_bytes) { max_bytes <= 65_536 }
 
   // A step only succeeds after a sync of each file that it wrote, and has no other way to write.
-  claim if succeeds { points.are_writes_synced() }
+  claim if succeeds { are_writes_synced() }
   claim never uses files except [
     files.read,
     io.Folder.open_to_write,
     io.File.write_at,
     io.File.sync,
-    points.cut_back,
+    job_files.cut_back,
     Work.publish,
     Work.remove_working_files,
   ]
@@ -245,7 +246,7 @@ pub fn Work.take_step(self, progress: Progress, limit: StepPoints) -> Progress {
 }
 
 fn Work.read_points(self, progress: Progress, from: Bookmark, limit: StepPoints) -> Progress {
-  claim if succeeds { points.are_writes_synced() }
+  claim if succeeds { are_writes_synced() }
 
   // Each line's point is stored under its index, and the search starts on them all.
   claim before PointFile.write(_, first, block) {
@@ -315,7 +316,7 @@ fn Work.read_points(self, progress: Progress, from: Bookmark, limit: StepPoints)
 }
 
 fn Work.search_points(self, take search: Search, tolerance: Tolerance, limit: StepPoints) -> Stage {
-  claim if succeeds { points.are_writes_synced() }
+  claim if succeeds { are_writes_synced() }
   claim if succeeds { has_kept_course(old search, result, tolerance) }
 
   stored = points.open(@folder, create: false)
@@ -356,7 +357,7 @@ fn Work.write_points(
   draft_size: Size,
   limit: StepPoints,
 ) -> Progress {
-  claim if succeeds { points.are_writes_synced() }
+  claim if succeeds { are_writes_synced() }
 
   stored = points.open(@folder, create: false)
   var output = draft.open(@folder, draft_size)
@@ -436,7 +437,7 @@ fn Work.publish(self, result_size: Size) {
   if not @folder.exists(draft.file_name) and @folder.exists(result_name) {
     @folder.sync()  // A run died after the rename, perhaps before it was durable.
   } else {
-    _ = points.checked_size(@folder.open(draft.file_name), result_size)
+    _ = job_files.checked_size(@folder.open(draft.file_name), result_size)
     @folder.rename(draft.file_name, result_name)
   }
 

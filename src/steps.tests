@@ -87,7 +87,7 @@ test "a draft that has lost saved lines isn't published" {
   var progress = Progress {}
   for _ in 0..4 { progress = work.take_step(progress, 1) }
   io.open_to_write("job/draft").resize(3)
-  expect finish(work, progress, 1) fails points.Damaged { .. }
+  expect finish(work, progress, 1) fails Damaged { .. }
 }
 
 test "a finished draft that's cut short before its rename isn't published" {
@@ -95,7 +95,7 @@ test "a finished draft that's cut short before its rename isn't published" {
   var progress = Progress {}
   while progress.stage is not :publishing { progress = work.take_step(progress, 9) }
   io.open_to_write("job/draft").resize(15)
-  expect finish(work, progress, 9) fails points.Damaged { .. }
+  expect finish(work, progress, 9) fails Damaged { .. }
   expect not io.exists("job/simplified.csv")
 }
 
@@ -307,7 +307,7 @@ test "whichever working file is cut short at whichever step, no part of a track 
   file = io.open_to_write(path)
   file.resize(max(file.size() - lost_bytes, 0))
 
-  published = finish(work, progress, limit) catch points.Damaged(_) {
+  published = finish(work, progress, limit) catch Damaged(_) {
     expect not io.exists("job/simplified.csv")
     return
   }

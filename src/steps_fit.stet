@@ -19,7 +19,7 @@ fn Work.measure_lines(
   take checksum: u32,
   limit: StepPoints,
 ) -> Progress {
-  claim if succeeds { points.are_writes_synced() }
+  claim if succeeds { are_writes_synced() }
 
   // Each line's size is stored under its index, and the ranking starts on them all.
   claim before RankFile.write(_, first, block) {
@@ -106,7 +106,7 @@ fn Work.measure_lines(
 }
 
 fn Work.rank_points(self, progress: Progress, take ranking: Ranking, limit: StepPoints) -> Stage {
-  claim if succeeds { points.are_writes_synced() }
+  claim if succeeds { are_writes_synced() }
   claim points_read() <= limit and PointFile.point.calls.size <= 2 * limit
 
   // The ranking stays on course. Even a step that dies only sets ranks that were still to be set.
