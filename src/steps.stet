@@ -165,8 +165,10 @@ pub fn Work.take_step(self, progress: Progress, limit: StepPoints) -> Progress {
     progress.stage is :publishing | :published and size == progress.result_size
   }
 
-  // Nothing else removes a working file, unless the job has given up.
-  claim before Work.remove_working_files(_) { progress.stage is :giving_up(_) | :too_big(_) }
+  // No working file is removed until then, unless the job has given up.
+  claim before Work.remove_working_files(_) {
+    progress.stage is :publishing | :published | :giving_up(_) | :too_big(_)
+  }
 
   // Once the track has been read, its counts stay as they are.
   claim if succeeds and progress.stage is not :reading(_) {
@@ -431,9 +433,6 @@ fn Work.write_points(
 }
 
 fn Work.publish(self, result_size: Size) {
-  // The folder is synced below, either way.
-  if @budget is not none { @folder.remove(ranks.file_name, durable: false) }
-
   if not @folder.exists(draft.file_name) and @folder.exists(result_name) {
     @folder.sync()  // A run died after the rename, perhaps before it was durable.
   } else {
@@ -441,5 +440,11 @@ fn Work.publish(self, result_size: Size) {
     @folder.rename(draft.file_name, result_name)
   }
 
+  @remove_working_files()
+}
+
+fn Work.remove_working_files(self) {
+  // The last removal syncs the folder, even if its file has gone already.
+  if @budget is not none { @folder.remove(ranks.file_name, durable: false) }
   @folder.remove(points.file_name)
 }

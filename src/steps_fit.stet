@@ -203,8 +203,3 @@ fn Work.choose(self, progress: Progress, take choice: Choice, limit: StepPoints)
 
   Progress { ..progress, stage: :choosing(choice) }
 }
-
-fn Work.remove_working_files(self) {
-  @folder.remove(ranks.file_name)
-  @folder.remove(points.file_name)
-}
