@@ -7,6 +7,9 @@ pub const max_centimetres = 1_000_000_000
 pub type Coordinate = Int where -max_centimetres <= it <= max_centimetres
 pub type Tolerance = Int where 0 <= it <= max_centimetres
 
+// How people write those. Its units are centimetres.
+pub type Metres = Decimal(2)
+
 // The least tolerance at which a point is dropped. The top rank is above every tolerance.
 pub type Rank = Int where 0 <= it <= top_rank
 pub const top_rank = max_centimetres + 1

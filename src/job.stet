@@ -3,11 +3,11 @@
 import file_trees
 import io
 import system
-import ./geometry { Tolerance }
+import ./geometry { Metres, Tolerance }
 import ./notes { Note, Notebook }
 import ./report
 import ./steps { Budget, Work }
-import ./track { Metres }
+import ./track
 
 pub type Refusal =
   | no_job

@@ -3,12 +3,12 @@
 // brownout status FOLDER
 import cli
 import io
-import ./geometry { Tolerance, max_centimetres }
+import ./geometry { Metres, Tolerance, max_centimetres }
 import ./job
 import ./notes
 import ./report
 import ./steps { Budget, MaxBytes }
-import ./track { Metres }
+import ./track
 
 // Simplifies an animal's track in saved steps. It can be killed at any moment and run again.
 type Command =

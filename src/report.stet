@@ -1,9 +1,8 @@
 // What the program says about a job.
-import ./geometry { Tolerance }
+import ./geometry { Metres, Tolerance }
 import ./notes { Note }
 import ./search { Scan }
 import ./steps { Progress }
-import ./track { Metres }
 
 fn points(count: Int) -> Text { count.with_noun("point", "points") }
 fn metres(distance: Tolerance) -> Text { "{Metres.units(distance)} m" }

@@ -10,6 +10,7 @@ import io
 import ./choice {
   Choice, Line, Question, Trial, bytes_kept, is_block_of, is_chosen_so_far, is_right,
 }
+import ./columns
 import ./draft { Draft }
 import ./geometry { Point, Segment, Tolerance }
 import ./job_files { Damaged, are_writes_synced }
@@ -67,7 +68,7 @@ pub data Progress {
 fn Progress.line_count(self) -> Int { @point_count + @skipped_count }
 
 // Whether a later pass skips this line. If reading skipped none, it saves the time of looking.
-fn Progress.skips(self, line: [u8]) -> Bool { @skipped_count > 0 and track.is_skipped(line) }
+fn Progress.skips(self, line: [u8]) -> Bool { @skipped_count > 0 and columns.is_skipped(line) }
 
 // A later pass over all the lines has to find what reading found.
 fn Progress.check_same_track(self, point_count: Size, checksum: u32) {
@@ -272,7 +273,7 @@ fn Work.read_points(self, progress: Progress, from: Bookmark, limit: StepPoints)
   var reader = @track.reader(0), index = from.index, skipped = from.skipped
   var checksum = progress.reading_checksum
   header = track.read_header(edit reader)
-  columns = track.layout_of(header).columns
+  max_columns = columns.layout_of(header).column_count
   if from.offset == 0 {
     track.add_to_checksum(edit checksum, header)
   } else {
@@ -292,7 +293,7 @@ fn Work.read_points(self, progress: Progress, from: Bookmark, limit: StepPoints)
 
     passed = index + skipped
     count = min(end - passed, block_points)
-    block = track.read_points(edit reader, index, count, columns, edit skipped, edit checksum)
+    block = track.read_points(edit reader, index, count, max_columns, edit skipped, edit checksum)
     stored.write(index, block)
     index += block.size
     has_ended = index + skipped < passed + count or reader.fill(1) == 0

@@ -20,7 +20,7 @@ spec fn skipped_in_step(progress: Progress) -> Int {
 // The points in `first..end` have been stored, and no point beyond them has been read.
 spec fn has_stored(first: Int, end: Int) -> Bool {
   (every track.read_line(_, index, _) returned line {
-    if line is some(whole) { track.is_skipped(whole) or index < end }
+    if line is some(whole) { columns.is_skipped(whole) or index < end }
   })
     and every index in first..end {
       any PointFile.write(_, start, block) returned _ { start <= index < start + block.size }

@@ -4,9 +4,8 @@
 import crc
 import io
 import system
-import ./geometry { Coordinate, Point }
-
-pub type Metres = Decimal(2)
+import ./columns { is_skipped, layout_of, parse_point }
+import ./geometry { Point }
 
 // The shortest step still reads a whole line, so without a limit it might never fit in a spell of
 // power, or in memory. This counts the line feed.
@@ -98,12 +97,10 @@ pub fn read_header(edit reader: io.Reader) -> List<u8> {
   names = header.strip_prefix("\u{feff}") else header
 
   // A header that has run into a fix would hide it, and leave room for torn lines after it.
-  if any_column(names, name => parse_coordinate(name) is not none) {
-    fail Problem.position_in_header
-  }
+  if columns.has_coordinate(names) { fail Problem.position_in_header }
 
   if layout_of(names).has_bad_quote { fail Problem.bad_quote(1) }
-  if not is_header(names) { fail Problem.bad_header }
+  if not columns.begins_with_time_x_y(names) { fail Problem.bad_header }
   header
 }
 
@@ -144,13 +141,13 @@ pub spec fn skipped_read() -> Int {
 }
 
 // Reads `count` lines, or fewer if the track ends, and returns their points. `first` is the first
-// point's index, and `columns` is how many the header has. The other lines are counted in
+// point's index, and `max_columns` is how many the header has. The other lines are counted in
 // `skipped`, and all are added to `checksum`.
 pub fn read_points(
   edit reader: io.Reader,
   first: Size,
   count: Size,
-  columns: Int,
+  max_columns: Int,
   edit skipped: Size,
   edit checksum: u32,
 ) -> List<Point> {
@@ -179,7 +176,7 @@ pub fn read_points(
   claim if succeeds {
     every read_line(_, _, _) returned line {
       if line is some(whole) {
-        layout_of(whole).columns <= columns
+        layout_of(whole).column_count <= max_columns
           and not layout_of(whole).has_bad_quote
           and (is_skipped(whole) or parse_point(whole) is not none)
       }
@@ -197,7 +194,7 @@ pub fn read_points(
 
     // After a stray comma, the numbers in the places of x and y may not be the position.
     layout = layout_of(line)
-    if layout.columns > columns { fail Problem.extra_columns(line_number(index, skipped)) }
+    if layout.column_count > max_columns { fail Problem.extra_columns(line_number(index, skipped)) }
 
     // A quote that was torn can hide the whole of the next line.
     if layout.has_bad_quote { fail Problem.bad_quote(line_number(index, skipped)) }
@@ -226,82 +223,4 @@ fn next_line(edit reader: io.Reader, number: Size) -> List<u8>? {
   line = try found
   has_line_feed = reader.position() > start + line.size
   if has_line_feed { line } else { none }
-}
-
-fn is_header(line: [u8]) -> Bool {
-  fields = first_fields(line) else return false
-  fields.time == "time".bytes and fields.x == "x".bytes and fields.y == "y".bytes
-}
-
-data Fields { time: [u8], x: [u8], y: [u8] }
-
-fn first_fields(line: [u8]) -> Fields? {
-  time = cut_column(line)
-  x = cut_column(try time.rest)
-  y = cut_column(try x.rest)
-  Fields { time: time.column.trim(), x: x.column.trim(), y: y.column.trim() }
-}
-
-// Whether this is a blank line, or a missed fix such as `06:05,,`. Neither is a point.
-pub fn is_skipped(line: [u8]) -> Bool {
-  // No position is lost this way, or even half of one.
-  claim if result { parse_point(line) is none }
-  claim if result and first_fields(line) is some(found) {
-    parse_coordinate(found.x) is none and parse_coordinate(found.y) is none
-  }
-
-  fields = first_fields(line) else return line.trim().is_empty()
-  fields.x.is_empty() and fields.y.is_empty()
-}
-
-pub data Layout { columns: Int, has_bad_quote: Bool }
-
-pub fn layout_of(line: [u8]) -> Layout {
-  var columns = 0, has_bad_quote = false, rest = line
-  loop {
-    cut = cut_column(rest)
-    columns += 1
-    if cut.has_bad_quote { has_bad_quote = true }
-    rest = cut.rest else return Layout { columns, has_bad_quote }
-  }
-}
-
-// Each column is tested without the white space around it.
-fn any_column(line: [u8], is_match: fn([u8]) -> Bool) -> Bool {
-  var rest = line
-  loop {
-    cut = cut_column(rest)
-    if is_match(cut.column.trim()) { return true }
-    rest = cut.rest else return false
-  }
-}
-
-data Cut {
-  column: [u8],
-  has_bad_quote: Bool,  // it begins with a quote, and doesn't end with the closing one
-  rest: [u8]?,          // what follows its comma
-}
-
-// Cuts off the first column. One that begins with a quote runs at least to the closing one, and ""
-// doesn't close it.
-inline fn cut_column(line: [u8]) -> Cut {
-  var at = line.size - line.trim_start().size
-  is_quoted = line.get(at) == '"'
-  while line.get(at) == '"' and line[at + 1..].find('"') is some(quoted) { at += quoted + 2 }
-  (unquoted, rest) = line[at..].cut(',')
-  Cut {
-    column: line[..at + unquoted.size],
-    has_bad_quote: is_quoted and not unquoted.trim().is_empty(),
-    rest,
-  }
-}
-
-fn parse_coordinate(field: [u8]) -> Coordinate? {
-  metres = try Metres.read(try field.utf8())
-  Coordinate.of(metres.units)
-}
-
-fn parse_point(line: [u8]) -> Point? {
-  fields = try first_fields(line)
-  Point { x: try parse_coordinate(fields.x), y: try parse_coordinate(fields.y) }
 }
