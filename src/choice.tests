@@ -18,7 +18,7 @@ fn trial_of(lines: [Line], tolerance: Tolerance) -> Trial {
   Trial { tolerance, size: header_size + kept.sum(line => line.size) }
 }
 
-test "exactly the limit fits, and lines of equal rank go together" {
+test "exactly the budget fits, and lines of equal rank go together" {
   lines = [top_rank, 785, 1000, 785, top_rank].map(rank => Line { size: 10, rank })
   (max_bytes, verdict) = each(
     (59, Verdict.fits(Trial { tolerance: 0, size: 59 })),

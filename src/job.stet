@@ -3,16 +3,16 @@
 import file_trees
 import io
 import system
-import ./geometry { Metres, Tolerance }
 import ./notes { Note, Notebook }
+import ./options { Options }
 import ./report
-import ./steps { Budget, Work }
+import ./steps { Work }
 import ./track
 
 pub type Refusal =
   | no_job
   | folder_in_use
-  | other_options(Tolerance, Budget?)  // the ones that the job began with
+  | other_options(Options)  // the ones that the job began with
   | too_big(Size)
   | result_gone
 
@@ -21,8 +21,8 @@ pub Refusal is Shown {
     match self {
       :no_job => "no job has begun in that folder"
       :folder_in_use => "a new job needs an empty folder"
-      :other_options(tolerance, none) => "this job began with --within {Metres.units(tolerance)}, so keep to that or use a new folder"
-      :other_options(tolerance, some(budget)) => "this job began with --max-bytes {budget.max_bytes} --finest {Metres.units(budget.finest)} --within {Metres.units(tolerance)}, so keep to that or use a new folder"
+      :other_options(options) =>
+        "this job began with {options}, so keep to that or use a new folder"
       :too_big(size) => system.unquoted_line(report.too_big(size))
       :result_gone => "this job has been published, but simplified.csv is no longer in its folder"
     }
@@ -33,22 +33,19 @@ pub Refusal is Shown {
 pub fn run(
   track_path: Path,
   folder_path: Path,
-  tolerance: Tolerance,
-  budget: Budget? = none,
+  options: Options,
   is_verbose: Bool = false,
 ) -> Note {
-  // No step is taken on a track, a distance or a budget other than the one in the job's notes.
+  // No step is taken on a track, or with options, other than those in the job's notes.
   claim before Work.take_step(work, _, _) {
     any notes.open(_) returned found {
-      found.latest.track == work.track.fingerprint
-        and found.latest.tolerance == work.tolerance
-        and found.latest.budget == work.budget
+      found.latest.track == work.track.fingerprint and found.latest.options == work.options
     }
   }
 
   source = track.open(track_path)
   make_folder(folder_path)
-  work = Work { track: source, tolerance, budget, folder: io.Folder.open_to_edit(folder_path) }
+  work = Work { track: source, options, folder: io.Folder.open_to_edit(folder_path) }
 
   // The kernel drops this lock when its holder dies. So an open note that's found under the lock
   // can't belong to a run that's still going.
@@ -75,29 +72,23 @@ fn open_notebook(work: Work) -> Notebook {
 
     // Notes that outlasted their track in a power cut would be refused for ever.
     work.track.sync()
-    notes.create(work.folder, Note {
-      track: work.track.fingerprint,
-      tolerance: work.tolerance,
-      budget: work.budget,
-    })
+    notes.create(work.folder, Note { track: work.track.fingerprint, options: work.options })
   }
 
   notebook = notes.open(work.folder)
-  if notebook.latest.track != work.track.fingerprint { fail track.Problem.changed }
-  if notebook.latest.tolerance != work.tolerance or notebook.latest.budget != work.budget {
-    fail Refusal.other_options(notebook.latest.tolerance, notebook.latest.budget)
-  }
-
+  found = notebook.latest
+  if found.track != work.track.fingerprint { fail track.Problem.changed }
+  if found.options != work.options { fail Refusal.other_options(found.options) }
   notebook
 }
 
 fn take_steps(work: Work, edit notebook: Notebook, is_verbose: Bool) {
   // No step starts until a note that announces that very step has been written.
-  claim before Work.take_step(_, progress, limit) {
+  claim before Work.take_step(_, progress, length) {
     last Notebook.write(_, _, written) returned _
       and written.is_step_open
       and written.progress == progress
-      and written.pace.points == limit
+      and written.pace.points == length
   }
 
   // A run's first note accounts for the one that it found. Each later one saves the progress that
@@ -112,12 +103,9 @@ fn take_steps(work: Work, edit notebook: Notebook, is_verbose: Bool) {
     }
   }
 
-  // No note changes the job's track, distance or budget, and only an error stops a run before the
-  // end.
+  // No note changes the job's track or options, and only an error stops a run before the end.
   claim before Notebook.write(book, _, next) {
-    next.track == book.latest.track
-      and next.tolerance == book.latest.tolerance
-      and next.budget == book.latest.budget
+    next.track == book.latest.track and next.options == book.latest.options
   }
 
   claim if succeeds { notebook.latest.progress.stage.is_final() }

@@ -1,7 +1,8 @@
 // These tests cut the power again and again, on a disk that loses or tears what wasn't synced.
 import system { FakeDisk }
-import ./geometry { max_centimetres }
+import ./geometry { Tolerance, max_centimetres }
 import ./model { Miss, Place, Small }
+import ./options { Budget }
 import ./pace { Pace, StepPoints }
 import ./steps { Progress }
 
@@ -10,12 +11,11 @@ with Fs, Disk, FileInfo, FileControl = FakeDisk.new()
 fn job_folder() -> io.Folder { io.Folder.open_to_edit("job") }
 
 const tolerance = 2
-
-data Options { within: Tolerance = tolerance, budget: Budget? = none }
+const plain = Options.plain(tolerance)
 
 // A job that's found too big has ended too, and its note says so.
 fn run_to_end(options: Options) {
-  _ = run("track", "job", options.within, options.budget) catch Refusal.too_big(_) {}
+  _ = run("track", "job", options) catch Refusal.too_big(_) {}
 }
 
 // Makes a job whose first step is short, so that even a small track takes many.
@@ -23,7 +23,7 @@ fn begin(
   places: [Place],
   first_step: StepPoints,
   unfinished: Str = "",
-  options: Options = Options {},
+  options: Options = plain,
   misses: [(u8, Miss)] = [],
 ) {
   io.save("track", model.with_misses(model.csv(places), misses) + unfinished)
@@ -31,14 +31,13 @@ fn begin(
   fingerprint = track.open("track").fingerprint
   notes.create(job_folder(), Note {
     track: fingerprint,
-    tolerance: options.within,
-    budget: options.budget,
+    options,
     pace: Pace { points: first_step },
   })
 }
 
 // Runs with power for this many writes and syncs, and returns whether the job finished.
-fn run_on_power_for(changes: Int, seed: Int, options: Options = Options {}) -> Bool {
+fn run_on_power_for(changes: Int, seed: Int, options: Options = plain) -> Bool {
   Disk.power_loss_after = changes
   var has_finished = true
   run_to_end(options) catch io.Error(_) { has_finished = false }
@@ -71,7 +70,7 @@ test "the track is the same wherever the power failed, and is never seen in part
     }
   }
 
-  _ = run("track", "job", tolerance)
+  _ = run("track", "job", plain)
   expect io.read_text("job/simplified.csv") == expected
   expect found_note().progress.unfinished_line == if is_torn { places.size + 2 } else { none }
 }
@@ -116,7 +115,7 @@ test "an error isn't a death" {
   begin(model.wander(50), 40)
   Fs.denied = ["job/points"]
   for _ in 0..3 {
-    expect run("track", "job", tolerance) fails io.Error { reason: :denied, .. }
+    expect run("track", "job", plain) fails io.Error { reason: :denied, .. }
   }
 
   expect found_note().deaths == 0 and found_note().pace.points == 40
@@ -124,9 +123,9 @@ test "an error isn't a death" {
 
 test "a track isn't published a second time" {
   begin(model.wander(5), 40)
-  _ = run("track", "job", tolerance)
+  _ = run("track", "job", plain)
   io.remove("job/simplified.csv")
-  expect run("track", "job", tolerance) fails Refusal.result_gone
+  expect run("track", "job", plain) fails Refusal.result_gone
 }
 
 test "status counts an open note as a death only if nobody holds the lock" {
@@ -154,7 +153,7 @@ fn bytes_read() -> Int {
 
 test "a run that saves one point reads only a few blocks, in any stage of a long job" {
   begin(model.wander(20_000), 1)
-  work = Work { track: track.open("track"), tolerance, folder: job_folder() }
+  work = Work { track: track.open("track"), options: plain, folder: job_folder() }
   var progress = Progress {}
   for _ in 0..each(0, 1, 3, 12) { progress = work.take_step(progress, 15_000) }
   notes.create(job_folder(), Note { ..found_note(), progress })
@@ -168,7 +167,7 @@ test "a run that saves one point reads only a few blocks, in any stage of a long
 test "a track that ends in zeros is refused without reading them all" {
   start = each("", "time,x,y\na,0,0\n", "time,x,y\na,0,0,")
   io.save("track", concat([start, List.filled(1_000_000, u8(0))]))
-  expect run("track", "job", tolerance) fails track.Problem.long_line(_)
+  expect run("track", "job", plain) fails track.Problem.long_line(_)
   expect bytes_read() < 200_000
 }
 
@@ -178,7 +177,7 @@ type ManyChanges = Int where 0 <= it <= 36  // enough for a whole job of four st
 data Mishap { changes: ManyChanges, fault: Changes?, power_cut: u8? }
 
 // Returns the disk that the run leaves.
-fn after_mishap(mishap: Mishap, options: Options = Options {}) -> FakeDisk {
+fn after_mishap(mishap: Mishap, options: Options = plain) -> FakeDisk {
   Disk.snapshot_at = mishap.changes
   if mishap.fault is some(fault) { Disk.failing_changes = [fault] }
   run_to_end(options) catch io.Error(_) { expect mishap.fault is not none }
@@ -209,7 +208,7 @@ fn expect_recovery(first_step: Short?, mishaps: [Mishap]) {
   }
 
   with Fs, Disk, FileInfo, FileControl = take disk {
-    _ = run("track", "job", tolerance)
+    _ = run("track", "job", plain)
     Disk.restart(0)
     expect io.read_text("job/simplified.csv") == expected
   }
@@ -259,7 +258,7 @@ test "a power cut doesn't take the track from under a job that has begun" {
   expect not run_on_power_for(20, 0)
   expect found_note().saved_steps > 0
 
-  _ = run("track", "job", tolerance)
+  _ = run("track", "job", plain)
   expect io.read_text("job/simplified.csv") == model.simplified_csv(places, tolerance)
 }
 
@@ -276,13 +275,13 @@ test "once a job has notes, no power cut stops it, whatever its logger left unsy
   disk = after_mishap(Mishap { changes: each(0..=36), fault: none, power_cut: u8(each(0..6)) })
   if not disk.files.has("job/notes") { return }
   with Fs, Disk, FileInfo, FileControl = take disk {
-    _ = run("track", "job", tolerance)
+    _ = run("track", "job", plain)
     expect io.read_text("job/simplified.csv") == model.simplified_csv(places, tolerance)
   }
 }
 
 fn fitting(max_bytes: Int, within: Tolerance) -> Options {
-  Options { within, budget: Budget { max_bytes, finest: 1 } }
+  :fitted(Budget { max_bytes, finest: 1, coarsest: within })
 }
 
 // The job has ended as the model says, and has left no working files.
@@ -358,12 +357,7 @@ test "the spells that finish a plain job finish one with a budget" {
 test "a run that saves one point reads only a few blocks, in any stage of choosing" {
   options = fitting(1_000_000_000, max_centimetres)
   begin(model.wander(20_000), 1, options: options)
-  work = Work {
-    track: track.open("track"),
-    tolerance: options.within,
-    budget: options.budget,
-    folder: job_folder(),
-  }
+  work = Work { track: track.open("track"), options, folder: job_folder() }
 
   stage = each("measuring", "ranking", "choosing")
   var note = found_note()
@@ -408,19 +402,9 @@ test "a short run advances through a long run of skipped lines, and reads only a
   io.save("track", "time,x,y\na,0,0\n{"06:05:00,,\n".repeat(20_000)}b,1,1\n")
   io.make_folders("job")
   options = fitting(100, tolerance)
-  work = Work {
-    track: track.open("track"),
-    tolerance,
-    budget: options.budget,
-    folder: job_folder(),
-  }
+  work = Work { track: track.open("track"), options, folder: job_folder() }
 
-  var note = Note {
-    track: work.track.fingerprint,
-    tolerance,
-    budget: options.budget,
-    pace: Pace { points: 1 },
-  }
+  var note = Note { track: work.track.fingerprint, options, pace: Pace { points: 1 } }
 
   stage = each("reading", "measuring", "writing")
   while not report.next_step(note).contains("{stage} from point 2") {
@@ -437,5 +421,5 @@ test "a short run advances through a long run of skipped lines, and reads only a
 test "a job finishes on a disk that can't sync folders" {
   io.save("track", "time,x,y\n")
   Fs.can_sync_folders = false
-  expect run("track", "job", tolerance).progress.stage is :published
+  expect run("track", "job", plain).progress.stage is :published
 }

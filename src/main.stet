@@ -3,11 +3,12 @@
 // brownout status FOLDER
 import cli
 import io
-import ./geometry { Metres, Tolerance, max_centimetres }
+import ./geometry { Metres, max_centimetres }
 import ./job
 import ./notes
+import ./options { Budget, MaxBytes, Options }
 import ./report
-import ./steps { Budget, MaxBytes }
+import ./steps
 import ./track
 
 // Simplifies an animal's track in saved steps. It can be killed at any moment and run again.
@@ -25,10 +26,10 @@ data Run {
     finest is none or max_bytes is not none, "--finest needs --max-bytes",
     (finest?.units else 0) <= (within?.units else max_centimetres), "--finest is above --within"
 
-fn Run.tolerance(self) -> Tolerance { @within?.units else max_centimetres }
-
-fn Run.budget(self) -> Budget? {
-  Budget { max_bytes: try @max_bytes, finest: @finest?.units else 0 }
+fn Run.options(self) -> Options {
+  within = @within?.units else max_centimetres
+  max_bytes = @max_bytes else return :plain(within)
+  :fitted(Budget { max_bytes, finest: @finest?.units else 0, coarsest: within })
 }
 
 type Distance = Metres where 0 <= it.units <= max_centimetres, "must be from 0 to 10000000"
@@ -77,9 +78,8 @@ fn carry_out(command: Command) -> Text {
   claim io.Folder.open_to_edit.calls.size + io.Folder.open_to_read.calls.size <= 1
 
   match command {
-    :run(track, folder, options) => report.published(
-      job.run(track.path(), folder.path(), options.tolerance(), options.budget(), options.verbose)
-    )
+    :run(track, folder, run) =>
+      report.published(job.run(track.path(), folder.path(), run.options(), run.verbose))
     :status(folder) => {
       status = job.status(folder.path())
       report.status(status.note, status.is_running)

@@ -260,7 +260,7 @@ test "the smallest distance that fits is chosen, and a plain job with it gives t
   })
 }
 
-test "other columns and line endings count toward the limit, and an unfinished line doesn't"
+test "other columns and line endings count toward the budget, and an unfinished line doesn't"
     with scenarios {
   csv = "time,x,y,note\r\n1,0,0\r\n2,1000,3000,crossed the river\r\n3,2000,-2900\r\n4,6000,200\r\n5,9000,0\r\n6,91"
   summary = "kept 2 of 5 points within 3000.00 m, in 32 of 70 bytes, after 0 deaths; ignored unfinished line 7\n"
@@ -302,7 +302,7 @@ test "if nothing fits, every run says what's needed, and only the first does any
   })
 }
 
-test "a wrong limit starts no job" with scenarios {
+test "a wrong budget starts no job" with scenarios {
   options = each(
     "--max-bytes 0",
     "--max-bytes -1",
@@ -323,7 +323,7 @@ test "a wrong limit starts no job" with scenarios {
   })
 }
 
-test "a job keeps to its limit and both its distances" with scenarios {
+test "a job keeps to its budget and both its distances" with scenarios {
   other = each(
     "--max-bytes 47",
     "--max-bytes 46 --finest 0.01",
@@ -342,7 +342,7 @@ test "a job keeps to its limit and both its distances" with scenarios {
   })
 }
 
-test "a plain job can't be given a limit" with scenarios {
+test "a plain job can't be given a budget" with scenarios {
   with_track(walk, () => {
     expect run_command(run_walk).exit_code == 0
     expect run_command("{run_walk} --max-bytes 1000")
@@ -365,7 +365,7 @@ test "--verbose describes each step of choosing" with scenarios {
   })
 }
 
-test "two runs at once with a limit act as if one ran after the other" with scenarios {
+test "two runs at once with a budget act as if one ran after the other" with scenarios {
   rival = each("--max-bytes 46", "--max-bytes 22", "--within 8")
   with_track(
     plateau,
@@ -546,7 +546,7 @@ test "closed quotes, quotes in plain text and names with digits are published" w
 
 fn zeros(count: Size) -> Text { "\u{0}".repeat(count) }
 
-test "zeros at the start of a line aren't published, and take none of the limit" with scenarios {
+test "zeros at the start of a line aren't published, and take none of the budget" with scenarios {
   (csv, options, summary, published) = each(
     (
       "time,x,y\n1,0,0\n2,10,10\n{zeros(20)}3,50,10\n4,90,10\n{zeros(30)}5,100,0\n",

@@ -3,19 +3,21 @@
 //
 // The file has two slots, which are written in turn. A power cut can only tear the one that's being
 // written, and the other then has the note before.
+part notes_saved
+
 import bytes { Bytes }
 import crc
 import io
 import ./geometry { Tolerance }
 import ./job_files { Damaged, are_writes_synced }
+import ./options { Budget, MaxBytes, Options }
 import ./pace { Pace, max_step_points }
-import ./steps { Budget, Progress }
+import ./steps { Progress }
 import ./track { Fingerprint }
 
 pub data Note {
   track: Fingerprint,
-  tolerance: Tolerance,
-  budget: Budget? = none,
+  options: Options,
   progress: Progress = Progress {},
   pace: Pace = Pace {},
   is_step_open: Bool = false,  // a step of `pace.points` is about to start from `progress`
@@ -74,53 +76,6 @@ pub spec fn Note.withdraws(self, announced: Note) -> Bool {
     and @pace.points == announced.pace.points
 }
 
-data Entry { serial: Size, note: Note }
-
-Entry is Bytes {
-  is_saved = true
-  version = 4
-
-  // The third version took any header and any quotes, and kept the zeros at the starts of lines.
-  // No result may mix an earlier version's rules with today's. A refusal mixes none, so it stands.
-  fn upgrade(take old: EntryV3) -> Entry {
-    is_refused = old.note.progress.stage is :giving_up(_) | :too_big(_)
-    note = if is_refused { old.note } else { old.note.restarted_unless_written() }
-    Entry { serial: old.serial, note }
-  }
-}
-
-data EntryV3 { serial: Size, note: Note }
-
-EntryV3 is Bytes {
-  version = 3
-
-  // The second version read an unfinished last line as a point, and kept the first of equally far
-  // points.
-  fn upgrade(take old: EntryV2) -> EntryV3 {
-    EntryV3 { serial: old.serial, note: old.note.restarted_unless_written() }
-  }
-}
-
-data EntryV2 { serial: Size, note: Note }
-
-EntryV2 is Bytes {
-  version = 2
-
-  // The first version kept no checksums of the lines.
-  fn upgrade(take old: EntryV1) -> EntryV2 {
-    EntryV2 { serial: old.serial, note: old.note.restarted_unless_written() }
-  }
-}
-
-data EntryV1 { serial: Size, note: Note }
-EntryV1 is Bytes
-
-// A finished draft stands, since it may have been published already.
-fn Note.restarted_unless_written(self) -> Note {
-  if @progress.stage is :publishing | :published { return self }
-  Note { ..self, progress: Progress {} }
-}
-
 pub const file_name = "notes"
 
 // A slot has a disk block to itself. It holds a checksum, an entry's size and the entry.
@@ -160,14 +115,14 @@ fn latest_entry(slots: [u8], name: Str) -> Entry {
 
 // The file appears whole or not at all, so one with no good slot is damaged, and never just new.
 pub fn create(folder: io.Folder, note: Note) {
-  var slots = encode_slot(Entry { serial: 0, note })
+  var slots = encode_slot(Entry { serial: 0, note: note.to_saved() })
   slots.grow_to(2 * slot_size, 0)
   folder.save(file_name, slots)
 }
 
 pub fn read_latest(folder: io.Folder) -> Note {
   file = folder.open(file_name)
-  latest_entry(read_slots(file), file.name).note
+  latest_entry(read_slots(file), file.name).note.to_note()
 }
 
 pub type Notebook { file: io.File, serial: Size, pub readonly latest: Note }
@@ -193,7 +148,7 @@ pub fn open(folder: io.Folder) -> Notebook {
   }
 
   file.sync()
-  Notebook { file, serial: entry.serial, latest: entry.note }
+  Notebook { file, serial: entry.serial, latest: entry.note.to_note() }
 }
 
 pub fn Notebook.write(edit self, folder: io.Folder, note: Note) {
@@ -209,7 +164,7 @@ pub fn Notebook.write(edit self, folder: io.Folder, note: Note) {
 
   serial = @serial + 1
   offset = slot_offset(serial)
-  @file.write_at(offset, encode_slot(Entry { serial, note }))
+  @file.write_at(offset, encode_slot(Entry { serial, note: note.to_saved() }))
   @file.sync() catch e {
     // The note would still read back, though no later sync would save it, so spoil it. That takes
     // a new handle, since ours now refuses every write.

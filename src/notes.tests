@@ -6,7 +6,7 @@ import ./job
 import ./ranking { Ranking }
 import ./report
 import ./search { Candidate, Search, Span, max_waiting }
-import ./steps { Budget, Stage, Work }
+import ./steps { Stage, Work }
 
 with Fs, Disk, FileInfo, FileControl = FakeDisk.new()
 
@@ -14,7 +14,7 @@ fn here() -> io.Folder { io.Folder.open_to_edit(".") }
 
 fn note_after(saved_steps: Size) -> Note {
   io.save("track", "")
-  Note { track: track.open("track").fingerprint, tolerance: 5, saved_steps }
+  Note { track: track.open("track").fingerprint, options: :plain(5), saved_steps }
 }
 
 fn notebook_with(count: Size) -> Notebook {
@@ -30,8 +30,8 @@ test "the latest note is the one that's found" {
   expect open(here()).latest.saved_steps == count
 }
 
-test "any note reads back" (progress: Progress, pace: Pace, deaths: Size) {
-  note = Note { ..note_after(0), progress, pace, deaths }
+test "any note reads back" (options: Options, progress: Progress, pace: Pace, deaths: Size) {
+  note = Note { ..note_after(0), options, progress, pace, deaths }
   create(here(), note)
   expect open(here()).latest == note
 }
@@ -101,8 +101,7 @@ test "the largest notes fit their slot twice over" {
   )
   note = Note {
     track: Fingerprint { ..note_after(0).track, size: most, ends_checksum: u32.max_value() },
-    tolerance: max_centimetres,
-    budget: Budget { max_bytes: 1_000_000_000, finest: max_centimetres },
+    options: :fitted(Budget { max_bytes: 1_000_000_000, finest: max_centimetres }),
     progress: Progress {
       stage,
       point_count: most,
@@ -118,7 +117,7 @@ test "the largest notes fit their slot twice over" {
     deaths: most,
   }
 
-  expect encode_slot(Entry { serial: most, note }).size <= slot_size / 2
+  expect encode_slot(Entry { serial: most, note: note.to_saved() }).size <= slot_size / 2
   var notebook = notebook_with(each(0, 1))
   notebook.write(here(), note)
   expect open(here()).latest == note
@@ -153,7 +152,7 @@ fn as_saved_by(version: u8, entry: Entry) -> List<u8> {
 test "a job from an earlier version starts over, unless it has its answer" (progress: Progress) {
   note = Note { ..note_after(7), progress }
   version = u8(each(1..=3))
-  saved = as_saved_by(version, Entry { serial: 9, note })
+  saved = as_saved_by(version, Entry { serial: 9, note: note.to_saved() })
   found = bytes.try_decode<Entry>(saved)
   expected = match progress.stage {
     :publishing | :published => note
@@ -161,19 +160,19 @@ test "a job from an earlier version starts over, unless it has its answer" (prog
     else => note_after(7)
   }
 
-  expect found == Entry { serial: 9, note: expected }
+  expect found == Entry { serial: 9, note: expected.to_saved() }
 }
 
 // Reads an entry that was copied from a real build's notes.
 fn note_from_hex(hex: Str) -> Note {
   saved = codec.from_hex(hex) else panic("that's hex")
-  (bytes.try_decode<Entry>(saved) else panic("it can't be read")).note
+  (bytes.try_decode<Entry>(saved) else panic("it can't be read")).note.to_note()
 }
 
 // Runs the job of such a note to its end, on a copy of its track.
 fn finish_from(note: Note) -> Note {
   create(io.Folder.open_or_create("job"), Note { ..note, track: track.open("track").fingerprint })
-  job.run("track", "job", note.tolerance, note.budget)
+  job.run("track", "job", note.options)
 }
 
 test "a job from the build before budgets starts over, with its options, counts and pace" {
@@ -184,7 +183,7 @@ test "a job from the build before budgets starts over, with its options, counts 
       + "27c0ab5ed1822c65a1a0621ad239011f546c8586621a202a1ad8840e82c090f8bb1ab9e60b1a3f420f1a75fe0e"
       + "a102c090f8bb001abf12081b1057e2b400e000001a40420f00"
   )
-  expect note.tolerance == 10_000 and note.budget is none and note.progress.chosen is none
+  expect note.options == :plain(10_000) and note.progress.chosen is none
   expect report.next_step(note)
     == "after 22 steps and 0 deaths: up to 1,000,000 points, reading from point 1"
 }
@@ -223,8 +222,7 @@ fn carry_on_from(note: Note) -> Text {
   io.save("track", "time,x,y\n1,0,0\n\n2,10,10\n3,50,10\n4,90,10\n5,100,0\n")
   work = Work {
     track: track.open("track"),
-    tolerance: note.tolerance,
-    budget: note.budget,
+    options: note.options,
     folder: io.Folder.open_or_create("job"),
   }
 
@@ -244,7 +242,7 @@ test "a plain job from the fourth version carries on where it was" {
       + "62a118308255a053db0119fb42071920038a7712e6492c4b027e5684bb8c6b92f6dfaee964fcc2294e83a1a0"
       + "02c799cb0110010f01e01b203d782d1be421fcaee000010500e000"
   )
-  expect note.tolerance == 800 and note.budget is none
+  expect note.options == :plain(800)
   expect carry_on_from(note) == "kept 3 of 5 points, after 9 steps and 1 death; skipped 1 line"
 }
 
@@ -255,7 +253,7 @@ test "a job with a budget from the fourth version carries on where it was" {
       + "62a118308255a053db0119d613041920038a7712e6492c4b027e5684bb8c6b92f6dfaee964fcc2500f83a1a0"
       + "02c799cb0110011be421fcae01e01b203d782d00e0000005098211094024182e190c0300"
   )
-  expect note.tolerance == 800 and note.budget == Budget { max_bytes: 46, finest: 780 }
+  expect note.options == :fitted(Budget { max_bytes: 46, finest: 780, coarsest: 800 })
   expect carry_on_from(note)
     == "kept 3 of 5 points within 7.85 m, in 31 of 46 bytes, after 1 death; skipped 1 line"
 }

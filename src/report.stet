@@ -51,7 +51,7 @@ pub fn next_step(note: Note) -> Text {
 
 pub fn published(note: Note) -> Text {
   kept = "kept {note.progress.kept_count.with_commas()} of {points(note.progress.point_count)}"
-  var summary = if note.budget is some(budget) and note.progress.chosen is some(chosen) {
+  var summary = if note.options is :fitted(budget) and note.progress.chosen is some(chosen) {
     size = "{note.progress.result_size.with_commas()} of {bytes(budget.max_bytes)}"
     "{kept} within {metres(chosen.tolerance)}, in {size}, after {deaths(note)}"
   } else {

@@ -14,6 +14,8 @@ import ./columns
 import ./draft { Draft }
 import ./geometry { Point, Segment, Tolerance }
 import ./job_files { Damaged, are_writes_synced }
+import ./lines { Bookmark }
+import ./options { Budget, Options }
 import ./pace { StepPoints }
 import ./points { PointFile }
 import ./ranking { Ranking, first_rank, is_rank, is_ranked_so_far, is_ranking_of }
@@ -39,15 +41,6 @@ pub type Stage =
   | too_big(Size)
 
 pub fn Stage.is_final(self) -> Bool { self is :published | :too_big(_) }
-
-// A place in the track.
-pub data Bookmark {
-  index: Size = 0,    // the next point's
-  skipped: Size = 0,  // how many lines have been skipped
-  offset: Size = 0,   // the next line's, or the header's
-}
-
-fn Bookmark.lines_passed(self) -> Int { @index + @skipped }
 
 pub data Progress {
   stage: Stage = :reading(Bookmark {}),
@@ -95,27 +88,32 @@ spec fn Stage.is_ahead_of(self, earlier: Stage, count: Int) -> Bool {
   }
 }
 
-// With a budget, `tolerance` is the greatest that may be chosen.
-pub data Work { track: Track, tolerance: Tolerance, budget: Budget? = none, folder: io.Folder }
+pub data Work { track: Track, options: Options, folder: io.Folder }
 
 fn Work.search_tolerance(self, progress: Progress) -> Tolerance {
-  claim result == if progress.chosen is some(chosen) { chosen.tolerance } else { @tolerance }
+  claim if progress.chosen is some(chosen) {
+    result == chosen.tolerance
+  } else {
+    @options == :plain(result)
+  }
 
-  progress.chosen?.tolerance else @tolerance
+  if progress.chosen is some(chosen) { return chosen.tolerance }
+  :plain(tolerance) = @options else panic("a job with a budget chooses before it searches")
+  tolerance
 }
 
 pub const result_name = "simplified.csv"
 
-pub fn Work.take_step(self, progress: Progress, limit: StepPoints) -> Progress {
+pub fn Work.take_step(self, progress: Progress, length: StepPoints) -> Progress {
   // A step that succeeds does all the points that its note announced, or finishes its stage.
   claim if succeeds and not progress.stage.is_final() {
-    result.stage.is_ahead_of(progress.stage, limit)
+    result.stage.is_ahead_of(progress.stage, length)
   }
 
   // It reads no more than that, besides the header and the two ends of each span that it searches.
-  claim track.read_line.calls.size <= limit and track.read_header.calls.size <= 1
-  claim points_read() + marks_read() + ranks_read() <= limit
-    and PointFile.point.calls.size <= 2 * limit
+  claim lines.read_stripped.calls.size <= length and lines.read_header.calls.size <= 1
+  claim points_read() + marks_read() + ranks_read() <= length
+    and PointFile.point.calls.size <= 2 * length
   claim before io.Reader.read_until(_, _, max_bytes) { max_bytes <= 65_536 }
 
   // A step only succeeds after a sync of each file that it wrote, and has no other way to write.
@@ -132,11 +130,11 @@ pub fn Work.take_step(self, progress: Progress, limit: StepPoints) -> Progress {
 
   // Lines are numbered in the order that they're read, from the bookmark on. A skipped line takes
   // no index, so each point has the one that it would if those lines were deleted.
-  claim before track.read_line(_, index, skipped) {
+  claim before lines.read_stripped(_, place) {
     progress.stage is :reading(from) | :measuring(from, _) | :writing(from, _)
       and Track.reader(offset: from.offset) called
-      and index == from.index + track.read_line.calls.size - skipped_in_step(progress)
-      and skipped == from.skipped + skipped_in_step(progress)
+      and place.index == from.index + lines.read_stripped.calls.size - skipped_in_step(progress)
+      and place.skipped == from.skipped + skipped_in_step(progress)
   }
 
   // The next step of the same pass carries on with that numbering.
@@ -152,8 +150,8 @@ pub fn Work.take_step(self, progress: Progress, limit: StepPoints) -> Progress {
 
   // Reading counts each whole line once, as skipped or else as a point.
   claim if succeeds and progress.stage is :reading(from) {
-    result.skipped_count == from.skipped + track.skipped_read()
-      and result.line_count() == from.lines_passed() + track.lines_read()
+    result.skipped_count == from.skipped + lines.skipped_read()
+      and result.line_count() == from.lines_passed() + lines.lines_read()
   }
 
   // A step that read the track only succeeds if the track passed its check afterward.
@@ -184,7 +182,7 @@ pub fn Work.take_step(self, progress: Progress, limit: StepPoints) -> Progress {
   claim if succeeds and progress.stage is not :choosing(_) { result.chosen == progress.chosen }
 
   // A draft that's over the budget never gets as far as publishing.
-  claim if succeeds and @budget is some(budget) and progress.keeps_to(budget) {
+  claim if succeeds and @options is :fitted(budget) and progress.keeps_to(budget) {
     result.keeps_to(budget)
   }
 
@@ -210,11 +208,11 @@ pub fn Work.take_step(self, progress: Progress, limit: StepPoints) -> Progress {
       and is_part_of_result(
         output.added,
         from,
-        from.index + track.read_line.calls.size - skipped_in_step(progress),
+        from.index + lines.read_stripped.calls.size - skipped_in_step(progress),
         progress,
       )
-      and track.read_line.calls.size
-        == (progress.line_count() - from.lines_passed()).clamp(0, limit)
+      and lines.read_stripped.calls.size
+        == (progress.line_count() - from.lines_passed()).clamp(0, length)
   }
 
   claim if succeeds and progress.stage is :writing(from, _) {
@@ -222,21 +220,22 @@ pub fn Work.take_step(self, progress: Progress, limit: StepPoints) -> Progress {
       and if result.stage is :writing(_, noted_size) {
         noted_size == size
       } else {
-        from.index + track.read_line.calls.size - skipped_in_step(progress) == progress.point_count
+        from.index + lines.read_stripped.calls.size - skipped_in_step(progress)
+            == progress.point_count
           and result.result_size == size
       }
   }
 
   match progress.stage {
-    :reading(from) => @read_points(progress, from, limit)
-    :measuring(from, checksum) => @measure_lines(progress, from, checksum, limit)
-    :ranking(ranking) => Progress { ..progress, stage: @rank_points(progress, ranking, limit) }
-    :choosing(choice) => @choose(progress, choice, limit)
+    :reading(from) => @read_points(progress, from, length)
+    :measuring(from, checksum) => @measure_lines(progress, from, checksum, length)
+    :ranking(ranking) => Progress { ..progress, stage: @rank_points(progress, ranking, length) }
+    :choosing(choice) => @choose(progress, choice, length)
     :searching(search) => Progress {
       ..progress,
-      stage: @search_points(search, @search_tolerance(progress), limit),
+      stage: @search_points(search, @search_tolerance(progress), length),
     }
-    :writing(from, draft_size) => @write_points(progress, from, draft_size, limit)
+    :writing(from, draft_size) => @write_points(progress, from, draft_size, length)
     :publishing | :published => {
       @publish(progress.result_size)
       Progress { ..progress, stage: :published }
@@ -248,12 +247,12 @@ pub fn Work.take_step(self, progress: Progress, limit: StepPoints) -> Progress {
   }
 }
 
-fn Work.read_points(self, progress: Progress, from: Bookmark, limit: StepPoints) -> Progress {
+fn Work.read_points(self, progress: Progress, from: Bookmark, length: StepPoints) -> Progress {
   claim if succeeds { are_writes_synced() }
 
   // Each line's point is stored under its index, and the search starts on them all.
   claim before PointFile.write(_, first, block) {
-    every offset, point in block { track.was_read_as(first + offset, point) }
+    every offset, point in block { lines.was_read_as(first + offset, point) }
   }
 
   claim if succeeds { has_stored(from.index, result.point_count) }
@@ -262,51 +261,57 @@ fn Work.read_points(self, progress: Progress, from: Bookmark, limit: StepPoints)
   }
 
   claim if succeeds and result.stage is :reading(to) {
-    to.index + to.skipped == from.index + from.skipped + limit
+    to.index + to.skipped == from.index + from.skipped + length
   }
 
   claim if succeeds and result.stage is :measuring(start, _) { start == Bookmark {} }
 
-  stored = points.open(@folder, create: from.offset == 0)
+  stored = points.open(@folder, create: from.is_start())
   stored.cut_to(from.index)
 
   var reader = @track.reader(0), index = from.index, skipped = from.skipped
   var checksum = progress.reading_checksum
-  header = track.read_header(edit reader)
+  header = lines.read_header(edit reader)
   max_columns = columns.layout_of(header).column_count
-  if from.offset == 0 {
-    track.add_to_checksum(edit checksum, header)
+  if from.is_start() {
+    lines.add_to_checksum(edit checksum, header)
   } else {
     reader = @track.reader(from.offset)
   }
 
-  end = from.lines_passed() + limit
+  end = from.lines_passed() + length
   var has_ended = false
   while index + skipped < end and not has_ended {
-    invariant track.lines_read() <= track.read_line.calls.size <= limit
-    invariant has_ended or track.read_line.calls.size == track.lines_read()
-    invariant from.index <= index and index + skipped == from.lines_passed() + track.lines_read()
-    invariant skipped == from.skipped + track.skipped_read()
+    invariant lines.lines_read() <= lines.read_stripped.calls.size <= length
+    invariant has_ended or lines.read_stripped.calls.size == lines.lines_read()
+    invariant from.index <= index and index + skipped == from.lines_passed() + lines.lines_read()
+    invariant skipped == from.skipped + lines.skipped_read()
     invariant index + skipped <= end  // This follows from the above, but only by a long search.
     invariant has_stored(from.index, index)
     invariant every io.File.write_at(file, _, _) returned _ { file.name == stored.file.name }
 
     passed = index + skipped
     count = min(end - passed, block_points)
-    block = track.read_points(edit reader, index, count, max_columns, edit skipped, edit checksum)
+    block = lines.read_points(edit reader, index, count, max_columns, edit skipped, edit checksum)
     stored.write(index, block)
     index += block.size
     has_ended = index + skipped < passed + count or reader.fill(1) == 0
   }
 
-  unfinished_line = if has_ended { @track.unfinished_line(index, skipped) } else { none }
+  next = Bookmark { index, skipped, offset: reader.position() }
+  unfinished_line = if has_ended and @track.has_unfinished_line() {
+    next.line_number()
+  } else {
+    none
+  }
+
   @track.check_unchanged()
   stored.file.sync()
   Progress {
     ..progress,
     stage: if not has_ended {
-      :reading(Bookmark { index, skipped, offset: reader.position() })
-    } else if @budget is none {
+      :reading(next)
+    } else if @options is :plain(_) {
       :searching(Search.new(index))
     } else {
       :measuring(Bookmark {}, 0)
@@ -318,12 +323,17 @@ fn Work.read_points(self, progress: Progress, from: Bookmark, limit: StepPoints)
   }
 }
 
-fn Work.search_points(self, take search: Search, tolerance: Tolerance, limit: StepPoints) -> Stage {
+fn Work.search_points(
+  self,
+  take search: Search,
+  tolerance: Tolerance,
+  length: StepPoints,
+) -> Stage {
   claim if succeeds { are_writes_synced() }
   claim if succeeds { has_kept_course(old search, result, tolerance) }
 
   stored = points.open(@folder, create: false)
-  var left: Int = limit, has_marked = false
+  var left: Int = length, has_marked = false
   while left > 0 and search.scan is some(scan) {
     invariant every all: List<Point> {
       if reads_gave_points(all) and is_search_of(old search, all, tolerance) {
@@ -334,8 +344,8 @@ fn Work.search_points(self, take search: Search, tolerance: Tolerance, limit: St
       }
     }
 
-    invariant left >= 0 and search.work_left() <= (old search).work_left() - (limit - left)
-    invariant points_read() == limit - left and PointFile.point.calls.size <= 2 * (limit - left)
+    invariant left >= 0 and search.work_left() <= (old search).work_left() - (length - left)
+    invariant points_read() == length - left and PointFile.point.calls.size <= 2 * (length - left)
     invariant every io.File.write_at(file, _, _) returned _ {
       has_marked and file.name == stored.file.name
     }
@@ -358,7 +368,7 @@ fn Work.write_points(
   progress: Progress,
   from: Bookmark,
   draft_size: Size,
-  limit: StepPoints,
+  length: StepPoints,
 ) -> Progress {
   claim if succeeds { are_writes_synced() }
 
@@ -366,36 +376,37 @@ fn Work.write_points(
   var output = draft.open(@folder, draft_size)
   var reader = @track.reader(from.offset), kept_count = progress.kept_count
   var checksum = progress.writing_checksum
-  if from.offset == 0 {
-    header = track.read_header(edit reader)
-    track.add_to_checksum(edit checksum, header)
+  if from.is_start() {
+    header = lines.read_header(edit reader)
+    lines.add_to_checksum(edit checksum, header)
     output.add_line(header)
   }
 
-  end = min(from.lines_passed() + limit, progress.line_count())
+  end = min(from.lines_passed() + length, progress.line_count())
   var index = from.index, skipped = from.skipped
   while index + skipped < end {
     invariant output.start == draft_size and from.index <= index
     invariant index + skipped <= max(from.lines_passed(), end)
     invariant is_part_of_result(output.added, from, index, progress)
     invariant skipped == from.skipped + skipped_again(progress)
-    invariant track.read_line.calls.size == index + skipped - from.lines_passed()
-    invariant marks_read() <= track.read_line.calls.size <= limit
+    invariant lines.read_stripped.calls.size == index + skipped - from.lines_passed()
+    invariant marks_read() <= lines.read_stripped.calls.size <= length
     invariant output.will_sync_writes()
 
     (first, count) = (index, min(end - index - skipped, block_points))
     marks = stored.read_marks(first, min(count, progress.point_count - first))
     for done in 0..count {
       invariant index + skipped + count - done <= end
-      invariant marks_read() <= track.read_line.calls.size + count - done
+      invariant marks_read() <= lines.read_stripped.calls.size + count - done
       invariant output.start == draft_size
       invariant is_part_of_result(output.added, from, index, progress)
       invariant skipped == from.skipped + skipped_again(progress)
-      invariant track.read_line.calls.size == index + skipped - from.lines_passed()
+      invariant lines.read_stripped.calls.size == index + skipped - from.lines_passed()
       invariant output.will_sync_writes()
 
-      line = track.read_line(edit reader, index, skipped) else fail Problem.changed
-      track.add_to_checksum(edit checksum, line)
+      place = Bookmark { index, skipped, offset: reader.position() }
+      line = lines.read_stripped(edit reader, place) else fail Problem.changed
+      lines.add_to_checksum(edit checksum, line)
       if progress.skips(line) {
         skipped += 1
         continue
@@ -446,6 +457,6 @@ fn Work.publish(self, result_size: Size) {
 
 fn Work.remove_working_files(self) {
   // The last removal syncs the folder, even if its file has gone already.
-  if @budget is not none { @folder.remove(ranks.file_name, durable: false) }
+  if @options is :fitted(_) { @folder.remove(ranks.file_name, durable: false) }
   @folder.remove(points.file_name)
 }

@@ -6,46 +6,46 @@ with Fs, Disk, FileInfo, FileControl = FakeDisk.new()
 
 fn job_folder() -> io.Folder { io.Folder.open_to_edit("job") }
 
-fn work_on(csv: Str, tolerance: Tolerance) -> Work {
+fn work_on(csv: Str, options: Options = :plain(0)) -> Work {
   io.save("track", csv)
   io.make_folders("job")
-  Work { track: track.open("track"), tolerance, folder: job_folder() }
+  Work { track: track.open("track"), options, folder: job_folder() }
 }
 
-fn finish(work: Work, take progress: Progress, limit: StepPoints) -> Text {
-  while progress.stage is not :published { progress = work.take_step(progress, limit) }
+fn finish(work: Work, take progress: Progress, length: StepPoints) -> Text {
+  while progress.stage is not :published { progress = work.take_step(progress, length) }
   io.read_text("job/simplified.csv")
 }
 
 type Short = Int where 1 <= it <= 9
-data Attempt { limit: Short, is_saved: Bool }
+data Attempt { length: Short, is_saved: Bool }
 
 test "the result doesn't depend on the steps' lengths, or on which were lost" (
   small: List<(Small, Small)>,
   tolerance: Short,
   attempts: List<Attempt>,
-  last_limit: Short,
+  last_length: Short,
 ) {
   places = model.places(small)
-  work = work_on(model.csv(places), tolerance - 1)
+  work = work_on(model.csv(places), :plain(tolerance - 1))
   var progress = Progress {}
   for attempt in attempts {
-    next = work.take_step(progress, attempt.limit)
+    next = work.take_step(progress, attempt.length)
     if attempt.is_saved { progress = next }
   }
 
-  expect finish(work, progress, last_limit) == model.simplified_csv(places, tolerance - 1)
+  expect finish(work, progress, last_length) == model.simplified_csv(places, tolerance - 1)
 }
 
 test "steps that span several blocks agree with the model" {
   places = model.wander(2 * block_points + 5)
-  limit = each(block_points, block_points + 1, 1_000_000)
-  expect finish(work_on(model.csv(places), 500), Progress {}, limit)
+  length = each(block_points, block_points + 1, 1_000_000)
+  expect finish(work_on(model.csv(places), :plain(500)), Progress {}, length)
     == model.simplified_csv(places, 500)
 }
 
 test "a step of one point handles one point, even in the middle of a search" {
-  work = work_on("time,x,y\na,0,0\nb,1,0\nc,2,0\nd,3,0\ne,4,0\n", 0)
+  work = work_on("time,x,y\na,0,0\nb,1,0\nc,2,0\nd,3,0\ne,4,0\n")
   var progress = Progress {}, seen = List<Text>()
   while progress.stage is not :publishing {
     seen.push(match progress.stage {
@@ -63,18 +63,18 @@ test "a step of one point handles one point, even in the middle of a search" {
 }
 
 test "lines are copied as they're written" {
-  work = work_on("time,x,y,volts\r\na, 0,0,3.7\r\nb,1,0,3.6\r\nc,2.0,0,3.5\n", 0)
+  work = work_on("time,x,y,volts\r\na, 0,0,3.7\r\nb,1,0,3.6\r\nc,2.0,0,3.5\n")
   expect finish(work, Progress {}, each(1, 2, 3, 4))
     == "time,x,y,volts\r\na, 0,0,3.7\r\nc,2.0,0,3.5\n"
 }
 
 test "a bad line is named, whichever step meets it" {
-  work = work_on("time,x,y\na,0,0\nb,1,0\nc,north,0\n", 0)
+  work = work_on("time,x,y\na,0,0\nb,1,0\nc,north,0\n")
   expect finish(work, Progress {}, each(1, 2, 9)) fails Problem.bad_line(4)
 }
 
 test "a track that changes during a run isn't published" {
-  work = work_on("time,x,y\na,0,0\nb,1,0\nc,2,0\n", 0)
+  work = work_on("time,x,y\na,0,0\nb,1,0\nc,2,0\n")
   var progress = Progress {}
   for _ in 0..each(0..7) { progress = work.take_step(progress, 1) }
   io.open_to_write("track").write_at(17, "7")
@@ -83,7 +83,7 @@ test "a track that changes during a run isn't published" {
 }
 
 test "a draft that has lost saved lines isn't published" {
-  work = work_on("time,x,y\na,0,0\nb,1,0\n", 0)
+  work = work_on("time,x,y\na,0,0\nb,1,0\n")
   var progress = Progress {}
   for _ in 0..4 { progress = work.take_step(progress, 1) }
   io.open_to_write("job/draft").resize(3)
@@ -91,7 +91,7 @@ test "a draft that has lost saved lines isn't published" {
 }
 
 test "a finished draft that's cut short before its rename isn't published" {
-  work = work_on("time,x,y\na,0,0\nb,1,0\n", 0)
+  work = work_on("time,x,y\na,0,0\nb,1,0\n")
   var progress = Progress {}
   while progress.stage is not :publishing { progress = work.take_step(progress, 9) }
   io.open_to_write("job/draft").resize(15)
@@ -100,7 +100,7 @@ test "a finished draft that's cut short before its rename isn't published" {
 }
 
 test "what a lost step added is cut off" {
-  work = work_on("time,x,y\na,0,0\nb,1,0\n", 0)
+  work = work_on("time,x,y\na,0,0\nb,1,0\n")
   var progress = Progress {}
   for _ in 0..each(1, 4) { progress = work.take_step(progress, 1) }
   io.open_to_write("job/{if progress.stage is :reading(_) { "points" } else { "draft" }}")
@@ -111,7 +111,7 @@ test "what a lost step added is cut off" {
 }
 
 test "a stray file with the result's name isn't taken for the result" {
-  work = work_on("time,x,y\na,0,0\n", 0)
+  work = work_on("time,x,y\na,0,0\n")
   io.save("job/simplified.csv", "stray")
   expect finish(work, Progress {}, 1) == "time,x,y\na,0,0\n"
 }
@@ -121,7 +121,7 @@ fn padded(line: Str, size: Size) -> Text { "{line},".pad_end(size - 1, '.') + "\
 
 test "the longest lines are copied whole" {
   csv = ["time,x,y", "a,0,0", "b,1,0"].map(line => padded(line, track.max_line_bytes)).join("")
-  expect finish(work_on(csv, 0), Progress {}, each(1, 9)) == csv
+  expect finish(work_on(csv), Progress {}, each(1, 9)) == csv
 }
 
 test "a line that's one byte too long is named" {
@@ -129,24 +129,24 @@ test "a line that's one byte too long is named" {
   at = each(0..3)
   lines[at] = padded(lines[at].trim(), track.max_line_bytes + 1)
   number = at + 1
-  expect finish(work_on(lines.join(""), 0), Progress {}, each(1, 9)) fails Problem.long_line(number)
+  expect finish(work_on(lines.join("")), Progress {}, each(1, 9)) fails Problem.long_line(number)
 }
 
 test "an unfinished line is only ignored if it isn't too long" {
   whole_lines = "time,x,y\na,0,0\n"
   csv = whole_lines + "b,1,0".pad_end(track.max_line_bytes)
-  limit = each(1, 9)
-  expect finish(work_on("{csv} ", 0), Progress {}, limit) fails Problem.long_line(3)
-  expect finish(work_on(csv, 0), Progress {}, limit) == whole_lines
+  length = each(1, 9)
+  expect finish(work_on("{csv} "), Progress {}, length) fails Problem.long_line(3)
+  expect finish(work_on(csv), Progress {}, length) == whole_lines
 }
 
 test "a whole line that's bad stops the job, even just before an unfinished one" {
-  work = work_on("time,x,y\na,0,0\n{each("b,", "b,1,\r", "b,1")}\n{each("", "c,2")}", 0)
+  work = work_on("time,x,y\na,0,0\n{each("b,", "b,1,\r", "b,1")}\n{each("", "c,2")}")
   expect finish(work, Progress {}, each(1, 9)) fails Problem.bad_line(3)
 }
 
 test "a track whose last line is finished during a run isn't published" {
-  work = work_on("time,x,y\na,0,0\nb,1,0\nc,2,0", 0)
+  work = work_on("time,x,y\na,0,0\nb,1,0\nc,2,0")
   var progress = Progress {}
   for _ in 0..each(0..6) { progress = work.take_step(progress, 1) }
   io.open_to_write("track").add("\n")
@@ -155,7 +155,7 @@ test "a track whose last line is finished during a run isn't published" {
 }
 
 test "a track that's cut short during a run isn't published" {
-  work = work_on("time,x,y\na,0,0\nb,1,0\nc,2,0\n", 0)
+  work = work_on("time,x,y\na,0,0\nb,1,0\nc,2,0\n")
   var progress = Progress {}
   for _ in 0..each(0..7) { progress = work.take_step(progress, 1) }
   io.open_to_write("track").resize(each(9, 15, 21))
@@ -164,11 +164,11 @@ test "a track that's cut short during a run isn't published" {
 }
 
 // Returns the points that reading stores, or none if it refuses the track.
-fn points_of(csv: Str, limit: StepPoints) -> List<Point>? {
-  work = work_on(csv, 0)
+fn points_of(csv: Str, length: StepPoints) -> List<Point>? {
+  work = work_on(csv)
   var progress = Progress {}
   while progress.stage is :reading(_) {
-    progress = work.take_step(progress, limit) catch Problem(_) { return none }
+    progress = work.take_step(progress, length) catch Problem(_) { return none }
   }
 
   points.open(work.folder, create: false).read(0, progress.point_count)
@@ -256,7 +256,7 @@ fn overwrite_unnoticed(work: Work, csv: Str) {
 }
 
 test "a point that moves after it was read isn't dropped for where it used to be" {
-  work = work_on(disguised("time,x,y\na,0,0\nb,1,0\nc,2,0\n"), 0)
+  work = work_on(disguised("time,x,y\na,0,0\nb,1,0\nc,2,0\n"))
   progress = work.take_step(Progress {}, 9)
   overwrite_unnoticed(work, "time,x,y\na,0,0\nb,1,9\nc,2,0\n")
   expect finish(work, progress, each(1, 9)) fails Problem.changed
@@ -270,19 +270,19 @@ test "whenever the track is replaced, what's published is all from the old one o
   before: Few,
   after: Few,
   misses: [(u8, Miss); 4],
-  limit: Short,
+  length: Short,
   steps_before: StepCount,
 ) {
   (old_track, new_track) = (model.places(before), model.places(after))
   count = each(0, 2)
   old_csv = model.with_misses(model.csv(old_track), misses.first_items(count))
   new_csv = model.with_misses(model.csv(new_track), misses.last_items(count))
-  work = work_on(disguised(old_csv), 1)
+  work = work_on(disguised(old_csv), :plain(1))
   var progress = Progress {}
-  for _ in 0..steps_before { progress = work.take_step(progress, limit) }
+  for _ in 0..steps_before { progress = work.take_step(progress, length) }
   overwrite_unnoticed(work, new_csv)
 
-  published = finish(work, progress, limit) catch Problem(_) {
+  published = finish(work, progress, length) catch Problem(_) {
     expect old_csv != new_csv and not io.exists("job/simplified.csv")
     return
   }
@@ -294,20 +294,20 @@ test "whenever the track is replaced, what's published is all from the old one o
 
 test "whichever working file is cut short at whichever step, no part of a track is published" (
   small: Few,
-  limit: Short,
+  length: Short,
   lost_bytes: Short,
 ) {
   places = model.places(small)
-  work = work_on(model.csv(places), 1)
+  work = work_on(model.csv(places), :plain(1))
   var progress = Progress {}
-  for _ in 0..each(0..12) { progress = work.take_step(progress, limit) }
+  for _ in 0..each(0..12) { progress = work.take_step(progress, length) }
 
   path: Path = "job/{each("points", "draft")}"
   if not io.exists(path) { return }
   file = io.open_to_write(path)
   file.resize(max(file.size() - lost_bytes, 0))
 
-  published = finish(work, progress, limit) catch Damaged(_) {
+  published = finish(work, progress, length) catch Damaged(_) {
     expect not io.exists("job/simplified.csv")
     return
   }
@@ -317,48 +317,48 @@ test "whichever working file is cut short at whichever step, no part of a track 
 
 test "wherever after its header a track is cut off, the result is that of its whole lines" (
   small: Few,
-  limit: Short,
+  length: Short,
   has_returns: Bool,
 ) {
   (places, ending) = (model.places(small), if has_returns { "\r\n" } else { "\n" })
   csv = model.csv(places).replace("\n", ending)
   cut = csv.first_bytes(each("time,x,y{ending}".size..=csv.size))
-  expect finish(work_on(cut, 1), Progress {}, limit)
+  expect finish(work_on(cut, :plain(1)), Progress {}, length)
     == model.simplified_csv(places[..cut.count("\n") - 1], 1).replace("\n", ending)
 }
 
 test "a job that starts over keeps nothing that it marked or wrote by other rules" (
   small: Few,
-  limit: Short,
+  length: Short,
   steps_before: StepCount,
 ) {
   // A smaller distance stands in for the other rules, since it marks other points.
   places = model.places(small)
-  earlier = work_on(model.csv(places), 0)
+  earlier = work_on(model.csv(places))
   var progress = Progress {}
   for _ in 0..steps_before {
-    if progress.stage is not :publishing { progress = earlier.take_step(progress, limit) }
+    if progress.stage is not :publishing { progress = earlier.take_step(progress, length) }
   }
 
-  work = Work { track: track.open("track"), tolerance: 4, folder: job_folder() }
-  expect finish(work, Progress {}, limit) == model.simplified_csv(places, 4)
+  work = Work { track: track.open("track"), options: :plain(4), folder: job_folder() }
+  expect finish(work, Progress {}, length) == model.simplified_csv(places, 4)
 }
 
-fn fitting(csv: Str, budget: Budget, within: Tolerance) -> Work {
-  Work { ..work_on(csv, within), budget }
+fn fitting(max_bytes: Int, coarsest: Tolerance) -> Options {
+  :fitted(Budget { max_bytes, coarsest })
 }
 
-fn conclude(work: Work, take progress: Progress, limit: StepPoints) -> Progress {
-  while not progress.stage.is_final() { progress = work.take_step(progress, limit) }
+fn conclude(work: Work, take progress: Progress, length: StepPoints) -> Progress {
+  while not progress.stage.is_final() { progress = work.take_step(progress, length) }
   progress
 }
 
 // Each attempt is a step that's lost, and then one that's saved.
 fn after_attempts(work: Work, attempts: [(Short, Short)]) -> Progress {
   var progress = Progress {}
-  for (lost_limit, saved_limit) in attempts {
-    _ = work.take_step(progress, lost_limit)
-    progress = work.take_step(progress, saved_limit)
+  for (lost_length, saved_length) in attempts {
+    _ = work.take_step(progress, lost_length)
+    progress = work.take_step(progress, saved_length)
   }
 
   progress
@@ -372,13 +372,13 @@ test "the choice doesn't depend on skipped lines, the steps' lengths, or which w
   reaches: [Reach; 3],
   spare: Small,
   attempts: List<(Short, Short)>,
-  last_limit: Short,
+  last_length: Short,
 ) {
   (places, finest, within) = (model.places(small), reaches[0] / 2, reaches[0] / 2 + reaches[1])
   max_bytes = model.simplified_csv(places, reaches[2]).size + spare
   csv = each(model.csv(places), model.with_misses(model.csv(places), misses))
-  work = fitting(csv, Budget { max_bytes, finest }, within)
-  progress = conclude(work, after_attempts(work, attempts), last_limit)
+  work = work_on(csv, :fitted(Budget { max_bytes, finest, coarsest: within }))
+  progress = conclude(work, after_attempts(work, attempts), last_length)
   if model.fitting_tolerance(places, max_bytes, finest, within) is some(tolerance) {
     expected = model.simplified_csv(places, tolerance)
     expect progress.chosen == Trial { tolerance, size: expected.size }
@@ -392,15 +392,16 @@ test "the choice doesn't depend on skipped lines, the steps' lengths, or which w
 
 test "choosing in steps that span several blocks agrees with the model" {
   places = model.wander(2 * block_points + 5)
-  work = fitting(model.csv(places), Budget { max_bytes: 1960 }, geometry.max_centimetres)
-  limit = each(block_points + 1, 1_000_000)
-  chosen = conclude(work, Progress {}, limit).chosen else panic("the endpoints fit")
+  work = work_on(model.csv(places), :fitted(Budget { max_bytes: 1960 }))
+  length = each(block_points + 1, 1_000_000)
+  chosen = conclude(work, Progress {}, length).chosen else panic("the endpoints fit")
   expect io.read_text("job/simplified.csv") == model.simplified_csv(places, chosen.tolerance)
   expect chosen.size <= 1960 < model.simplified_csv(places, chosen.tolerance - 1).size
 }
 
 test "a step of one point handles one point while choosing, too" {
-  work = fitting("time,x,y\na,0,0\nb,1,0.4\nc,2,0\nd,3,0\n", Budget { max_bytes: 21 }, 64)
+  work = work_on("time,x,y\na,0,0\nb,1,0.4\nc,2,0\nd,3,0\n", fitting(21, 64))
+
   var progress = work.take_step(Progress {}, 9), seen = List<Text>()
   while progress.stage is not :searching(_) {
     seen.push(match progress.stage {
@@ -419,19 +420,19 @@ test "a step of one point handles one point while choosing, too" {
 
 test "every byte of the longest lines counts" {
   csv = ["time,x,y", "a,0,0", "b,1,0"].map(line => padded(line, track.max_line_bytes)).join("")
-  work = fitting(csv, Budget { max_bytes: csv.size - 1 }, 0)
+  work = work_on(csv, fitting(csv.size - 1, 0))
   expect conclude(work, Progress {}, each(1, 9)).stage == :too_big(csv.size)
 }
 
 test "a track that changes after it was read isn't called too big" {
-  work = fitting(disguised("time,x,y\na,0,0\nb,1,9\nc,2,0\n"), Budget { max_bytes: 1 }, 0)
+  work = work_on(disguised("time,x,y\na,0,0\nb,1,9\nc,2,0\n"), fitting(1, 0))
   progress = work.take_step(Progress {}, 9)
   overwrite_unnoticed(work, "time,x,y\na,0,0\nb,1,0\nc,2,0\n")
   expect conclude(work, progress, each(1, 9)) fails Problem.changed
 }
 
 test "a rank that the disk has changed can't take a result over its budget" {
-  work = fitting("time,x,y\na,0,0\nb,1,9\nc,2,0\n", Budget { max_bytes: 21 }, 900)
+  work = work_on("time,x,y\na,0,0\nb,1,9\nc,2,0\n", fitting(21, 900))
   var progress = Progress {}
   while progress.stage is not :choosing(_) { progress = work.take_step(progress, 9) }
   ranks.open(work.folder, create: false).set_rank(1, 0)
@@ -442,7 +443,7 @@ test "a rank that the disk has changed can't take a result over its budget" {
 test "ranks that are cut short at any step give no other result" (small: Few, lost_bytes: Short) {
   places = model.places(small)
   expected = model.simplified_csv(places, 3)
-  work = fitting(model.csv(places), Budget { max_bytes: expected.size }, 20)
+  work = work_on(model.csv(places), fitting(expected.size, 20))
   var progress = Progress {}
   for _ in 0..each(0..16) { progress = work.take_step(progress, 5) }
   if not io.exists("job/ranks") { return }
@@ -462,17 +463,17 @@ test "skipped lines are counted and change no result, whichever steps were lost"
   misses: List<(u8, Miss)>,
   tolerance: Reach,
   attempts: List<(Short, Short)>,
-  last_limit: Short,
+  last_length: Short,
 ) {
   places = model.places(small)
-  work = work_on(model.with_misses(model.csv(places), misses), tolerance)
-  progress = conclude(work, after_attempts(work, attempts), last_limit)
+  work = work_on(model.with_misses(model.csv(places), misses), :plain(tolerance))
+  progress = conclude(work, after_attempts(work, attempts), last_length)
   expect io.read_text("job/simplified.csv") == model.simplified_csv(places, tolerance)
   expect progress.point_count == places.size and progress.skipped_count == misses.size
 }
 
 test "a step of one point handles one skipped line" {
-  work = fitting("time,x,y\n\na,0,0\nb,,\nc,2,0\nd,,\n", Budget { max_bytes: 21 }, 0)
+  work = work_on("time,x,y\n\na,0,0\nb,,\nc,2,0\nd,,\n", fitting(21, 0))
   var progress = Progress {}, seen = List<Text>()
   while progress.stage is not :publishing {
     if progress.stage is :reading(from) | :measuring(from, _) | :writing(from, _) {
@@ -489,7 +490,7 @@ test "runs of skipped lines that span several blocks change no result" {
   places = model.wander(block_points + 5)
   (expected, gap) = (model.simplified_csv(places, 500), "t,,\n\n".repeat(block_points))
   csv = model.csv(places).replace("\n0,", "\n{gap}0,").replace("\n9,", "\n{gap}9,") + gap
-  work = fitting(csv, Budget { max_bytes: expected.size }, 500)
+  work = work_on(csv, fitting(expected.size, 500))
   progress = conclude(work, Progress {}, each(block_points + 1, 1_000_000))
   expect io.read_text("job/simplified.csv") == expected
   expect progress.skipped_count == 6 * block_points
@@ -503,24 +504,24 @@ test "a bad line's number counts the skipped ones, and having no position doesn'
     ("3,,".pad_end(track.max_line_bytes), Problem.long_line(5)),
     (" ".repeat(track.max_line_bytes), Problem.long_line(5)),
   )
-  work = work_on("time,x,y\n1,0,0\n2,,\n\n{line}\n4,100,0\n", 0)
+  work = work_on("time,x,y\n1,0,0\n2,,\n\n{line}\n4,100,0\n")
   expect finish(work, Progress {}, each(1, 2, 9)) fails Problem(problem)
 }
 
 test "a fix that's filled in or blanked after it was read is noticed" {
   (missed, found) = ("time,x,y\na,0,0\nb,2,0\nc, , \n", "time,x,y\na,0,0\nb,2,0\nc,1,9\n")
   (before, after) = each((missed, found), (found, missed))
-  budget: Budget? = each(none, Budget { max_bytes: 1 })
-  work = Work { ..work_on(disguised(before), 0), budget }
+  options = each(Options.plain(0), Options.fitted(Budget { max_bytes: 1, coarsest: 0 }))
+  work = work_on(disguised(before), options)
   progress = work.take_step(Progress {}, 9)
   overwrite_unnoticed(work, after)
   expect conclude(work, progress, each(1, 9)) fails Problem.changed
 }
 
 // How a job ends, and what it publishes.
-fn outcome(csv: Str, budget: Budget?, attempts: [(Short, Short)]) -> (Progress, Text?) {
+fn outcome(csv: Str, options: Options, attempts: [(Short, Short)]) -> (Progress, Text?) {
   io.remove_tree("job")
-  work = Work { ..work_on(csv, 4), budget }
+  work = work_on(csv, options)
   progress = conclude(work, after_attempts(work, attempts), 5)
   published = if progress.stage is :published { io.read_text("job/simplified.csv") } else { none }
   (Progress { ..progress, unfinished_line: none }, published)
@@ -535,15 +536,20 @@ test "zeros at the starts of lines change no result, count, choice or size neede
 ) {
   places = model.places(small)
   csv = model.with_misses(model.csv(places), misses)
-  budget = reach.map(within => Budget { max_bytes: model.simplified_csv(places, within).size })
-  expect outcome(model.with_zeros(csv, zeros), budget, attempts) == outcome(csv, budget, [])
+  options: Options = if reach is some(within) {
+    fitting(model.simplified_csv(places, within).size, 4)
+  } else {
+    :plain(4)
+  }
+
+  expect outcome(model.with_zeros(csv, zeros), options, attempts) == outcome(csv, options, [])
 }
 
 test "leading zeros count toward the limit on a line" {
   line = each("", "a,0,0")
   longest = "\u{0}".repeat(track.max_line_bytes - line.size - 1) + "{line}\n"
-  expect finish(work_on("time,x,y\n\u{0}{longest}", 0), Progress {}, 9) fails Problem.long_line(2)
-  expect finish(work_on("time,x,y\n{longest}", 0), Progress {}, 9)
+  expect finish(work_on("time,x,y\n\u{0}{longest}"), Progress {}, 9) fails Problem.long_line(2)
+  expect finish(work_on("time,x,y\n{longest}"), Progress {}, 9)
     == if line.is_empty() { "time,x,y\n" } else { "time,x,y\n{line}\n" }
 }
 
@@ -553,8 +559,8 @@ test "zeros anywhere else are ordinary bytes" {
     ("time,x,y\n \u{0}\n", Problem.bad_line(2)),
     ("time,x,y\n1,0,0\n\u{0}\u{0}\n3,5\u{0}\u{0}0,20\n4,100,0\n", Problem.bad_line(4)),
   )
-  expect finish(work_on(csv, 0), Progress {}, 9) fails Problem(problem)
+  expect finish(work_on(csv), Progress {}, 9) fails Problem(problem)
 
   copied = "time,x,y,\u{0}\n \u{0}a\u{0},0,0,\u{0}\n"
-  expect finish(work_on(copied, 0), Progress {}, 9) == copied
+  expect finish(work_on(copied), Progress {}, 9) == copied
 }

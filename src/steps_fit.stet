@@ -5,19 +5,17 @@
 // syncs.
 part of steps
 
-pub type MaxBytes = Int where 1 <= it <= 1_000_000_000, "must be from 1 to 1000000000"
-
-// The most that the result may take, and the least tolerance that may be chosen.
-pub data Budget { max_bytes: MaxBytes, finest: Tolerance = 0 }
-
-fn Work.given_budget(self) -> Budget { @budget else panic("only a job with a budget chooses") }
+fn Work.budget(self) -> Budget {
+  :fitted(budget) = @options else panic("only a job with a budget chooses")
+  budget
+}
 
 fn Work.measure_lines(
   self,
   take progress: Progress,
   from: Bookmark,
   take checksum: u32,
-  limit: StepPoints,
+  length: StepPoints,
 ) -> Progress {
   claim if succeeds { are_writes_synced() }
 
@@ -39,29 +37,29 @@ fn Work.measure_lines(
   }
 
   claim if succeeds {
-    if from.offset == 0 {
-      last track.read_header returned header and result.header_size == header.size + 1
+    if from.is_start() {
+      last lines.read_header returned header and result.header_size == header.size + 1
     } else {
       result.header_size == (old progress).header_size
     }
   }
 
-  stored = ranks.open(@folder, create: from.offset == 0)
+  stored = ranks.open(@folder, create: from.is_start())
   stored.cut_to(from.index)
 
   var reader = @track.reader(from.offset)
-  if from.offset == 0 {
-    header = track.read_header(edit reader)
-    track.add_to_checksum(edit checksum, header)
+  if from.is_start() {
+    header = lines.read_header(edit reader)
+    lines.add_to_checksum(edit checksum, header)
     progress.header_size = header.size + 1
   }
 
-  end = min(from.lines_passed() + limit, progress.line_count())
+  end = min(from.lines_passed() + length, progress.line_count())
   var index = from.index, skipped = from.skipped
   while index + skipped < end {
     invariant from.index <= index and has_stored_lines(from.index, index)
     invariant index + skipped <= max(from.lines_passed(), end)
-    invariant track.read_line.calls.size == index + skipped - from.lines_passed()
+    invariant lines.read_stripped.calls.size == index + skipped - from.lines_passed()
     invariant skipped == from.skipped + skipped_again(old progress)
     invariant every io.File.write_at(file, _, _) returned _ { file.name == stored.file.name }
 
@@ -70,15 +68,16 @@ fn Work.measure_lines(
     for done in 0..count {
       invariant index + skipped + count - done <= end
       invariant block.size == index - first
-      invariant track.read_line.calls.size == index + skipped - from.lines_passed()
+      invariant lines.read_stripped.calls.size == index + skipped - from.lines_passed()
       invariant skipped == from.skipped + skipped_again(old progress)
       invariant every offset, line in block {
         was_measured_as(first + offset, line.size, old progress)
           and line.rank == first_rank(first + offset, progress.point_count)
       }
 
-      line = track.read_line(edit reader, index, skipped) else fail Problem.changed
-      track.add_to_checksum(edit checksum, line)
+      place = Bookmark { index, skipped, offset: reader.position() }
+      line = lines.read_stripped(edit reader, place) else fail Problem.changed
+      lines.add_to_checksum(edit checksum, line)
       if progress.skips(line) {
         skipped += 1
         continue
@@ -105,17 +104,17 @@ fn Work.measure_lines(
   progress
 }
 
-fn Work.rank_points(self, progress: Progress, take ranking: Ranking, limit: StepPoints) -> Stage {
+fn Work.rank_points(self, progress: Progress, take ranking: Ranking, length: StepPoints) -> Stage {
   claim if succeeds { are_writes_synced() }
-  claim points_read() <= limit and PointFile.point.calls.size <= 2 * limit
+  claim points_read() <= length and PointFile.point.calls.size <= 2 * length
 
   // The ranking stays on course. Even a step that dies only sets ranks that were still to be set.
-  claim if succeeds and @budget is some(budget) {
+  claim if succeeds and @options is :fitted(budget) {
     has_kept_ranking(old ranking, result, budget.finest)
   }
 
   claim before RankFile.set_rank(_, index, _) {
-    @budget is some(budget) and every all: List<Point> {
+    @options is :fitted(budget) and every all: List<Point> {
       if reads_gave_points(all) and is_ranking_of(old ranking, all, budget.finest) {
         is_to_come((old ranking).search, all, budget.finest, index)
       }
@@ -124,14 +123,15 @@ fn Work.rank_points(self, progress: Progress, take ranking: Ranking, limit: Step
 
   // Choosing starts on all the tolerances that are allowed.
   claim if succeeds and result is :choosing(first) {
-    @budget is some(budget)
-      and first == Choice.new(budget.finest, @tolerance, progress.point_count, progress.header_size)
+    @options is :fitted(budget)
+      and first
+        == Choice.new(budget.finest, budget.coarsest, progress.point_count, progress.header_size)
   }
 
-  finest = @given_budget().finest
+  Budget { finest, coarsest, .. } = @budget()
   stored = points.open(@folder, create: false)
   ranked = ranks.open(@folder, create: false)
-  var left: Int = limit, has_ranked = false
+  var left: Int = length, has_ranked = false
   while left > 0 and ranking.search.scan is some(scan) {
     invariant every all: List<Point> {
       if reads_gave_points(all) and is_ranking_of(old ranking, all, finest) {
@@ -147,8 +147,8 @@ fn Work.rank_points(self, progress: Progress, take ranking: Ranking, limit: Step
     }
 
     invariant left >= 0
-      and ranking.search.work_left() <= (old ranking).search.work_left() - (limit - left)
-    invariant points_read() == limit - left and PointFile.point.calls.size <= 2 * (limit - left)
+      and ranking.search.work_left() <= (old ranking).search.work_left() - (length - left)
+    invariant points_read() == length - left and PointFile.point.calls.size <= 2 * (length - left)
     invariant every io.File.write_at(file, _, _) returned _ {
       has_ranked and file.name == ranked.file.name
     }
@@ -164,20 +164,20 @@ fn Work.rank_points(self, progress: Progress, take ranking: Ranking, limit: Step
 
   if has_ranked { ranked.file.sync() }
   if ranking.search.scan is not none { return :ranking(ranking) }
-  :choosing(Choice.new(finest, @tolerance, progress.point_count, progress.header_size))
+  :choosing(Choice.new(finest, coarsest, progress.point_count, progress.header_size))
 }
 
-fn Work.choose(self, progress: Progress, take choice: Choice, limit: StepPoints) -> Progress {
-  claim if succeeds and @budget is some(budget) {
+fn Work.choose(self, progress: Progress, take choice: Choice, length: StepPoints) -> Progress {
+  claim if succeeds and @options is :fitted(budget) {
     has_kept_choice(old choice, result, budget.max_bytes) and result.keeps_to(budget)
   }
 
-  max_bytes = @given_budget().max_bytes
+  max_bytes = @budget().max_bytes
   stored = ranks.open(@folder, create: false)
-  var left: Int = limit
+  var left: Int = length
   while left > 0 {
-    invariant left >= 0 and ranks_read() == limit - left
-    invariant choice.is_ahead_of(old choice, limit - left)
+    invariant left >= 0 and ranks_read() == length - left
+    invariant choice.is_ahead_of(old choice, length - left)
     invariant every all: List<Line> {
       every asked: Question {
         if asked.max_bytes == max_bytes

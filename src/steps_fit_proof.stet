@@ -6,8 +6,8 @@ spec fn ranks_read() -> Int { RankFile.read.calls.sum(call => call.result?.size 
 
 // The line of the point with this index has been read, and has this size with its line feed.
 spec fn was_measured_as(index: Int, size: Int, progress: Progress) -> Bool {
-  any track.read_line(_, read_index, _) returned some(line) {
-    read_index == index and not progress.skips(line) and size == line.size + 1
+  any lines.read_stripped(_, place) returned some(line) {
+    place.index == index and not progress.skips(line) and size == line.size + 1
   }
 }
 

@@ -10,17 +10,17 @@ spec fn marks_read() -> Int {
 
 // How many of the lines that a step of measuring or writing has read are to be skipped.
 spec fn skipped_again(progress: Progress) -> Int {
-  if progress.skipped_count > 0 { track.skipped_read() } else { 0 }
+  if progress.skipped_count > 0 { lines.skipped_read() } else { 0 }
 }
 
 spec fn skipped_in_step(progress: Progress) -> Int {
-  if progress.stage is :reading(_) { track.skipped_read() } else { skipped_again(progress) }
+  if progress.stage is :reading(_) { lines.skipped_read() } else { skipped_again(progress) }
 }
 
 // The points in `first..end` have been stored, and no point beyond them has been read.
 spec fn has_stored(first: Int, end: Int) -> Bool {
-  (every track.read_line(_, index, _) returned line {
-    if line is some(whole) { columns.is_skipped(whole) or index < end }
+  (every lines.read_stripped(_, place) returned line {
+    if line is some(whole) { columns.is_skipped(whole) or place.index < end }
   })
     and every index in first..end {
       any PointFile.write(_, start, block) returned _ { start <= index < start + block.size }
@@ -66,11 +66,11 @@ spec fn has_kept_course(from: Search, reached: Stage, tolerance: Tolerance) -> B
   }
 }
 
-// `lines` has a line for each point, in order. It's the track with its skipped lines deleted.
-spec fn reads_gave_lines(header: [u8], lines: [List<u8>], progress: Progress) -> Bool {
-  (every track.read_header(_) returned line { line == header })
-    and every track.read_line(_, index, _) returned line {
-      (line is some(whole) and progress.skips(whole)) or lines.get(index) == line
+// `texts` has a line for each point, in order. It's the track with its skipped lines deleted.
+spec fn reads_gave_lines(header: [u8], texts: [List<u8>], progress: Progress) -> Bool {
+  (every lines.read_header(_) returned line { line == header })
+    and every lines.read_stripped(_, place) returned line {
+      (line is some(whole) and progress.skips(whole)) or texts.get(place.index) == line
     }
 }
 
@@ -81,12 +81,12 @@ spec fn reads_gave_marks(marks: [Bool]) -> Bool {
 }
 
 // The lines of the kept points in `first..end`, each with a line feed.
-spec fn kept_lines(lines: [List<u8>], marks: [Bool], first: Int, end: Int) -> [u8] {
+spec fn kept_lines(texts: [List<u8>], marks: [Bool], first: Int, end: Int) -> [u8] {
   decreases max(end - first, 0)
 
   if end <= first { return [] }
-  earlier = kept_lines(lines, marks, first, end - 1)
-  if is_kept(marks, end - 1) and lines.get(end - 1) is some(line) {
+  earlier = kept_lines(texts, marks, first, end - 1)
+  if is_kept(marks, end - 1) and texts.get(end - 1) is some(line) {
     earlier + line + ['\n']
   } else {
     earlier
@@ -96,14 +96,14 @@ spec fn kept_lines(lines: [List<u8>], marks: [Bool], first: Int, end: Int) -> [u
 // These bytes are the part of the result that comes from between `from` and the point `end`.
 spec fn is_part_of_result(bytes: [u8], from: Bookmark, end: Int, progress: Progress) -> Bool {
   every header: List<u8> {
-    every lines: List<List<u8>> {
+    every texts: List<List<u8>> {
       every marks: List<Bool> {
-        if reads_gave_lines(header, lines, progress)
+        if reads_gave_lines(header, texts, progress)
             and reads_gave_marks(marks)
             and marks.size == progress.point_count {
           bytes
-            == (if from.offset == 0 { header + ['\n'] } else { [] })
-              + kept_lines(lines, marks, from.index, end)
+            == (if from.is_start() { header + ['\n'] } else { [] })
+              + kept_lines(texts, marks, from.index, end)
         }
       }
     }

@@ -1,11 +1,7 @@
-// The track's file: a header, and then a line such as `06:00,512340.5,4649776.25` for each point.
-// It's read a line at a time from any offset, so a run never has to get through all of it.
-// A line only counts if it ends in a line feed, since its logger may have died in the middle of it.
+// The track's file, which mustn't change during a job, and all that can be wrong with it.
 import crc
 import io
 import system
-import ./columns { is_skipped, layout_of, parse_point }
-import ./geometry { Point }
 
 // The shortest step still reads a whole line, so without a limit it might never fit in a spell of
 // power, or in memory. This counts the line feed.
@@ -75,152 +71,11 @@ pub fn Track.check_unchanged(self) {
   if fingerprint_of(@file) != @fingerprint { fail Problem.changed }
 }
 
-// Extends a checksum of the earlier lines by one more.
-pub fn add_to_checksum(edit checksum: u32, line: [u8]) {
-  checksum = crc.crc32c(crc.crc32c(checksum, line), "\n")
-}
-
 pub fn Track.reader(self, offset: Size) -> io.Reader { @file.reader(at: offset) }
 
-// The number of the line that follows all the track's points and skipped lines, if it was left
-// without a line feed.
-pub fn Track.unfinished_line(self, point_count: Size, skipped_count: Size) -> Size? {
-  if @fingerprint.size == 0 { return none }
+// Whether its last line was left without a line feed.
+pub fn Track.has_unfinished_line(self) -> Bool {
+  if @fingerprint.size == 0 { return false }
   last_byte = @file.read_exact(@fingerprint.size - 1, 1) else fail Problem.changed
-  if last_byte == ['\n'] { none } else { line_number(point_count, skipped_count) }
-}
-
-// Returns the header as it's written, without its line feed.
-pub fn read_header(edit reader: io.Reader) -> List<u8> {
-  if reader.fill(1) == 0 { fail Problem.bad_header }
-  header = next_line(edit reader, 1) else fail Problem.no_line_feed
-  names = header.strip_prefix("\u{feff}") else header
-
-  // A header that has run into a fix would hide it, and leave room for torn lines after it.
-  if columns.has_coordinate(names) { fail Problem.position_in_header }
-
-  if layout_of(names).has_bad_quote { fail Problem.bad_quote(1) }
-  if not columns.begins_with_time_x_y(names) { fail Problem.bad_header }
-  header
-}
-
-// Returns the next line, or none if no whole line is left. It comes after `index` points and
-// `skipped` other lines, so unless it's skipped too, it's that of the point with this index.
-pub fn read_line(edit reader: io.Reader, index: Size, skipped: Size) -> List<u8>? {
-  // The line is all that was read, from its first byte that isn't zero.
-  claim if succeeds and result is some(line) {
-    last io.Reader.read_until returned some(found)
-      and line.size <= found.size
-      and line == found[found.size - line.size..]
-      and line.first() != 0
-      and every at in 0..found.size - line.size { found[at] == 0 }
-  }
-
-  var line = try next_line(edit reader, line_number(index, skipped))
-
-  // A power cut can leave zeros at the track's end, and the logger then appends to them.
-  if line.first() == 0 {
-    line.remove_range(0, line.find_where(byte => byte != 0) else line.size)
-  }
-
-  line
-}
-
-// The line with this index has been read, and gives this point.
-pub spec fn was_read_as(index: Int, point: Point) -> Bool {
-  any read_line(_, read_index, _) returned some(line) {
-    read_index == index and parse_point(line) == point
-  }
-}
-
-// How many whole lines have been read, and how many of them are missed fixes or blank.
-pub spec fn lines_read() -> Int { read_line.calls.count(call => call.result is some(some(_))) }
-
-pub spec fn skipped_read() -> Int {
-  read_line.calls.count(call => call.result is some(some(line)) and is_skipped(line))
-}
-
-// Reads `count` lines, or fewer if the track ends, and returns their points. `first` is the first
-// point's index, and `max_columns` is how many the header has. The other lines are counted in
-// `skipped`, and all are added to `checksum`.
-pub fn read_points(
-  edit reader: io.Reader,
-  first: Size,
-  count: Size,
-  max_columns: Int,
-  edit skipped: Size,
-  edit checksum: u32,
-) -> List<Point> {
-  claim read_line.calls.size <= count
-  claim if succeeds { result.size <= count }
-  claim if succeeds {
-    every read_line(_, index, _) returned line {
-      if line is some(whole) { is_skipped(whole) or index < first + result.size }
-    }
-  }
-
-  claim if succeeds {
-    skipped == old skipped + skipped_read() and result.size == lines_read() - skipped_read()
-  }
-
-  claim if succeeds {
-    if lines_read() == count { read_line.calls.size == count } else { read_line returned none }
-  }
-
-  claim if succeeds {
-    every offset, point in result { was_read_as(first + offset, point) }
-  }
-
-  // Any other line stops the job, and so does one with too many columns or a badly closed quote,
-  // even if it has no position.
-  claim if succeeds {
-    every read_line(_, _, _) returned line {
-      if line is some(whole) {
-        layout_of(whole).column_count <= max_columns
-          and not layout_of(whole).has_bad_quote
-          and (is_skipped(whole) or parse_point(whole) is not none)
-      }
-    }
-  }
-
-  var points = List<Point>()
-  for done in 0..count {
-    invariant read_line.calls.size == done == lines_read()
-    invariant skipped == old skipped + skipped_read() and points.size == done - skipped_read()
-
-    index = first + points.size
-    line = read_line(edit reader, index, skipped) else break
-    add_to_checksum(edit checksum, line)
-
-    // After a stray comma, the numbers in the places of x and y may not be the position.
-    layout = layout_of(line)
-    if layout.column_count > max_columns { fail Problem.extra_columns(line_number(index, skipped)) }
-
-    // A quote that was torn can hide the whole of the next line.
-    if layout.has_bad_quote { fail Problem.bad_quote(line_number(index, skipped)) }
-
-    if parse_point(line) is some(point) {
-      points.push(point)
-    } else if is_skipped(line) {
-      skipped += 1
-    } else {
-      fail Problem.bad_line(line_number(index, skipped))
-    }
-  }
-
-  points
-}
-
-// The header is line 1.
-fn line_number(index: Size, skipped: Size) -> Size { index + skipped + 2 }
-
-fn next_line(edit reader: io.Reader, number: Size) -> List<u8>? {
-  start = reader.position()
-  found = reader.read_until('\n', max_line_bytes) catch io.Error { reason: :too_large, .. } {
-    fail Problem.long_line(number)
-  }
-
-  line = try found
-  has_line_feed = reader.position() > start + line.size
-  if has_line_feed { line } else { none }
+  last_byte != ['\n']
 }

@@ -102,9 +102,9 @@ _, expected = run_calmly("calm", within(WITHIN_CENTIMETRES))
 kill_until_published("killed", within(WITHIN_CENTIMETRES), expected)
 check_distance(expected, WITHIN_CENTIMETRES)
 
-limit = ["--max-bytes", str(MAX_BYTES)]
-summary, expected = run_calmly("calm-fit", limit)
-report = kill_until_published("killed-fit", limit, expected)
+budget = ["--max-bytes", str(MAX_BYTES)]
+summary, expected = run_calmly("calm-fit", budget)
+report = kill_until_published("killed-fit", budget, expected)
 assert report.startswith("published: " + summary.removesuffix("0 deaths\n")), (report, summary)
 
 chosen = int(re.search(r"within (\d+\.\d\d) m", summary)[1].replace(".", ""))
@@ -117,7 +117,7 @@ gaps = [rng.choice(["", "", "t,,\n", "\r\n"]) for _ in lines]
 gaps[0] = gaps[POINT_COUNT // 2] = gaps[-1] = "t,,\n" * 50_000
 Path("track").write_text("time,x,y\n" + "".join(line + gap for line, gap in zip(lines, gaps)))
 skipped = "".join(gaps).count("\n")
-for calm, options in [("calm", within(WITHIN_CENTIMETRES)), ("calm-fit", limit)]:
+for calm, options in [("calm", within(WITHIN_CENTIMETRES)), ("calm-fit", budget)]:
     report = kill_until_published(f"{calm}-gaps", options, Path(calm, "simplified.csv").read_text())
     assert report.split("after")[0] == status(calm).split("after")[0], report
     assert report.endswith(f"; skipped {skipped:,} lines\n"), report
