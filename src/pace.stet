@@ -3,6 +3,9 @@
 // Twenty deaths in a row bring even the longest step down to a single point.
 pub const max_step_points = 1_000_000
 
+// A long step handles this many points at a time, so that it takes no more memory than a short one.
+pub const block_points = 4096
+
 pub type StepPoints = Int where 1 <= it <= max_step_points
 
 pub data Pace {

@@ -16,15 +16,13 @@ import ./geometry { Point, Segment, Tolerance }
 import ./job_files { Damaged, are_writes_synced }
 import ./lines { Bookmark }
 import ./options { Budget, Options }
-import ./pace { StepPoints }
+import ./pace { StepPoints, block_points }
 import ./points { PointFile }
 import ./ranking { Ranking, first_rank, is_rank, is_ranked_so_far, is_ranking_of }
 import ./ranks { RankFile }
 import ./search { Search, is_kept, is_on_course, is_search_of, is_to_come, stays }
 import ./track { Problem, Track }
-
-// A long step handles this many points at a time, so that it takes no more memory than a short one.
-const block_points = 4096
+import ./walk { Walk }
 
 // A job goes through these in order. Without a budget, it goes straight from reading to searching.
 // If nothing fits its budget, it goes from choosing to the last two, which have the size it needs.
@@ -59,14 +57,6 @@ pub data Progress {
 
 // The whole lines after the header that have been read.
 fn Progress.line_count(self) -> Int { @point_count + @skipped_count }
-
-// Whether a later pass skips this line. If reading skipped none, it saves the time of looking.
-fn Progress.skips(self, line: [u8]) -> Bool { @skipped_count > 0 and columns.is_skipped(line) }
-
-// A later pass over all the lines has to find what reading found.
-fn Progress.check_same_track(self, point_count: Size, checksum: u32) {
-  if point_count != @point_count or checksum != @reading_checksum { fail Problem.changed }
-}
 
 // This is a later stage than `earlier`, or it's `count` lines or points further on in the same one.
 spec fn Stage.is_ahead_of(self, earlier: Stage, count: Int) -> Bool {
@@ -269,58 +259,66 @@ fn Work.read_points(self, progress: Progress, from: Bookmark, length: StepPoints
   stored = points.open(@folder, create: from.is_start())
   stored.cut_to(from.index)
 
-  var reader = @track.reader(0), index = from.index, skipped = from.skipped
-  var checksum = progress.reading_checksum
-  header = lines.read_header(edit reader)
-  max_columns = columns.layout_of(header).column_count
-  if from.is_start() {
-    lines.add_to_checksum(edit checksum, header)
-  } else {
-    reader = @track.reader(from.offset)
-  }
-
-  end = from.lines_passed() + length
-  var has_ended = false
-  while index + skipped < end and not has_ended {
+  var walk = Walk(@track, from, progress.reading_checksum, from.lines_passed() + length)
+  max_columns = columns.layout_of(walk.header else @read_header()).column_count
+  while not walk.is_over() {
+    invariant walk.has_come_from(from, lines.skipped_read())
+      and walk.end == from.lines_passed() + length
     invariant lines.lines_read() <= lines.read_stripped.calls.size <= length
-    invariant has_ended or lines.read_stripped.calls.size == lines.lines_read()
-    invariant from.index <= index and index + skipped == from.lines_passed() + lines.lines_read()
-    invariant skipped == from.skipped + lines.skipped_read()
-    invariant index + skipped <= end  // This follows from the above, but only by a long search.
-    invariant has_stored(from.index, index)
+    invariant walk.has_track_ended or lines.read_stripped.calls.size == lines.lines_read()
+    invariant has_stored(from.index, walk.place.index)
     invariant every io.File.write_at(file, _, _) returned _ { file.name == stored.file.name }
 
-    passed = index + skipped
-    count = min(end - passed, block_points)
-    block = lines.read_points(edit reader, index, count, max_columns, edit skipped, edit checksum)
-    stored.write(index, block)
-    index += block.size
-    has_ended = index + skipped < passed + count or reader.fill(1) == 0
+    first = walk.place.index
+    stored.write(first, walk.read_block(max_columns))
   }
 
-  next = Bookmark { index, skipped, offset: reader.position() }
-  unfinished_line = if has_ended and @track.has_unfinished_line() {
-    next.line_number()
-  } else {
-    none
-  }
-
+  is_unfinished = walk.has_track_ended and @track.has_unfinished_line()
   @track.check_unchanged()
   stored.file.sync()
   Progress {
     ..progress,
-    stage: if not has_ended {
-      :reading(next)
+    stage: if not walk.has_track_ended {
+      :reading(walk.place)
     } else if @options is :plain(_) {
-      :searching(Search.new(index))
+      :searching(Search.new(walk.place.index))
     } else {
       :measuring(Bookmark {}, 0)
     },
-    point_count: index,
-    skipped_count: skipped,
-    unfinished_line,
-    reading_checksum: checksum,
+    point_count: walk.place.index,
+    skipped_count: walk.place.skipped,
+    unfinished_line: if is_unfinished { walk.place.line_number() } else { none },
+    reading_checksum: walk.checksum,
   }
+}
+
+fn Work.read_header(self) -> List<u8> {
+  var reader = @track.reader(0)
+  lines.read_header(edit reader)
+}
+
+// Starts a step of measuring or writing, which goes no further than reading did.
+fn Work.walk_again(
+  self,
+  progress: Progress,
+  from: Bookmark,
+  checksum: u32,
+  length: StepPoints,
+) -> Walk {
+  Walk(@track, from, checksum, min(from.lines_passed() + length, progress.line_count()))
+}
+
+// Returns whether such a step has ended its pass, which then has to have found what reading found.
+fn Work.end_walk(self, progress: Progress, walk: Walk) -> Bool {
+  claim if succeeds and result { walk.place.index == progress.point_count }
+
+  @track.check_unchanged()
+  if walk.end < progress.line_count() { return false }
+  if walk.place.index != progress.point_count or walk.checksum != progress.reading_checksum {
+    fail Problem.changed
+  }
+
+  true
 }
 
 fn Work.search_points(
@@ -374,43 +372,26 @@ fn Work.write_points(
 
   stored = points.open(@folder, create: false)
   var output = draft.open(@folder, draft_size)
-  var reader = @track.reader(from.offset), kept_count = progress.kept_count
-  var checksum = progress.writing_checksum
-  if from.is_start() {
-    header = lines.read_header(edit reader)
-    lines.add_to_checksum(edit checksum, header)
-    output.add_line(header)
-  }
+  var walk = @walk_again(progress, from, progress.writing_checksum, length)
+  if walk.header is some(header) { output.add_line(header) }
 
-  end = min(from.lines_passed() + length, progress.line_count())
-  var index = from.index, skipped = from.skipped
-  while index + skipped < end {
-    invariant output.start == draft_size and from.index <= index
-    invariant index + skipped <= max(from.lines_passed(), end)
-    invariant is_part_of_result(output.added, from, index, progress)
-    invariant skipped == from.skipped + skipped_again(progress)
-    invariant lines.read_stripped.calls.size == index + skipped - from.lines_passed()
-    invariant marks_read() <= lines.read_stripped.calls.size <= length
-    invariant output.will_sync_writes()
+  var kept_count = progress.kept_count
+  while not walk.is_over() {
+    invariant has_walked_again(walk, progress, from, length)
+    invariant output.start == draft_size and output.will_sync_writes()
+    invariant is_part_of_result(output.added, from, walk.place.index, progress)
+    invariant marks_read() <= lines.read_stripped.calls.size
 
-    (first, count) = (index, min(end - index - skipped, block_points))
+    (first, count) = (walk.place.index, walk.block_size())
     marks = stored.read_marks(first, min(count, progress.point_count - first))
     for done in 0..count {
-      invariant index + skipped + count - done <= end
+      invariant has_walked_again(walk, progress, from, length)
+      invariant walk.place.lines_passed() + count - done <= walk.end
+      invariant output.start == draft_size and output.will_sync_writes()
+      invariant is_part_of_result(output.added, from, walk.place.index, progress)
       invariant marks_read() <= lines.read_stripped.calls.size + count - done
-      invariant output.start == draft_size
-      invariant is_part_of_result(output.added, from, index, progress)
-      invariant skipped == from.skipped + skipped_again(progress)
-      invariant lines.read_stripped.calls.size == index + skipped - from.lines_passed()
-      invariant output.will_sync_writes()
 
-      place = Bookmark { index, skipped, offset: reader.position() }
-      line = lines.read_stripped(edit reader, place) else fail Problem.changed
-      lines.add_to_checksum(edit checksum, line)
-      if progress.skips(line) {
-        skipped += 1
-        continue
-      }
+      (index, line) = walk.reread_line(progress.skipped_count > 0) else continue
 
       // The marks only run out if the track has more points than reading found.
       is_marked = marks.get(index - first) else fail Problem.changed
@@ -418,15 +399,10 @@ fn Work.write_points(
         output.add_line(line)
         kept_count += 1
       }
-
-      index += 1
     }
   }
 
-  @track.check_unchanged()
-  has_ended = end == progress.line_count()
-  if has_ended { progress.check_same_track(index, checksum) }
-
+  has_ended = @end_walk(progress, walk)
   size = output.save()
 
   // This is the same track that was measured, so only damage could give it another size.
@@ -434,13 +410,12 @@ fn Work.write_points(
     fail Damaged { file_name: @folder.name }
   }
 
-  next = Bookmark { index, skipped, offset: reader.position() }
   Progress {
     ..progress,
-    stage: if has_ended { :publishing } else { :writing(next, size) },
+    stage: if has_ended { :publishing } else { :writing(walk.place, size) },
     kept_count,
     result_size: if has_ended { size } else { 0 },
-    writing_checksum: checksum,
+    writing_checksum: walk.checksum,
   }
 }
 

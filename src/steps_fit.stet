@@ -12,21 +12,15 @@ fn Work.budget(self) -> Budget {
 
 fn Work.measure_lines(
   self,
-  take progress: Progress,
+  progress: Progress,
   from: Bookmark,
-  take checksum: u32,
+  checksum: u32,
   length: StepPoints,
 ) -> Progress {
   claim if succeeds { are_writes_synced() }
 
   // Each line's size is stored under its index, and the ranking starts on them all.
-  claim before RankFile.write(_, first, block) {
-    every offset, line in block {
-      was_measured_as(first + offset, line.size, old progress)
-        and line.rank == first_rank(first + offset, (old progress).point_count)
-    }
-  }
-
+  claim before RankFile.write(_, first, block) { is_measured(block, first, progress) }
   claim if succeeds {
     if result.stage is :measuring(to, _) {
       has_stored_lines(from.index, to.index)
@@ -40,68 +34,44 @@ fn Work.measure_lines(
     if from.is_start() {
       last lines.read_header returned header and result.header_size == header.size + 1
     } else {
-      result.header_size == (old progress).header_size
+      result.header_size == progress.header_size
     }
   }
 
   stored = ranks.open(@folder, create: from.is_start())
   stored.cut_to(from.index)
 
-  var reader = @track.reader(from.offset)
-  if from.is_start() {
-    header = lines.read_header(edit reader)
-    lines.add_to_checksum(edit checksum, header)
-    progress.header_size = header.size + 1
-  }
-
-  end = min(from.lines_passed() + length, progress.line_count())
-  var index = from.index, skipped = from.skipped
-  while index + skipped < end {
-    invariant from.index <= index and has_stored_lines(from.index, index)
-    invariant index + skipped <= max(from.lines_passed(), end)
-    invariant lines.read_stripped.calls.size == index + skipped - from.lines_passed()
-    invariant skipped == from.skipped + skipped_again(old progress)
+  var walk = @walk_again(progress, from, checksum, length)
+  while not walk.is_over() {
+    invariant has_walked_again(walk, progress, from, length)
+    invariant has_stored_lines(from.index, walk.place.index)
     invariant every io.File.write_at(file, _, _) returned _ { file.name == stored.file.name }
 
-    (first, count) = (index, min(end - index - skipped, block_points))
+    (first, count) = (walk.place.index, walk.block_size())
     var block = List<Line>()
     for done in 0..count {
-      invariant index + skipped + count - done <= end
-      invariant block.size == index - first
-      invariant lines.read_stripped.calls.size == index + skipped - from.lines_passed()
-      invariant skipped == from.skipped + skipped_again(old progress)
-      invariant every offset, line in block {
-        was_measured_as(first + offset, line.size, old progress)
-          and line.rank == first_rank(first + offset, progress.point_count)
-      }
+      invariant has_walked_again(walk, progress, from, length)
+      invariant walk.place.lines_passed() + count - done <= walk.end
+      invariant block.size == walk.place.index - first and is_measured(block, first, progress)
 
-      place = Bookmark { index, skipped, offset: reader.position() }
-      line = lines.read_stripped(edit reader, place) else fail Problem.changed
-      lines.add_to_checksum(edit checksum, line)
-      if progress.skips(line) {
-        skipped += 1
-        continue
-      }
-
+      (index, line) = walk.reread_line(progress.skipped_count > 0) else continue
       block.push(Line { size: line.size + 1, rank: first_rank(index, progress.point_count) })
-      index += 1
     }
 
     stored.write(first, block)
   }
 
-  @track.check_unchanged()
-  has_ended = end == progress.line_count()
-  if has_ended { progress.check_same_track(index, checksum) }
-
+  has_ended = @end_walk(progress, walk)
   stored.file.sync()
-  progress.stage = if has_ended {
-    :ranking(Ranking.new(progress.point_count))
-  } else {
-    :measuring(Bookmark { index, skipped, offset: reader.position() }, checksum)
+  Progress {
+    ..progress,
+    stage: if has_ended {
+      :ranking(Ranking.new(progress.point_count))
+    } else {
+      :measuring(walk.place, walk.checksum)
+    },
+    header_size: if walk.header is some(header) { header.size + 1 } else { progress.header_size },
   }
-
-  progress
 }
 
 fn Work.rank_points(self, progress: Progress, take ranking: Ranking, length: StepPoints) -> Stage {

@@ -11,6 +11,15 @@ spec fn was_measured_as(index: Int, size: Int, progress: Progress) -> Bool {
   }
 }
 
+// These are the sizes and first ranks of the points from `first` on.
+spec fn is_measured(block: [Line], first: Size, progress: Progress) -> Bool {
+  every offset, line in block {
+    was_measured_as(first + offset, line.size, progress)
+      and Size.of(first + offset) is some(index)
+      and line.rank == first_rank(index, progress.point_count)
+  }
+}
+
 spec fn has_stored_lines(first: Int, end: Int) -> Bool {
   every index in first..end {
     any RankFile.write(_, start, block) returned _ { start <= index < start + block.size }

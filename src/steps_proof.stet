@@ -8,9 +8,21 @@ spec fn marks_read() -> Int {
   PointFile.read_marks.calls.sum(call => call.result?.size else 0)
 }
 
+// Whether measuring and writing are to skip this line.
+spec fn Progress.skips(self, line: [u8]) -> Bool { @skipped_count > 0 and columns.is_skipped(line) }
+
 // How many of the lines that a step of measuring or writing has read are to be skipped.
 spec fn skipped_again(progress: Progress) -> Int {
   if progress.skipped_count > 0 { lines.skipped_read() } else { 0 }
+}
+
+// A step of measuring or writing has counted every line that it read, and hasn't gone too far.
+spec fn has_walked_again(walk: Walk, progress: Progress, from: Bookmark, length: Int) -> Bool {
+  walk.has_come_from(from, skipped_again(progress))
+    and lines.read_stripped.calls.size == lines.lines_read()
+    and not walk.has_track_ended
+    and walk.end == min(from.lines_passed() + length, progress.line_count())
+    and walk.place.lines_passed() <= max(from.lines_passed(), walk.end)
 }
 
 spec fn skipped_in_step(progress: Progress) -> Int {
