@@ -12,7 +12,8 @@ import ./choice {
 }
 import ./columns
 import ./draft { Draft }
-import ./geometry { Point, Segment, Tolerance }
+import ./feed { Feed }
+import ./geometry { Point, Tolerance }
 import ./job_files { Damaged, are_writes_synced }
 import ./lines { Bookmark }
 import ./options { Budget, Options }
@@ -330,9 +331,8 @@ fn Work.search_points(
   claim if succeeds { are_writes_synced() }
   claim if succeeds { has_kept_course(old search, result, tolerance) }
 
-  stored = points.open(@folder, create: false)
-  var left: Int = length, has_marked = false
-  while left > 0 and search.scan is some(scan) {
+  var feed = Feed(@folder, length), has_marked = false
+  while feed.next_block(search) is some((chord, block)) {
     invariant every all: List<Point> {
       if reads_gave_points(all) and is_search_of(old search, all, tolerance) {
         is_search_of(search, all, tolerance) and every index: Int {
@@ -342,22 +342,18 @@ fn Work.search_points(
       }
     }
 
-    invariant left >= 0 and search.work_left() <= (old search).work_left() - (length - left)
-    invariant points_read() == length - left and PointFile.point.calls.size <= 2 * (length - left)
+    invariant has_been_fed(search, old search, feed, length)
     invariant every io.File.write_at(file, _, _) returned _ {
-      has_marked and file.name == stored.file.name
+      has_marked and file.name == feed.stored.file.name
     }
 
-    chord = Segment { start: stored.point(scan.span.first), end: stored.point(scan.span.last) }
-    block = stored.read(scan.next, min(min(left, block_points), scan.remaining()))
-    left -= block.size
     if search.examine(chord, block, tolerance) is some(found) {
-      stored.keep(found.index)
+      feed.stored.keep(found.index)
       has_marked = true
     }
   }
 
-  if has_marked { stored.file.sync() }
+  if has_marked { feed.stored.file.sync() }
   if search.scan is none { :writing(Bookmark {}, 0) } else { :searching(search) }
 }
 

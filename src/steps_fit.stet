@@ -99,10 +99,9 @@ fn Work.rank_points(self, progress: Progress, take ranking: Ranking, length: Ste
   }
 
   Budget { finest, coarsest, .. } = @budget()
-  stored = points.open(@folder, create: false)
+  var feed = Feed(@folder, length), has_ranked = false
   ranked = ranks.open(@folder, create: false)
-  var left: Int = length, has_ranked = false
-  while left > 0 and ranking.search.scan is some(scan) {
+  while feed.next_block(ranking.search) is some((chord, block)) {
     invariant every all: List<Point> {
       if reads_gave_points(all) and is_ranking_of(old ranking, all, finest) {
         is_ranking_of(ranking, all, finest)
@@ -116,16 +115,11 @@ fn Work.rank_points(self, progress: Progress, take ranking: Ranking, length: Ste
       }
     }
 
-    invariant left >= 0
-      and ranking.search.work_left() <= (old ranking).search.work_left() - (length - left)
-    invariant points_read() == length - left and PointFile.point.calls.size <= 2 * (length - left)
+    invariant has_been_fed(ranking.search, (old ranking).search, feed, length)
     invariant every io.File.write_at(file, _, _) returned _ {
       has_ranked and file.name == ranked.file.name
     }
 
-    chord = Segment { start: stored.point(scan.span.first), end: stored.point(scan.span.last) }
-    block = stored.read(scan.next, min(min(left, block_points), scan.remaining()))
-    left -= block.size
     if ranking.examine(chord, block, finest) is some(found) {
       ranked.set_rank(found.index, found.rank)
       has_ranked = true

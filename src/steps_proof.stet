@@ -46,6 +46,15 @@ spec fn reads_gave_points(all: [Point]) -> Bool {
     }
 }
 
+// A step has read just the points that its feed counted, and the search has that much less to do.
+spec fn has_been_fed(search: Search, from: Search, feed: Feed, length: Int) -> Bool {
+  fed = length - feed.points_left
+  fed <= length
+    and points_read() == fed
+    and PointFile.point.calls.size <= 2 * fed
+    and search.work_left() <= from.work_left() - fed
+}
+
 spec fn was_marked(index: Int) -> Bool {
   any PointFile.keep(_, marked) returned _ { marked == index }
 }
