@@ -4,7 +4,7 @@
 // A step syncs what it wrote before it returns the progress that relies on it. Each byte that it
 // writes depends only on the track and the job's options, so a step that died can be taken again at
 // any other length, and whatever it left behind is cut off, written again or already right.
-part steps_fit, steps_fit_proof, steps_proof
+part steps_fit, steps_fit_proof, steps_proof, steps_read, steps_search, steps_write
 
 import io
 import ./choice {
@@ -80,20 +80,6 @@ spec fn Stage.is_ahead_of(self, earlier: Stage, count: Int) -> Bool {
 }
 
 pub data Work { track: Track, options: Options, folder: io.Folder }
-
-fn Work.search_tolerance(self, progress: Progress) -> Tolerance {
-  claim if progress.chosen is some(chosen) {
-    result == chosen.tolerance
-  } else {
-    @options == :plain(result)
-  }
-
-  if progress.chosen is some(chosen) { return chosen.tolerance }
-  :plain(tolerance) = @options else panic("a job with a budget chooses before it searches")
-  tolerance
-}
-
-pub const result_name = "simplified.csv"
 
 pub fn Work.take_step(self, progress: Progress, length: StepPoints) -> Progress {
   // A step that succeeds does all the points that its note announced, or finishes its stage.
@@ -238,66 +224,6 @@ pub fn Work.take_step(self, progress: Progress, length: StepPoints) -> Progress 
   }
 }
 
-fn Work.read_points(self, progress: Progress, from: Bookmark, length: StepPoints) -> Progress {
-  claim if succeeds { are_writes_synced() }
-
-  // Each line's point is stored under its index, and the search starts on them all.
-  claim before PointFile.write(_, first, block) {
-    every offset, point in block { lines.was_read_as(first + offset, point) }
-  }
-
-  claim if succeeds { has_stored(from.index, result.point_count) }
-  claim if succeeds and result.stage is :searching(search) {
-    search == Search.new(result.point_count)
-  }
-
-  claim if succeeds and result.stage is :reading(to) {
-    to.index + to.skipped == from.index + from.skipped + length
-  }
-
-  claim if succeeds and result.stage is :measuring(start, _) { start == Bookmark {} }
-
-  stored = points.open(@folder, create: from.is_start())
-  stored.cut_to(from.index)
-
-  var walk = Walk(@track, from, progress.reading_checksum, from.lines_passed() + length)
-  max_columns = columns.layout_of(walk.header else @read_header()).column_count
-  while not walk.is_over() {
-    invariant walk.has_come_from(from, lines.skipped_read())
-      and walk.end == from.lines_passed() + length
-    invariant lines.lines_read() <= lines.read_stripped.calls.size <= length
-    invariant walk.has_track_ended or lines.read_stripped.calls.size == lines.lines_read()
-    invariant has_stored(from.index, walk.place.index)
-    invariant every io.File.write_at(file, _, _) returned _ { file.name == stored.file.name }
-
-    first = walk.place.index
-    stored.write(first, walk.read_block(max_columns))
-  }
-
-  is_unfinished = walk.has_track_ended and @track.has_unfinished_line()
-  @track.check_unchanged()
-  stored.file.sync()
-  Progress {
-    ..progress,
-    stage: if not walk.has_track_ended {
-      :reading(walk.place)
-    } else if @options is :plain(_) {
-      :searching(Search.new(walk.place.index))
-    } else {
-      :measuring(Bookmark {}, 0)
-    },
-    point_count: walk.place.index,
-    skipped_count: walk.place.skipped,
-    unfinished_line: if is_unfinished { walk.place.line_number() } else { none },
-    reading_checksum: walk.checksum,
-  }
-}
-
-fn Work.read_header(self) -> List<u8> {
-  var reader = @track.reader(0)
-  lines.read_header(edit reader)
-}
-
 // Starts a step of measuring or writing, which goes no further than reading did.
 fn Work.walk_again(
   self,
@@ -320,114 +246,4 @@ fn Work.end_walk(self, progress: Progress, walk: Walk) -> Bool {
   }
 
   true
-}
-
-fn Work.search_points(
-  self,
-  take search: Search,
-  tolerance: Tolerance,
-  length: StepPoints,
-) -> Stage {
-  claim if succeeds { are_writes_synced() }
-  claim if succeeds { has_kept_course(old search, result, tolerance) }
-
-  var feed = Feed(@folder, length), has_marked = false
-  while feed.next_block(search) is some((chord, block)) {
-    invariant every all: List<Point> {
-      if reads_gave_points(all) and is_search_of(old search, all, tolerance) {
-        is_search_of(search, all, tolerance) and every index: Int {
-          is_to_come(old search, all, tolerance, index)
-            == (was_marked(index) or is_to_come(search, all, tolerance, index))
-        }
-      }
-    }
-
-    invariant has_been_fed(search, old search, feed, length)
-    invariant every io.File.write_at(file, _, _) returned _ {
-      has_marked and file.name == feed.stored.file.name
-    }
-
-    if search.examine(chord, block, tolerance) is some(found) {
-      feed.stored.keep(found.index)
-      has_marked = true
-    }
-  }
-
-  if has_marked { feed.stored.file.sync() }
-  if search.scan is none { :writing(Bookmark {}, 0) } else { :searching(search) }
-}
-
-fn Work.write_points(
-  self,
-  progress: Progress,
-  from: Bookmark,
-  draft_size: Size,
-  length: StepPoints,
-) -> Progress {
-  claim if succeeds { are_writes_synced() }
-
-  stored = points.open(@folder, create: false)
-  var output = draft.open(@folder, draft_size)
-  var walk = @walk_again(progress, from, progress.writing_checksum, length)
-  if walk.header is some(header) { output.add_line(header) }
-
-  var kept_count = progress.kept_count
-  while not walk.is_over() {
-    invariant has_walked_again(walk, progress, from, length)
-    invariant output.start == draft_size and output.will_sync_writes()
-    invariant is_part_of_result(output.added, from, walk.place.index, progress)
-    invariant marks_read() <= lines.read_stripped.calls.size
-
-    (first, count) = (walk.place.index, walk.block_size())
-    marks = stored.read_marks(first, min(count, progress.point_count - first))
-    for done in 0..count {
-      invariant has_walked_again(walk, progress, from, length)
-      invariant walk.place.lines_passed() + count - done <= walk.end
-      invariant output.start == draft_size and output.will_sync_writes()
-      invariant is_part_of_result(output.added, from, walk.place.index, progress)
-      invariant marks_read() <= lines.read_stripped.calls.size + count - done
-
-      (index, line) = walk.reread_line(progress.skipped_count > 0) else continue
-
-      // The marks only run out if the track has more points than reading found.
-      is_marked = marks.get(index - first) else fail Problem.changed
-      if is_marked or index == 0 or index == progress.point_count - 1 {
-        output.add_line(line)
-        kept_count += 1
-      }
-    }
-  }
-
-  has_ended = @end_walk(progress, walk)
-  size = output.save()
-
-  // This is the same track that was measured, so only damage could give it another size.
-  if has_ended and progress.chosen is some(chosen) and size != chosen.size {
-    fail Damaged { file_name: @folder.name }
-  }
-
-  Progress {
-    ..progress,
-    stage: if has_ended { :publishing } else { :writing(walk.place, size) },
-    kept_count,
-    result_size: if has_ended { size } else { 0 },
-    writing_checksum: walk.checksum,
-  }
-}
-
-fn Work.publish(self, result_size: Size) {
-  if not @folder.exists(draft.file_name) and @folder.exists(result_name) {
-    @folder.sync()  // A run died after the rename, perhaps before it was durable.
-  } else {
-    _ = job_files.checked_size(@folder.open(draft.file_name), result_size)
-    @folder.rename(draft.file_name, result_name)
-  }
-
-  @remove_working_files()
-}
-
-fn Work.remove_working_files(self) {
-  // The last removal syncs the folder, even if its file has gone already.
-  if @options is :fitted(_) { @folder.remove(ranks.file_name, durable: false) }
-  @folder.remove(points.file_name)
 }
