@@ -1,4 +1,5 @@
-// What it means for a choice to be right, and for one that's half made to be on course.
+// What it means for a choice to be right, and for one that's half made to be on course. The
+// program's steps are proved to keep it so (see `Work.choose`).
 part of choice
 
 // The bytes of the lines before `end` that rank above this tolerance.

@@ -11,6 +11,11 @@ data Columns { rest: [u8]? }
 
 fn columns_of(line: [u8]) -> Columns { Columns { rest: line } }
 
+// Each column but the last takes a comma, so no more than this many can be left.
+spec fn Columns.most_left(self) -> Int {
+  if @rest is some(rest) { rest.size + 1 } else { 0 }
+}
+
 Columns is Iterator {
   inline fn next(edit self) -> Column? {
     (column, rest) = cut_column(try @rest)
@@ -39,6 +44,9 @@ pub data Layout { column_count: Int = 0, has_bad_quote: Bool = false }
 pub fn layout_of(line: [u8]) -> Layout {
   var layout = Layout {}
   for column in columns_of(line) {
+    invariant layout.column_count + _rest.most_left() <= line.size + 1
+    decreases _rest.most_left()
+
     layout.column_count += 1
     if column.has_bad_quote { layout.has_bad_quote = true }
   }

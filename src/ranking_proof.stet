@@ -1,6 +1,6 @@
 // The proof that ranks say exactly which points a search would keep, at every tolerance from the
 // finest up. It rests on `is_ranked_so_far`, which the program's steps are proved to keep (see
-// `Work.take_step`).
+// `Work.rank_points`).
 part of ranking
 
 // The point stays at the tolerances below this rank, and at no others.

@@ -1,7 +1,7 @@
 // The proof that the search keeps the same points wherever it's interrupted, and that those points
 // are enough. It rests on `is_on_course`, which the program's own steps are proved to keep (see
-// `Work.take_step`). `kept_after` isn't run: it strings steps and deaths together, with a list in
-// place of the disk.
+// `Work.search_points`). `kept_after` isn't run: it strings steps and deaths together, with a list
+// in place of the disk.
 part of search
 
 pub type Event =

@@ -17,7 +17,15 @@ fn Work.measure_lines(
   checksum: u32,
   length: StepPoints,
 ) -> Progress {
+  claim has_read_at_most(length)
   claim if succeeds { are_writes_synced() }
+
+  // Lines are numbered in the order that they're read, and the next step carries on from there.
+  claim before lines.read_stripped(_, place) { is_next_line(place, from, skipped_again(progress)) }
+  claim if succeeds and result.stage is :measuring(to, _) {
+    to.lines_passed() == from.lines_passed() + length
+      and to.skipped == from.skipped + skipped_again(progress)
+  }
 
   // Each line's size is stored under its index, and the ranking starts on them all.
   claim before RankFile.write(_, first, block) { is_measured(block, first, progress) }
@@ -74,13 +82,18 @@ fn Work.measure_lines(
   }
 }
 
-fn Work.rank_points(self, progress: Progress, take ranking: Ranking, length: StepPoints) -> Stage {
+fn Work.rank_points(
+  self,
+  progress: Progress,
+  take ranking: Ranking,
+  length: StepPoints,
+) -> Progress {
+  claim has_read_at_most(length)
   claim if succeeds { are_writes_synced() }
-  claim points_read() <= length and PointFile.point.calls.size <= 2 * length
 
   // The ranking stays on course. Even a step that dies only sets ranks that were still to be set.
   claim if succeeds and @options is :fitted(budget) {
-    has_kept_ranking(old ranking, result, budget.finest)
+    has_kept_ranking(old ranking, result.stage, budget.finest)
   }
 
   claim before RankFile.set_rank(_, index, _) {
@@ -92,7 +105,7 @@ fn Work.rank_points(self, progress: Progress, take ranking: Ranking, length: Ste
   }
 
   // Choosing starts on all the tolerances that are allowed.
-  claim if succeeds and result is :choosing(first) {
+  claim if succeeds and result.stage is :choosing(first) {
     @options is :fitted(budget)
       and first
         == Choice.new(budget.finest, budget.coarsest, progress.point_count, progress.header_size)
@@ -127,11 +140,13 @@ fn Work.rank_points(self, progress: Progress, take ranking: Ranking, length: Ste
   }
 
   if has_ranked { ranked.file.sync() }
-  if ranking.search.scan is not none { return :ranking(ranking) }
-  :choosing(Choice.new(finest, coarsest, progress.point_count, progress.header_size))
+  if ranking.search.scan is not none { return Progress { ..progress, stage: :ranking(ranking) } }
+  choice = Choice.new(finest, coarsest, progress.point_count, progress.header_size)
+  Progress { ..progress, stage: :choosing(choice) }
 }
 
 fn Work.choose(self, progress: Progress, take choice: Choice, length: StepPoints) -> Progress {
+  // The choice stays on course, until the job goes on by the right verdict.
   claim if succeeds and @options is :fitted(budget) {
     has_kept_choice(old choice, result, budget.max_bytes) and result.keeps_to(budget)
   }

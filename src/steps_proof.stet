@@ -2,6 +2,73 @@
 // if its reads agreed with some track, then its writes and its result are right for that track.
 part of steps
 
+spec fn stage_calls() -> Int {
+  Work.read_points.calls.size
+    + Work.measure_lines.calls.size
+    + Work.rank_points.calls.size
+    + Work.choose.calls.size
+    + Work.search_points.calls.size
+    + Work.write_points.calls.size
+}
+
+// The stage's function has been given just what the step was.
+spec fn has_called_stage(progress: Progress, length: StepPoints) -> Bool {
+  match progress.stage {
+    :reading(from) => Work.read_points(_, progress, from, length) called
+    :measuring(from, checksum) => Work.measure_lines(_, progress, from, checksum, length) called
+    :ranking(from) => Work.rank_points(_, progress, from, length) called
+    :choosing(from) => Work.choose(_, progress, from, length) called
+    :searching(from) => Work.search_points(_, progress, from, length) called
+    :writing(from, draft_size) => Work.write_points(_, progress, from, draft_size, length) called
+    :publishing | :published | :giving_up(_) | :too_big(_) => stage_calls() == 0
+  }
+}
+
+spec fn has_stage_returned(reached: Progress) -> Bool {
+  Work.read_points returned reached
+    or Work.measure_lines returned reached
+    or Work.rank_points returned reached
+    or Work.choose returned reached
+    or Work.search_points returned reached
+    or Work.write_points returned reached
+}
+
+// This is a later stage than `earlier`, or it's `count` lines or points further on in the same one.
+spec fn Stage.is_ahead_of(self, earlier: Stage, count: Int) -> Bool {
+  match (earlier, self) {
+    (:reading(from), :reading(to)) => to.lines_passed() == from.lines_passed() + count
+    (:reading(_), :measuring(_, _) | :searching(_)) => true
+    (:measuring(from, _), :measuring(to, _)) => to.lines_passed() == from.lines_passed() + count
+    (:measuring(_, _), :ranking(_)) => true
+    (:ranking(from), :ranking(to)) => to.search.work_left() <= from.search.work_left() - count
+    (:ranking(_), :choosing(_)) => true
+    (:choosing(from), :choosing(to)) => to.is_ahead_of(from, count)
+    (:choosing(_), :searching(_) | :giving_up(_)) => true
+    (:searching(from), :searching(to)) => to.work_left() <= from.work_left() - count
+    (:searching(_), :writing(_, _)) => true
+    (:writing(from, _), :writing(to, _)) => to.lines_passed() == from.lines_passed() + count
+    (:writing(_, _), :publishing) => true
+    (:publishing, :published) | (:giving_up(_), :too_big(_)) => true
+    else => false
+  }
+}
+
+// Only reading sets the counts, only measuring the header's size, and only choosing the tolerance.
+spec fn Progress.keeps_findings_of(self, earlier: Progress) -> Bool {
+  has_same_counts = @point_count == earlier.point_count and @skipped_count == earlier.skipped_count
+  (has_same_counts or earlier.stage is :reading(_))
+    and (@header_size == earlier.header_size or earlier.stage is :measuring(_, _))
+    and (@chosen == earlier.chosen or earlier.stage is :choosing(_))
+}
+
+// A step may also read the header, and the two ends of each span that it searches.
+spec fn has_read_at_most(length: Int) -> Bool {
+  lines.read_stripped.calls.size <= length
+    and points_read() + marks_read() + ranks_read() <= length
+    and lines.read_header.calls.size <= 1
+    and PointFile.point.calls.size <= 2 * length
+}
+
 spec fn points_read() -> Int { PointFile.read.calls.sum(call => call.result?.size else 0) }
 
 spec fn marks_read() -> Int {
@@ -16,6 +83,10 @@ spec fn skipped_again(progress: Progress) -> Int {
   if progress.skipped_count > 0 { lines.skipped_read() } else { 0 }
 }
 
+spec fn points_reread(progress: Progress) -> Int {
+  lines.read_stripped.calls.size - skipped_again(progress)
+}
+
 // A step of measuring or writing has counted every line that it read, and hasn't gone too far.
 spec fn has_walked_again(walk: Walk, progress: Progress, from: Bookmark, length: Int) -> Bool {
   walk.has_come_from(from, skipped_again(progress))
@@ -25,8 +96,12 @@ spec fn has_walked_again(walk: Walk, progress: Progress, from: Bookmark, length:
     and walk.place.lines_passed() <= max(from.lines_passed(), walk.end)
 }
 
-spec fn skipped_in_step(progress: Progress) -> Int {
-  if progress.stage is :reading(_) { lines.skipped_read() } else { skipped_again(progress) }
+// This is the number of the next line from the step's bookmark on. A skipped line takes no index,
+// so each point has the one that it would if those lines were deleted.
+spec fn is_next_line(place: Bookmark, from: Bookmark, skipped: Int) -> Bool {
+  Track.reader(offset: from.offset) called
+    and place.index == from.index + lines.read_stripped.calls.size - skipped
+    and place.skipped == from.skipped + skipped
 }
 
 // The points in `first..end` have been stored, and no point beyond them has been read.

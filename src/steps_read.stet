@@ -2,7 +2,21 @@
 part of steps
 
 fn Work.read_points(self, progress: Progress, from: Bookmark, length: StepPoints) -> Progress {
+  claim has_read_at_most(length)
   claim if succeeds { are_writes_synced() }
+
+  // Lines are numbered in the order that they're read, and the next step carries on from there.
+  claim before lines.read_stripped(_, place) { is_next_line(place, from, lines.skipped_read()) }
+  claim if succeeds and result.stage is :reading(to) {
+    to.lines_passed() == from.lines_passed() + length
+      and to.skipped == from.skipped + lines.skipped_read()
+  }
+
+  // Reading counts each whole line once, as skipped or else as a point.
+  claim if succeeds {
+    result.skipped_count == from.skipped + lines.skipped_read()
+      and result.line_count() == from.lines_passed() + lines.lines_read()
+  }
 
   // Each line's point is stored under its index, and the search starts on them all.
   claim before PointFile.write(_, first, block) {
@@ -12,10 +26,6 @@ fn Work.read_points(self, progress: Progress, from: Bookmark, length: StepPoints
   claim if succeeds { has_stored(from.index, result.point_count) }
   claim if succeeds and result.stage is :searching(search) {
     search == Search.new(result.point_count)
-  }
-
-  claim if succeeds and result.stage is :reading(to) {
-    to.index + to.skipped == from.index + from.skipped + length
   }
 
   claim if succeeds and result.stage is :measuring(start, _) { start == Bookmark {} }
@@ -30,6 +40,7 @@ fn Work.read_points(self, progress: Progress, from: Bookmark, length: StepPoints
       and walk.end == from.lines_passed() + length
     invariant lines.lines_read() <= lines.read_stripped.calls.size <= length
     invariant walk.has_track_ended or lines.read_stripped.calls.size == lines.lines_read()
+    invariant walk.place.lines_passed() <= walk.end  // This follows, but only by a long search.
     invariant has_stored(from.index, walk.place.index)
     invariant every io.File.write_at(file, _, _) returned _ { file.name == stored.file.name }
 

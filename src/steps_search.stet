@@ -3,13 +3,29 @@ part of steps
 
 fn Work.search_points(
   self,
+  progress: Progress,
   take search: Search,
-  tolerance: Tolerance,
   length: StepPoints,
-) -> Stage {
+) -> Progress {
+  claim has_read_at_most(length)
   claim if succeeds { are_writes_synced() }
-  claim if succeeds { has_kept_course(old search, result, tolerance) }
 
+  // The search stays on course. Even a step that dies only marks points that the saved search would
+  // have gone on to find.
+  claim if succeeds {
+    last Work.search_tolerance(_, progress) returned asked
+      and has_kept_course(old search, result.stage, asked)
+  }
+
+  claim before PointFile.keep(_, index) {
+    last Work.search_tolerance(_, progress) returned asked and every all: List<Point> {
+      if reads_gave_points(all) and is_search_of(old search, all, asked) {
+        is_to_come(old search, all, asked, index)
+      }
+    }
+  }
+
+  tolerance = @search_tolerance(progress)
   var feed = Feed(@folder, length), has_marked = false
   while feed.next_block(search) is some((chord, block)) {
     invariant every all: List<Point> {
@@ -33,7 +49,8 @@ fn Work.search_points(
   }
 
   if has_marked { feed.stored.file.sync() }
-  if search.scan is none { :writing(Bookmark {}, 0) } else { :searching(search) }
+  if search.scan is not none { return Progress { ..progress, stage: :searching(search) } }
+  Progress { ..progress, stage: :writing(Bookmark {}, 0) }
 }
 
 fn Work.search_tolerance(self, progress: Progress) -> Tolerance {

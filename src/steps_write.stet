@@ -10,7 +10,34 @@ fn Work.write_points(
   draft_size: Size,
   length: StepPoints,
 ) -> Progress {
+  claim has_read_at_most(length)
   claim if succeeds { are_writes_synced() }
+
+  // Lines are numbered in the order that they're read, and the next step carries on from there.
+  claim before lines.read_stripped(_, place) { is_next_line(place, from, skipped_again(progress)) }
+  claim if succeeds and result.stage is :writing(to, _) {
+    to.lines_passed() == from.lines_passed() + length
+      and to.skipped == from.skipped + skipped_again(progress)
+  }
+
+  // A step adds just the header, the endpoints and the marked points, in order, from where the last
+  // one stopped.
+  claim before Draft.save(output) {
+    output.start == draft_size
+      and is_part_of_result(output.added, from, from.index + points_reread(progress), progress)
+      and lines.read_stripped.calls.size
+        == (progress.line_count() - from.lines_passed()).clamp(0, length)
+  }
+
+  // It notes the size that it saved, and the writing only ends after the last point.
+  claim if succeeds {
+    last Draft.save returned size
+      and if result.stage is :writing(_, noted_size) {
+        noted_size == size
+      } else {
+        from.index + points_reread(progress) == progress.point_count and result.result_size == size
+      }
+  }
 
   stored = points.open(@folder, create: false)
   var output = draft.open(@folder, draft_size)

@@ -13,11 +13,11 @@ pub type Walk {
   pub readonly header: List<u8>?,              // none unless this walk began its pass
   pub readonly place: Bookmark,                // of the next line
   pub readonly checksum: u32,                  // of the header and the lines before that place
-  pub readonly end: Int,                       // it stops once this many lines have been passed
+  pub readonly end: Size,                      // it stops once this many lines have been passed
   pub readonly has_track_ended: Bool = false,  // or when reading finds that there are no more
 }
 
-pub fn Walk.new(source: Track, from: Bookmark, checksum: u32, end: Int) -> Walk {
+pub fn Walk.new(source: Track, from: Bookmark, checksum: u32, end: Size) -> Walk {
   claim if succeeds {
     result.place.index == from.index and result.place.skipped == from.skipped
   }
