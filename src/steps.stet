@@ -66,8 +66,9 @@ pub data Work { track: Track, options: Options, folder: io.Folder }
 
 pub fn Work.take_step(self, progress: Progress, length: StepPoints) -> Progress {
   // A step is one call of its stage's function, so what's claimed there holds for the whole step.
-  claim stage_calls() <= 1 and has_called_stage(progress, length)
-  claim if succeeds and stage_calls() == 1 { has_stage_returned(result) }
+  claim stage_calls() <= 1
+  claim has_called_stage(progress, length)
+  claim if succeeds { has_stage_returned(progress.stage, result) }
   claim never uses lines.read_stripped except [
     Work.read_points,
     Work.measure_lines,
@@ -81,8 +82,10 @@ pub fn Work.take_step(self, progress: Progress, length: StepPoints) -> Progress 
     result.stage.is_ahead_of(progress.stage, length)
   }
 
-  // It reads no more than that, and no line that's too long.
-  claim has_read_at_most(length)
+  // It reads no more than that, besides the header and the two ends of each span that it searches.
+  claim lines.read_stripped.calls.size <= length and lines.read_header.calls.size <= 1
+  claim points_read() + marks_read() + ranks_read() <= length
+  claim PointFile.point.calls.size <= 2 * length
   claim before io.Reader.read_until(_, _, max_bytes) { max_bytes <= 65_536 }
 
   // A step that read the track only succeeds if the track passed its check afterward.

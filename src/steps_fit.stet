@@ -17,7 +17,6 @@ fn Work.measure_lines(
   checksum: u32,
   length: StepPoints,
 ) -> Progress {
-  claim has_read_at_most(length)
   claim if succeeds { are_writes_synced() }
 
   // Lines are numbered in the order that they're read, and the next step carries on from there.
@@ -88,7 +87,7 @@ fn Work.rank_points(
   take ranking: Ranking,
   length: StepPoints,
 ) -> Progress {
-  claim has_read_at_most(length)
+  claim points_read() <= length and PointFile.point.calls.size <= 2 * length
   claim if succeeds { are_writes_synced() }
 
   // The ranking stays on course. Even a step that dies only sets ranks that were still to be set.

@@ -24,13 +24,16 @@ spec fn has_called_stage(progress: Progress, length: StepPoints) -> Bool {
   }
 }
 
-spec fn has_stage_returned(reached: Progress) -> Bool {
-  Work.read_points returned reached
-    or Work.measure_lines returned reached
-    or Work.rank_points returned reached
-    or Work.choose returned reached
-    or Work.search_points returned reached
-    or Work.write_points returned reached
+spec fn has_stage_returned(stage: Stage, reached: Progress) -> Bool {
+  match stage {
+    :reading(_) => Work.read_points returned reached
+    :measuring(_, _) => Work.measure_lines returned reached
+    :ranking(_) => Work.rank_points returned reached
+    :choosing(_) => Work.choose returned reached
+    :searching(_) => Work.search_points returned reached
+    :writing(_, _) => Work.write_points returned reached
+    :publishing | :published | :giving_up(_) | :too_big(_) => true
+  }
 }
 
 // This is a later stage than `earlier`, or it's `count` lines or points further on in the same one.
@@ -59,14 +62,6 @@ spec fn Progress.keeps_findings_of(self, earlier: Progress) -> Bool {
   (has_same_counts or earlier.stage is :reading(_))
     and (@header_size == earlier.header_size or earlier.stage is :measuring(_, _))
     and (@chosen == earlier.chosen or earlier.stage is :choosing(_))
-}
-
-// A step may also read the header, and the two ends of each span that it searches.
-spec fn has_read_at_most(length: Int) -> Bool {
-  lines.read_stripped.calls.size <= length
-    and points_read() + marks_read() + ranks_read() <= length
-    and lines.read_header.calls.size <= 1
-    and PointFile.point.calls.size <= 2 * length
 }
 
 spec fn points_read() -> Int { PointFile.read.calls.sum(call => call.result?.size else 0) }

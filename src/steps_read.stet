@@ -2,7 +2,6 @@
 part of steps
 
 fn Work.read_points(self, progress: Progress, from: Bookmark, length: StepPoints) -> Progress {
-  claim has_read_at_most(length)
   claim if succeeds { are_writes_synced() }
 
   // Lines are numbered in the order that they're read, and the next step carries on from there.

@@ -7,7 +7,7 @@ fn Work.search_points(
   take search: Search,
   length: StepPoints,
 ) -> Progress {
-  claim has_read_at_most(length)
+  claim points_read() <= length and PointFile.point.calls.size <= 2 * length
   claim if succeeds { are_writes_synced() }
 
   // The search stays on course. Even a step that dies only marks points that the saved search would

@@ -10,7 +10,6 @@ fn Work.write_points(
   draft_size: Size,
   length: StepPoints,
 ) -> Progress {
-  claim has_read_at_most(length)
   claim if succeeds { are_writes_synced() }
 
   // Lines are numbered in the order that they're read, and the next step carries on from there.
