@@ -1,8 +1,7 @@
 import system { FakeDisk }
+import ./job_files { here }
 
 with Fs, Disk, FileInfo, FileControl = FakeDisk.new()
-
-fn here() -> io.Folder { io.Folder.open_to_edit(".") }
 
 test "saved lines outlast a power cut, wherever the buffer filled" {
   line = "x".repeat(each(0, buffer_bytes / 2 - 1, buffer_bytes - 2, buffer_bytes - 1))

@@ -1,14 +1,13 @@
 // These tests cut the power again and again, on a disk that loses or tears what wasn't synced.
 import system { FakeDisk }
 import ./geometry { Tolerance, max_centimetres }
+import ./job_files { job_folder }
 import ./model { Miss, Place, Small }
 import ./options { Budget }
 import ./pace { Pace, StepPoints }
 import ./steps { Progress }
 
 with Fs, Disk, FileInfo, FileControl = FakeDisk.new()
-
-fn job_folder() -> io.Folder { io.Folder.open_to_edit("job") }
 
 const tolerance = 2
 const plain = Options.plain(tolerance)

@@ -1,5 +1,6 @@
 import codec
 import system { FakeDisk }
+import ./job_files { here }
 import ./choice { Choice, Trial }
 import ./geometry { max_centimetres, top_rank }
 import ./job
@@ -9,8 +10,6 @@ import ./search { Candidate, Search, Span, max_waiting }
 import ./steps { Stage, Work }
 
 with Fs, Disk, FileInfo, FileControl = FakeDisk.new()
-
-fn here() -> io.Folder { io.Folder.open_to_edit(".") }
 
 fn note_after(saved_steps: Size) -> Note {
   io.save("track", "")

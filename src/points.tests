@@ -1,8 +1,7 @@
 import system { FakeDisk }
+import ./job_files { here }
 
 with Fs, Disk, FileInfo, FileControl = FakeDisk.new()
-
-fn here() -> io.Folder { io.Folder.open_to_edit(".") }
 
 const three: List<Point> = [Point { x: 1, y: 2 }, Point { x: -3, y: 4 }, Point { x: 5, y: -6 }]
 

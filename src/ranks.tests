@@ -1,10 +1,9 @@
 import system { FakeDisk }
+import ./job_files { here }
 import ./geometry { top_rank }
 import ./track { max_line_bytes }
 
 with Fs, Disk, FileInfo, FileControl = FakeDisk.new()
-
-fn here() -> io.Folder { io.Folder.open_to_edit(".") }
 
 const three: List<Line> = [
   Line { size: max_line_bytes, rank: top_rank },

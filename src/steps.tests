@@ -1,10 +1,9 @@
 import file_details
 import system { FakeDisk }
+import ./job_files { job_folder }
 import ./model { Miss, Small, Symbol }
 
 with Fs, Disk, FileInfo, FileControl = FakeDisk.new()
-
-fn job_folder() -> io.Folder { io.Folder.open_to_edit("job") }
 
 fn work_on(csv: Str, options: Options = :plain(0)) -> Work {
   io.save("track", csv)
@@ -12,13 +11,39 @@ fn work_on(csv: Str, options: Options = :plain(0)) -> Work {
   Work { track: track.open("track"), options, folder: job_folder() }
 }
 
-fn finish(work: Work, take progress: Progress, length: StepPoints) -> Text {
-  while progress.stage is not :published { progress = work.take_step(progress, length) }
-  io.read_text("job/simplified.csv")
+fn fitting(max_bytes: Int, coarsest: Tolerance) -> Options {
+  :fitted(Budget { max_bytes, coarsest })
+}
+
+data Outcome { progress: Progress, published: Text? }
+
+// Takes steps of this length until the job is published or found too big.
+fn finish(work: Work, length: StepPoints, take progress: Progress = Progress {}) -> Outcome {
+  while not progress.stage.is_final() { progress = work.take_step(progress, length) }
+  published = if progress.stage is :published { io.read_text("job/simplified.csv") } else { none }
+  Outcome { progress, published }
+}
+
+fn after_steps(work: Work, count: Int, length: StepPoints) -> Progress {
+  var progress = Progress {}
+  for _ in 0..count { progress = work.take_step(progress, length) }
+  progress
 }
 
 type Short = Int where 1 <= it <= 9
-data Attempt { length: Short, is_saved: Bool }
+
+// The lengths of some steps that are lost, and then of one that's saved.
+data Attempt { lost: List<Short>, saved: Short }
+
+fn after_attempts(work: Work, attempts: [Attempt]) -> Progress {
+  var progress = Progress {}
+  for attempt in attempts {
+    for length in attempt.lost { _ = work.take_step(progress, length) }
+    progress = work.take_step(progress, attempt.saved)
+  }
+
+  progress
+}
 
 test "the result doesn't depend on the steps' lengths, or on which were lost" (
   small: List<(Small, Small)>,
@@ -28,19 +53,15 @@ test "the result doesn't depend on the steps' lengths, or on which were lost" (
 ) {
   places = model.places(small)
   work = work_on(model.csv(places), :plain(tolerance - 1))
-  var progress = Progress {}
-  for attempt in attempts {
-    next = work.take_step(progress, attempt.length)
-    if attempt.is_saved { progress = next }
-  }
-
-  expect finish(work, progress, last_length) == model.simplified_csv(places, tolerance - 1)
+  progress = after_attempts(work, attempts)
+  expect finish(work, last_length, progress).published
+    == model.simplified_csv(places, tolerance - 1)
 }
 
 test "steps that span several blocks agree with the model" {
   places = model.wander(2 * block_points + 5)
   length = each(block_points, block_points + 1, 1_000_000)
-  expect finish(work_on(model.csv(places), :plain(500)), Progress {}, length)
+  expect finish(work_on(model.csv(places), :plain(500)), length).published
     == model.simplified_csv(places, 500)
 }
 
@@ -64,30 +85,27 @@ test "a step of one point handles one point, even in the middle of a search" {
 
 test "lines are copied as they're written" {
   work = work_on("time,x,y,volts\r\na, 0,0,3.7\r\nb,1,0,3.6\r\nc,2.0,0,3.5\n")
-  expect finish(work, Progress {}, each(1, 2, 3, 4))
-    == "time,x,y,volts\r\na, 0,0,3.7\r\nc,2.0,0,3.5\n"
+  expect finish(work, each(1, 2, 3, 4)).published == "time,x,y,volts\r\na, 0,0,3.7\r\nc,2.0,0,3.5\n"
 }
 
 test "a bad line is named, whichever step meets it" {
   work = work_on("time,x,y\na,0,0\nb,1,0\nc,north,0\n")
-  expect finish(work, Progress {}, each(1, 2, 9)) fails Problem.bad_line(4)
+  expect finish(work, each(1, 2, 9)) fails Problem.bad_line(4)
 }
 
 test "a track that changes during a run isn't published" {
   work = work_on("time,x,y\na,0,0\nb,1,0\nc,2,0\n")
-  var progress = Progress {}
-  for _ in 0..each(0..7) { progress = work.take_step(progress, 1) }
+  progress = after_steps(work, each(0..7), 1)
   io.open_to_write("track").write_at(17, "7")
-  expect finish(work, progress, 1) fails Problem.changed
+  expect finish(work, 1, progress) fails Problem.changed
   expect not io.exists("job/simplified.csv")
 }
 
 test "a draft that has lost saved lines isn't published" {
   work = work_on("time,x,y\na,0,0\nb,1,0\n")
-  var progress = Progress {}
-  for _ in 0..4 { progress = work.take_step(progress, 1) }
+  progress = after_steps(work, 4, 1)
   io.open_to_write("job/draft").resize(3)
-  expect finish(work, progress, 1) fails Damaged { .. }
+  expect finish(work, 1, progress) fails Damaged { .. }
 }
 
 test "a finished draft that's cut short before its rename isn't published" {
@@ -95,25 +113,24 @@ test "a finished draft that's cut short before its rename isn't published" {
   var progress = Progress {}
   while progress.stage is not :publishing { progress = work.take_step(progress, 9) }
   io.open_to_write("job/draft").resize(15)
-  expect finish(work, progress, 9) fails Damaged { .. }
+  expect finish(work, 9, progress) fails Damaged { .. }
   expect not io.exists("job/simplified.csv")
 }
 
 test "what a lost step added is cut off" {
   work = work_on("time,x,y\na,0,0\nb,1,0\n")
-  var progress = Progress {}
-  for _ in 0..each(1, 4) { progress = work.take_step(progress, 1) }
+  progress = after_steps(work, each(1, 4), 1)
   io.open_to_write("job/{if progress.stage is :reading(_) { "points" } else { "draft" }}")
     .add([0; 99])
   next = work.take_step(progress, 1)
   expect Fs.files["job/points"].size == 18
-  expect finish(work, next, 1) == "time,x,y\na,0,0\nb,1,0\n"
+  expect finish(work, 1, next).published == "time,x,y\na,0,0\nb,1,0\n"
 }
 
 test "a stray file with the result's name isn't taken for the result" {
   work = work_on("time,x,y\na,0,0\n")
   io.save("job/simplified.csv", "stray")
-  expect finish(work, Progress {}, 1) == "time,x,y\na,0,0\n"
+  expect finish(work, 1).published == "time,x,y\na,0,0\n"
 }
 
 // Fills a line out with a further column, to this size with its line feed.
@@ -121,7 +138,7 @@ fn padded(line: Str, size: Size) -> Text { "{line},".pad_end(size - 1, '.') + "\
 
 test "the longest lines are copied whole" {
   csv = ["time,x,y", "a,0,0", "b,1,0"].map(line => padded(line, track.max_line_bytes)).join("")
-  expect finish(work_on(csv), Progress {}, each(1, 9)) == csv
+  expect finish(work_on(csv), each(1, 9)).published == csv
 }
 
 test "a line that's one byte too long is named" {
@@ -129,37 +146,35 @@ test "a line that's one byte too long is named" {
   at = each(0..3)
   lines[at] = padded(lines[at].trim(), track.max_line_bytes + 1)
   number = at + 1
-  expect finish(work_on(lines.join("")), Progress {}, each(1, 9)) fails Problem.long_line(number)
+  expect finish(work_on(lines.join("")), each(1, 9)) fails Problem.long_line(number)
 }
 
 test "an unfinished line is only ignored if it isn't too long" {
   whole_lines = "time,x,y\na,0,0\n"
   csv = whole_lines + "b,1,0".pad_end(track.max_line_bytes)
   length = each(1, 9)
-  expect finish(work_on("{csv} "), Progress {}, length) fails Problem.long_line(3)
-  expect finish(work_on(csv), Progress {}, length) == whole_lines
+  expect finish(work_on("{csv} "), length) fails Problem.long_line(3)
+  expect finish(work_on(csv), length).published == whole_lines
 }
 
 test "a whole line that's bad stops the job, even just before an unfinished one" {
   work = work_on("time,x,y\na,0,0\n{each("b,", "b,1,\r", "b,1")}\n{each("", "c,2")}")
-  expect finish(work, Progress {}, each(1, 9)) fails Problem.bad_line(3)
+  expect finish(work, each(1, 9)) fails Problem.bad_line(3)
 }
 
 test "a track whose last line is finished during a run isn't published" {
   work = work_on("time,x,y\na,0,0\nb,1,0\nc,2,0")
-  var progress = Progress {}
-  for _ in 0..each(0..6) { progress = work.take_step(progress, 1) }
+  progress = after_steps(work, each(0..6), 1)
   io.open_to_write("track").add("\n")
-  expect finish(work, progress, 1) fails Problem.changed
+  expect finish(work, 1, progress) fails Problem.changed
   expect not io.exists("job/simplified.csv")
 }
 
 test "a track that's cut short during a run isn't published" {
   work = work_on("time,x,y\na,0,0\nb,1,0\nc,2,0\n")
-  var progress = Progress {}
-  for _ in 0..each(0..7) { progress = work.take_step(progress, 1) }
+  progress = after_steps(work, each(0..7), 1)
   io.open_to_write("track").resize(each(9, 15, 21))
-  expect finish(work, progress, each(1, 9)) fails Problem.changed
+  expect finish(work, each(1, 9), progress) fails Problem.changed
   expect not io.exists("job/simplified.csv")
 }
 
@@ -259,7 +274,7 @@ test "a point that moves after it was read isn't dropped for where it used to be
   work = work_on(disguised("time,x,y\na,0,0\nb,1,0\nc,2,0\n"))
   progress = work.take_step(Progress {}, 9)
   overwrite_unnoticed(work, "time,x,y\na,0,0\nb,1,9\nc,2,0\n")
-  expect finish(work, progress, each(1, 9)) fails Problem.changed
+  expect finish(work, each(1, 9), progress) fails Problem.changed
   expect not io.exists("job/simplified.csv")
 }
 
@@ -278,17 +293,16 @@ test "whenever the track is replaced, what's published is all from the old one o
   old_csv = model.with_misses(model.csv(old_track), misses.first_items(count))
   new_csv = model.with_misses(model.csv(new_track), misses.last_items(count))
   work = work_on(disguised(old_csv), :plain(1))
-  var progress = Progress {}
-  for _ in 0..steps_before { progress = work.take_step(progress, length) }
+  progress = after_steps(work, steps_before, length)
   overwrite_unnoticed(work, new_csv)
 
-  published = finish(work, progress, length) catch Problem(_) {
+  ended = finish(work, length, progress) catch Problem(_) {
     expect old_csv != new_csv and not io.exists("job/simplified.csv")
     return
   }
 
   expect [old_track, new_track].any(places => {
-    published.replace(" ", "") == model.simplified_csv(places, 1)
+    ended.published?.replace(" ", "") == model.simplified_csv(places, 1)
   })
 }
 
@@ -299,20 +313,19 @@ test "whichever working file is cut short at whichever step, no part of a track 
 ) {
   places = model.places(small)
   work = work_on(model.csv(places), :plain(1))
-  var progress = Progress {}
-  for _ in 0..each(0..12) { progress = work.take_step(progress, length) }
+  progress = after_steps(work, each(0..12), length)
 
   path: Path = "job/{each("points", "draft")}"
   if not io.exists(path) { return }
   file = io.open_to_write(path)
   file.resize(max(file.size() - lost_bytes, 0))
 
-  published = finish(work, progress, length) catch Damaged(_) {
+  ended = finish(work, length, progress) catch Damaged(_) {
     expect not io.exists("job/simplified.csv")
     return
   }
 
-  expect published == model.simplified_csv(places, 1)
+  expect ended.published == model.simplified_csv(places, 1)
 }
 
 test "wherever after its header a track is cut off, the result is that of its whole lines" (
@@ -323,7 +336,7 @@ test "wherever after its header a track is cut off, the result is that of its wh
   (places, ending) = (model.places(small), if has_returns { "\r\n" } else { "\n" })
   csv = model.csv(places).replace("\n", ending)
   cut = csv.first_bytes(each("time,x,y{ending}".size..=csv.size))
-  expect finish(work_on(cut, :plain(1)), Progress {}, length)
+  expect finish(work_on(cut, :plain(1)), length).published
     == model.simplified_csv(places[..cut.count("\n") - 1], 1).replace("\n", ending)
 }
 
@@ -341,27 +354,7 @@ test "a job that starts over keeps nothing that it marked or wrote by other rule
   }
 
   work = Work { track: track.open("track"), options: :plain(4), folder: job_folder() }
-  expect finish(work, Progress {}, length) == model.simplified_csv(places, 4)
-}
-
-fn fitting(max_bytes: Int, coarsest: Tolerance) -> Options {
-  :fitted(Budget { max_bytes, coarsest })
-}
-
-fn conclude(work: Work, take progress: Progress, length: StepPoints) -> Progress {
-  while not progress.stage.is_final() { progress = work.take_step(progress, length) }
-  progress
-}
-
-// Each attempt is a step that's lost, and then one that's saved.
-fn after_attempts(work: Work, attempts: [(Short, Short)]) -> Progress {
-  var progress = Progress {}
-  for (lost_length, saved_length) in attempts {
-    _ = work.take_step(progress, lost_length)
-    progress = work.take_step(progress, saved_length)
-  }
-
-  progress
+  expect finish(work, length).published == model.simplified_csv(places, 4)
 }
 
 type Reach = Int where 0 <= it <= 9
@@ -371,14 +364,14 @@ test "the choice doesn't depend on skipped lines, the steps' lengths, or which w
   misses: List<(u8, Miss)>,
   reaches: [Reach; 3],
   spare: Small,
-  attempts: List<(Short, Short)>,
+  attempts: List<Attempt>,
   last_length: Short,
 ) {
   (places, finest, within) = (model.places(small), reaches[0] / 2, reaches[0] / 2 + reaches[1])
   max_bytes = model.simplified_csv(places, reaches[2]).size + spare
   csv = each(model.csv(places), model.with_misses(model.csv(places), misses))
   work = work_on(csv, :fitted(Budget { max_bytes, finest, coarsest: within }))
-  progress = conclude(work, after_attempts(work, attempts), last_length)
+  progress = finish(work, last_length, after_attempts(work, attempts)).progress
   if model.fitting_tolerance(places, max_bytes, finest, within) is some(tolerance) {
     expected = model.simplified_csv(places, tolerance)
     expect progress.chosen == Trial { tolerance, size: expected.size }
@@ -394,7 +387,7 @@ test "choosing in steps that span several blocks agrees with the model" {
   places = model.wander(2 * block_points + 5)
   work = work_on(model.csv(places), :fitted(Budget { max_bytes: 1960 }))
   length = each(block_points + 1, 1_000_000)
-  chosen = conclude(work, Progress {}, length).chosen else panic("the endpoints fit")
+  chosen = finish(work, length).progress.chosen else panic("the endpoints fit")
   expect io.read_text("job/simplified.csv") == model.simplified_csv(places, chosen.tolerance)
   expect chosen.size <= 1960 < model.simplified_csv(places, chosen.tolerance - 1).size
 }
@@ -421,14 +414,14 @@ test "a step of one point handles one point while choosing, too" {
 test "every byte of the longest lines counts" {
   csv = ["time,x,y", "a,0,0", "b,1,0"].map(line => padded(line, track.max_line_bytes)).join("")
   work = work_on(csv, fitting(csv.size - 1, 0))
-  expect conclude(work, Progress {}, each(1, 9)).stage == :too_big(csv.size)
+  expect finish(work, each(1, 9)).progress.stage == :too_big(csv.size)
 }
 
 test "a track that changes after it was read isn't called too big" {
   work = work_on(disguised("time,x,y\na,0,0\nb,1,9\nc,2,0\n"), fitting(1, 0))
   progress = work.take_step(Progress {}, 9)
   overwrite_unnoticed(work, "time,x,y\na,0,0\nb,1,0\nc,2,0\n")
-  expect conclude(work, progress, each(1, 9)) fails Problem.changed
+  expect finish(work, each(1, 9), progress) fails Problem.changed
 }
 
 test "a rank that the disk has changed can't take a result over its budget" {
@@ -436,7 +429,7 @@ test "a rank that the disk has changed can't take a result over its budget" {
   var progress = Progress {}
   while progress.stage is not :choosing(_) { progress = work.take_step(progress, 9) }
   ranks.open(work.folder, create: false).set_rank(1, 0)
-  expect conclude(work, progress, each(1, 9)) fails Damaged { .. }
+  expect finish(work, each(1, 9), progress) fails Damaged { .. }
   expect not io.exists("job/simplified.csv")
 }
 
@@ -444,13 +437,12 @@ test "ranks that are cut short at any step give no other result" (small: Few, lo
   places = model.places(small)
   expected = model.simplified_csv(places, 3)
   work = work_on(model.csv(places), fitting(expected.size, 20))
-  var progress = Progress {}
-  for _ in 0..each(0..16) { progress = work.take_step(progress, 5) }
+  progress = after_steps(work, each(0..16), 5)
   if not io.exists("job/ranks") { return }
   file = io.open_to_write("job/ranks")
   file.resize(max(file.size() - lost_bytes, 0))
 
-  _ = conclude(work, progress, 5) catch Damaged(_) {
+  _ = finish(work, 5, progress) catch Damaged(_) {
     expect not io.exists("job/simplified.csv")
     return
   }
@@ -462,12 +454,12 @@ test "skipped lines are counted and change no result, whichever steps were lost"
   small: List<(Small, Small)>,
   misses: List<(u8, Miss)>,
   tolerance: Reach,
-  attempts: List<(Short, Short)>,
+  attempts: List<Attempt>,
   last_length: Short,
 ) {
   places = model.places(small)
   work = work_on(model.with_misses(model.csv(places), misses), :plain(tolerance))
-  progress = conclude(work, after_attempts(work, attempts), last_length)
+  progress = finish(work, last_length, after_attempts(work, attempts)).progress
   expect io.read_text("job/simplified.csv") == model.simplified_csv(places, tolerance)
   expect progress.point_count == places.size and progress.skipped_count == misses.size
 }
@@ -491,7 +483,7 @@ test "runs of skipped lines that span several blocks change no result" {
   (expected, gap) = (model.simplified_csv(places, 500), "t,,\n\n".repeat(block_points))
   csv = model.csv(places).replace("\n0,", "\n{gap}0,").replace("\n9,", "\n{gap}9,") + gap
   work = work_on(csv, fitting(expected.size, 500))
-  progress = conclude(work, Progress {}, each(block_points + 1, 1_000_000))
+  progress = finish(work, each(block_points + 1, 1_000_000)).progress
   expect io.read_text("job/simplified.csv") == expected
   expect progress.skipped_count == 6 * block_points
 }
@@ -505,7 +497,7 @@ test "a bad line's number counts the skipped ones, and having no position doesn'
     (" ".repeat(track.max_line_bytes), Problem.long_line(5)),
   )
   work = work_on("time,x,y\n1,0,0\n2,,\n\n{line}\n4,100,0\n")
-  expect finish(work, Progress {}, each(1, 2, 9)) fails Problem(problem)
+  expect finish(work, each(1, 2, 9)) fails Problem(problem)
 }
 
 test "a fix that's filled in or blanked after it was read is noticed" {
@@ -515,16 +507,16 @@ test "a fix that's filled in or blanked after it was read is noticed" {
   work = work_on(disguised(before), options)
   progress = work.take_step(Progress {}, 9)
   overwrite_unnoticed(work, after)
-  expect conclude(work, progress, each(1, 9)) fails Problem.changed
+  expect finish(work, each(1, 9), progress) fails Problem.changed
 }
 
-// How a job ends, and what it publishes.
-fn outcome(csv: Str, options: Options, attempts: [(Short, Short)]) -> (Progress, Text?) {
+// How a new job ends, apart from any unfinished line that it ignores.
+fn outcome(csv: Str, options: Options, attempts: [Attempt]) -> Outcome {
   io.remove_tree("job")
   work = work_on(csv, options)
-  progress = conclude(work, after_attempts(work, attempts), 5)
-  published = if progress.stage is :published { io.read_text("job/simplified.csv") } else { none }
-  (Progress { ..progress, unfinished_line: none }, published)
+  var ended = finish(work, 5, after_attempts(work, attempts))
+  ended.progress.unfinished_line = none
+  ended
 }
 
 test "zeros at the starts of lines change no result, count, choice or size needed" (
@@ -532,7 +524,7 @@ test "zeros at the starts of lines change no result, count, choice or size neede
   misses: List<(u8, Miss)>,
   zeros: List<(u8, u8)>,
   reach: Reach?,
-  attempts: List<(Short, Short)>,
+  attempts: List<Attempt>,
 ) {
   places = model.places(small)
   csv = model.with_misses(model.csv(places), misses)
@@ -548,8 +540,8 @@ test "zeros at the starts of lines change no result, count, choice or size neede
 test "leading zeros count toward the limit on a line" {
   line = each("", "a,0,0")
   longest = "\u{0}".repeat(track.max_line_bytes - line.size - 1) + "{line}\n"
-  expect finish(work_on("time,x,y\n\u{0}{longest}"), Progress {}, 9) fails Problem.long_line(2)
-  expect finish(work_on("time,x,y\n{longest}"), Progress {}, 9)
+  expect finish(work_on("time,x,y\n\u{0}{longest}"), 9) fails Problem.long_line(2)
+  expect finish(work_on("time,x,y\n{longest}"), 9).published
     == if line.is_empty() { "time,x,y\n" } else { "time,x,y\n{line}\n" }
 }
 
@@ -559,8 +551,8 @@ test "zeros anywhere else are ordinary bytes" {
     ("time,x,y\n \u{0}\n", Problem.bad_line(2)),
     ("time,x,y\n1,0,0\n\u{0}\u{0}\n3,5\u{0}\u{0}0,20\n4,100,0\n", Problem.bad_line(4)),
   )
-  expect finish(work_on(csv), Progress {}, 9) fails Problem(problem)
+  expect finish(work_on(csv), 9) fails Problem(problem)
 
   copied = "time,x,y,\u{0}\n \u{0}a\u{0},0,0,\u{0}\n"
-  expect finish(work_on(copied), Progress {}, 9) == copied
+  expect finish(work_on(copied), 9).published == copied
 }
