@@ -18,14 +18,8 @@ fn run_to_end(options: Options) {
 }
 
 // Makes a job whose first step is short, so that even a small track takes many.
-fn begin(
-  places: [Place],
-  first_step: StepPoints,
-  unfinished: Str = "",
-  options: Options = plain,
-  misses: [(u8, Miss)] = [],
-) {
-  io.save("track", model.with_misses(model.csv(places), misses) + unfinished)
+fn begin(csv: Str, first_step: StepPoints, options: Options = plain) {
+  io.save("track", csv)
   io.make_folders("job")
   fingerprint = track.open("track").fingerprint
   notes.create(job_folder(), Note {
@@ -59,7 +53,7 @@ test "the track is the same wherever the power failed, and is never seen in part
 ) {
   places = model.places(small)
   expected = model.simplified_csv(places, tolerance)
-  begin(places, first_step, unfinished: if is_torn { "t,9,9" } else { "" })
+  begin(model.csv(places) + if is_torn { "t,9,9" } else { "" }, first_step)
   for spell in spells {
     saved_before = found_note().saved_steps
     has_finished = run_on_power_for(spell.changes, spell.seed)
@@ -78,7 +72,7 @@ test "the track is the same wherever the power failed, and is never seen in part
 const changes_before_step = 4
 
 test "a step that keeps dying is counted each time, and comes down to a single point" {
-  begin(model.wander(50), 40)
+  begin(model.csv(model.wander(50)), 40)
   seed = each(0..4)
   for deaths, points in [20, 10, 5, 2, 1, 1] {
     expect not run_on_power_for(changes_before_step + 1, seed)
@@ -89,14 +83,14 @@ test "a step that keeps dying is counted each time, and comes down to a single p
 }
 
 test "no step has begun until its note is safe" {
-  begin(model.wander(5), 4)
+  begin(model.csv(model.wander(5)), 4)
   expect not run_on_power_for(each(0..=changes_before_step), each(0..4))
   expect not io.exists("job/points")
 }
 
 test "a job finishes though no spell has time for two saves" {
   places = model.wander(60)
-  begin(places, 1)
+  begin(model.csv(places), 1)
   seed = each(0..4)
 
   // There's time to create a file, add to it twice, sync it and save the next note. A search that
@@ -111,7 +105,7 @@ test "a job finishes though no spell has time for two saves" {
 }
 
 test "an error isn't a death" {
-  begin(model.wander(50), 40)
+  begin(model.csv(model.wander(50)), 40)
   Fs.denied = ["job/points"]
   for _ in 0..3 {
     expect run("track", "job", plain) fails io.Error { reason: :denied, .. }
@@ -121,14 +115,14 @@ test "an error isn't a death" {
 }
 
 test "a track isn't published a second time" {
-  begin(model.wander(5), 40)
+  begin(model.csv(model.wander(5)), 40)
   _ = run("track", "job", plain)
   io.remove("job/simplified.csv")
   expect run("track", "job", plain) fails Refusal.result_gone
 }
 
 test "status counts an open note as a death only if nobody holds the lock" {
-  begin(model.wander(50), 40)
+  begin(model.csv(model.wander(50)), 40)
   expect not run_on_power_for(changes_before_step + 1, 0)
   for _ in 0..2 {
     expect status_line()
@@ -150,17 +144,51 @@ fn bytes_read() -> Int {
     + Disk.read_at_yielding.calls.sum(call => if call.result is some(:ok(size)) { size } else { 0 })
 }
 
-test "a run that saves one point reads only a few blocks, in any stage of a long job" {
-  begin(model.wander(20_000), 1)
-  work = Work { track: track.open("track"), options: plain, folder: job_folder() }
-  var progress = Progress {}
-  for _ in 0..each(0, 1, 3, 12) { progress = work.take_step(progress, 15_000) }
-  notes.create(job_folder(), Note { ..found_note(), progress })
+// Takes a job to where its status ends with `position`, and gives it power for a step of one point.
+fn expect_few_blocks_read(csv: Str, options: Options, position: Str, changes_in_step: Int) {
+  begin(csv, 1, options)
+  work = Work { track: track.open("track"), options, folder: job_folder() }
+  var note = found_note()
+  while not report.next_step(note).ends_with(position) {
+    expect not note.progress.stage.is_final()
+    note.progress = work.take_step(note.progress, 5000)
+  }
 
+  notes.create(job_folder(), note)
   before = bytes_read()
-  expect not run_on_power_for(changes_before_step + 7, 0)
+  expect not run_on_power_for(changes_before_step + changes_in_step, 0, options)
   expect 0 < bytes_read() - before < 64_000
-  expect found_note().saved_steps > 0
+  expect found_note().saved_steps > 0 and found_note().progress != note.progress
+
+  (stage, _) = position.cut(' ')
+  expect status_line().contains(stage)
+}
+
+test "a run that saves one point reads only a few blocks, in any stage of a long job" {
+  position = each(
+    "reading from point 1",
+    "reading from point 15,001",
+    "searching between points 1 and 20,000, from 15,002",
+    "searching between points 8,230 and 8,264, from 8,249",
+    "writing from point 15,001",
+  )
+  expect_few_blocks_read(model.csv(model.wander(20_000)), plain, position, changes_in_step: 7)
+}
+
+test "a run that saves one point reads only a few blocks, in any stage of choosing" {
+  position = each(
+    "measuring from point 15,001",
+    "ranking between points 1 and 20,000, from 15,002",
+    "choosing between 0.01 m and 10000000.00 m, from point 15,001",
+  )
+  options = fitting(1_000_000_000, max_centimetres)
+  expect_few_blocks_read(model.csv(model.wander(20_000)), options, position, changes_in_step: 5)
+}
+
+test "a short run advances through a long run of skipped lines, and reads only a few blocks" {
+  csv = "time,x,y\na,0,0\n{"06:05:00,,\n".repeat(20_000)}b,1,1\n"
+  position = "{each("reading", "measuring", "writing")} from point 2"
+  expect_few_blocks_read(csv, fitting(100, tolerance), position, changes_in_step: 5)
 }
 
 test "a track that ends in zeros is refused without reading them all" {
@@ -193,7 +221,7 @@ fn expect_recovery(first_step: Short?, mishaps: [Mishap]) {
   places = model.wander(5)
   expected = model.simplified_csv(places, tolerance)
   if first_step is some(points) {
-    begin(places, points)
+    begin(model.csv(places), points)
   } else {
     io.save("track", model.csv(places))
   }
@@ -306,7 +334,7 @@ test "kills, disk faults and power cuts, in any order, leave the same choice or 
   places = model.places(small)
   max_bytes = model.simplified_csv(places, reach).size + spare
   options = fitting(max_bytes, 5)
-  begin(places, first_step, options: options)
+  begin(model.csv(places), first_step, options)
 
   var disk = Disk.at_snapshot()
   for mishap in mishaps {
@@ -323,7 +351,7 @@ test "kills, disk faults and power cuts, in any order, leave the same choice or 
 test "a kill at any change while choosing, and then a power cut, leave the same choice or refusal" {
   (places, max_bytes) = (model.wander(6), each(20, 70))
   options = fitting(max_bytes, 200)
-  begin(places, 6, options: options)
+  begin(model.csv(places), 6, options)
   Disk.snapshot_at = each(0..=60)
   run_to_end(options)
   expect (found_note().progress.stage is :published) == (max_bytes == 70)
@@ -341,7 +369,7 @@ test "a kill at any change while choosing, and then a power cut, leave the same 
 test "the spells that finish a plain job finish one with a budget" {
   (places, max_bytes) = (model.wander(30), each(20, 200))
   options = fitting(max_bytes, max_centimetres)
-  begin(places, 1, options: options)
+  begin(model.csv(places), 1, options)
   seed = each(0..4)
   var spells = 1
   while not run_on_power_for(changes_before_step + 7, seed, options) {
@@ -353,27 +381,8 @@ test "the spells that finish a plain job finish one with a budget" {
   expect_fitted(places, max_bytes, 2000)
 }
 
-test "a run that saves one point reads only a few blocks, in any stage of choosing" {
-  options = fitting(1_000_000_000, max_centimetres)
-  begin(model.wander(20_000), 1, options: options)
-  work = Work { track: track.open("track"), options, folder: job_folder() }
-
-  stage = each("measuring", "ranking", "choosing")
-  var note = found_note()
-  while not report.next_step(note).contains(stage) {
-    note.progress = work.take_step(note.progress, 15_000)
-  }
-
-  note.progress = work.take_step(note.progress, 15_000)
-  notes.create(job_folder(), note)
-  before = bytes_read()
-  expect not run_on_power_for(changes_before_step + 5, 0, options)
-  expect 0 < bytes_read() - before < 64_000
-  expect found_note().saved_steps > 0 and status_line().contains(stage)
-}
-
 test "a job that's too big hasn't died" {
-  begin(model.wander(5), 40, options: fitting(1, 2))
+  begin(model.csv(model.wander(5)), 40, fitting(1, 2))
   for _ in 0..2 { run_to_end(fitting(1, 2)) }
   expect found_note().progress.stage is :too_big(_) and found_note().deaths == 0
 }
@@ -388,33 +397,13 @@ test "each skipped line is counted once and changes nothing, wherever the power 
   places = model.places(small)
   max_bytes = model.simplified_csv(places, reach).size
   options = fitting(max_bytes, 5)
-  begin(places, first_step, "t,,", options, misses)
+  begin(model.with_misses(model.csv(places), misses) + "t,,", first_step, options)
   for spell in spells { _ = run_on_power_for(spell.changes, spell.seed, options) }
 
   run_to_end(options)
   expect_fitted(places, max_bytes, 5)
   expect found_note().progress.skipped_count == misses.size
   expect found_note().progress.unfinished_line == places.size + misses.size + 2
-}
-
-test "a short run advances through a long run of skipped lines, and reads only a few blocks" {
-  io.save("track", "time,x,y\na,0,0\n{"06:05:00,,\n".repeat(20_000)}b,1,1\n")
-  io.make_folders("job")
-  options = fitting(100, tolerance)
-  work = Work { track: track.open("track"), options, folder: job_folder() }
-
-  var note = Note { track: work.track.fingerprint, options, pace: Pace { points: 1 } }
-
-  stage = each("reading", "measuring", "writing")
-  while not report.next_step(note).contains("{stage} from point 2") {
-    note.progress = work.take_step(note.progress, 5000)
-  }
-
-  notes.create(job_folder(), note)
-  before = bytes_read()
-  expect not run_on_power_for(changes_before_step + 5, 0, options)
-  expect 0 < bytes_read() - before < 64_000
-  expect found_note().progress != note.progress and status_line().contains(stage)
 }
 
 test "a job finishes on a disk that can't sync folders" {
