@@ -9,8 +9,8 @@ import ./steps { Progress }
 
 with Fs, Disk, FileInfo, FileControl = FakeDisk.new()
 
-const tolerance = 2
-const plain = Options.plain(tolerance)
+pub const tolerance = 2
+pub const plain = Options.plain(tolerance)
 
 // A job that's found too big has ended too, and its note says so.
 fn run_to_end(options: Options) {
@@ -18,7 +18,7 @@ fn run_to_end(options: Options) {
 }
 
 // Makes a job whose first step is short, so that even a small track takes many.
-fn begin(csv: Str, first_step: StepPoints, options: Options = plain) {
+pub fn begin(csv: Str, first_step: StepPoints, options: Options = plain) {
   io.save("track", csv)
   io.make_folders("job")
   fingerprint = track.open("track").fingerprint
@@ -30,7 +30,7 @@ fn begin(csv: Str, first_step: StepPoints, options: Options = plain) {
 }
 
 // Runs with power for this many writes and syncs, and returns whether the job finished.
-fn run_on_power_for(changes: Int, seed: Int, options: Options = plain) -> Bool {
+pub fn run_on_power_for(changes: Int, seed: Int, options: Options = plain) -> Bool {
   Disk.power_loss_after = changes
   var has_finished = true
   run_to_end(options) catch io.Error(_) { has_finished = false }
@@ -39,34 +39,11 @@ fn run_on_power_for(changes: Int, seed: Int, options: Options = plain) -> Bool {
   has_finished
 }
 
-fn found_note() -> Note { notes.read_latest(job_folder()).as_found() }
+pub fn found_note() -> Note { notes.read_latest(job_folder()).as_found() }
 
 type Changes = Int where 0 <= it <= 14
-type Short = Int where 1 <= it <= 6
-data Spell { changes: Changes, seed: u8 }
-
-test "the track is the same wherever the power failed, and is never seen in part" (
-  small: List<(Small, Small)>,
-  first_step: Short,
-  spells: List<Spell>,
-  is_torn: Bool,
-) {
-  places = model.places(small)
-  expected = model.simplified_csv(places, tolerance)
-  begin(model.csv(places) + if is_torn { "t,9,9" } else { "" }, first_step)
-  for spell in spells {
-    saved_before = found_note().saved_steps
-    has_finished = run_on_power_for(spell.changes, spell.seed)
-    expect found_note().saved_steps >= saved_before
-    if has_finished or io.exists("job/simplified.csv") {
-      expect io.read_text("job/simplified.csv") == expected
-    }
-  }
-
-  _ = run("track", "job", plain)
-  expect io.read_text("job/simplified.csv") == expected
-  expect found_note().progress.unfinished_line == if is_torn { places.size + 2 } else { none }
-}
+pub type Tiny = Int where 1 <= it <= 6
+pub data Spell { changes: Changes, seed: u8 }
 
 // A run takes two changes to make the old note durable, and two to write and sync the new one.
 const changes_before_step = 4
@@ -201,7 +178,7 @@ test "a track that ends in zeros is refused without reading them all" {
 type ManyChanges = Int where 0 <= it <= 36  // enough for a whole job of four steps
 
 // A run that's killed after `changes`. One change before that may fail, and the power may go next.
-data Mishap { changes: ManyChanges, fault: Changes?, power_cut: u8? }
+pub data Mishap { changes: ManyChanges, fault: Changes?, power_cut: u8? }
 
 // Returns the disk that the run leaves.
 fn after_mishap(mishap: Mishap, options: Options = plain) -> FakeDisk {
@@ -217,7 +194,7 @@ fn after_mishap(mishap: Mishap, options: Options = plain) -> FakeDisk {
 }
 
 // With no `first_step`, the first run has to make the job itself.
-fn expect_recovery(first_step: Short?, mishaps: [Mishap]) {
+pub fn expect_recovery(first_step: Tiny?, mishaps: [Mishap]) {
   places = model.wander(5)
   expected = model.simplified_csv(places, tolerance)
   if first_step is some(points) {
@@ -239,38 +216,6 @@ fn expect_recovery(first_step: Short?, mishaps: [Mishap]) {
     Disk.restart(0)
     expect io.read_text("job/simplified.csv") == expected
   }
-}
-
-// What a killed run didn't sync is still there for the next run to see, and then to lose.
-test "kills, disk faults and power cuts, in any order, leave the same track" (
-  first_step: Short?,
-  mishaps: List<Mishap>,
-) {
-  expect_recovery(first_step, mishaps)
-}
-
-test "a kill at any change, and a power cut at any later one, leave the same track" {
-  kill = Mishap { changes: each(0..=26), fault: none, power_cut: none }
-  expect_recovery(6, [
-    kill,
-    Mishap { changes: each(0..=12), fault: none, power_cut: u8(each(0, 1)) },
-  ])
-}
-
-test "a run that's killed before it can spoil an unsaved note doesn't lose the job" {
-  (first, second) = (each(0..=10), each(0..=4))
-  expect_recovery(1, [
-    Mishap { changes: first, fault: first, power_cut: none },
-    Mishap { changes: second + 1, fault: second, power_cut: u8(each(0, 1, 2, 3, 60)) },
-  ])
-}
-
-test "a kill as the job is made, and then a power cut, don't lose its notes" {
-  kill = Mishap { changes: each(0..=10), fault: none, power_cut: none }
-  expect_recovery(none, [
-    kill,
-    Mishap { changes: each(0..=10), fault: none, power_cut: u8(each(0..12)) },
-  ])
 }
 
 // Leaves the track as a logger does that closes it without a sync.
@@ -326,9 +271,9 @@ fn expect_fitted(places: [Place], max_bytes: Int, within: Tolerance) {
 
 test "kills, disk faults and power cuts, in any order, leave the same choice or refusal" (
   small: List<(Small, Small)>,
-  reach: Short,
+  reach: Tiny,
   spare: Small,
-  first_step: Short,
+  first_step: Tiny,
   mishaps: List<Mishap>,
 ) {
   places = model.places(small)
@@ -390,8 +335,8 @@ test "a job that's too big hasn't died" {
 test "each skipped line is counted once and changes nothing, wherever the power failed" (
   small: List<(Small, Small)>,
   misses: List<(u8, Miss)>,
-  reach: Short,
-  first_step: Short,
+  reach: Tiny,
+  first_step: Tiny,
   spells: List<Spell>,
 ) {
   places = model.places(small)
@@ -404,10 +349,4 @@ test "each skipped line is counted once and changes nothing, wherever the power 
   expect_fitted(places, max_bytes, 5)
   expect found_note().progress.skipped_count == misses.size
   expect found_note().progress.unfinished_line == places.size + misses.size + 2
-}
-
-test "a job finishes on a disk that can't sync folders" {
-  io.save("track", "time,x,y\n")
-  Fs.can_sync_folders = false
-  expect run("track", "job", plain).progress.stage is :published
 }

@@ -9,9 +9,9 @@ import ./model { Small }
 
 const walk = "time,x,y\na,0,0\nb,10,1\nc,20,0\nd,20,30\ne,21,60\n"
 const simplified_walk = "time,x,y\na,0,0\nc,20,0\ne,21,60\n"
-const run_walk = "run track job --within 2"
+pub const run_walk = "run track job --within 2"
 
-fn with_track(csv: Str, scene: fn()) {
+pub fn with_track(csv: Str, scene: fn()) {
   scenarios.run(main, autostart: false, files: [("track", csv)], scene)
 }
 
@@ -29,22 +29,6 @@ test "a track is simplified, and a second run changes nothing" with scenarios {
 
     expect read_file("track") == walk
     expect read_file("job/points") is none and read_file("job/draft") is none
-  })
-}
-
-test "matches the model" (small: List<(Small, Small)>, reach: Small) with scenarios {
-  (places, tolerance) = (model.places(small), reach.abs())
-  with_track(model.csv(places), () => {
-    expect run_command("run track job --within {model.metres(tolerance)}").exit_code == 0
-    expect read_file("job/simplified.csv") == model.simplified_csv(places, tolerance)
-  })
-}
-
-test "a track with nothing between its endpoints stays as it is" with scenarios {
-  csv = each("time,x,y\n", "\u{feff}time,x,y\n", "time,x,y\na,1,1\n", "time,x,y\na,1,1\nb,1,1\n")
-  with_track(csv, () => {
-    expect run_command(run_walk).exit_code == 0
-    expect read_file("job/simplified.csv") == csv
   })
 }
 
@@ -102,22 +86,6 @@ test "a wrong command line starts no job" with scenarios {
 
 test "two runs at once act as if one ran after the other" with scenarios {
   with_track(walk, () => check_concurrent(run_walk, each(run_walk, "run track job --within 50")))
-}
-
-test "after any kill, power cut or disk fault, the next run finishes the same track"
-    with scenarios {
-  // The longer track takes several steps, and fills several disk blocks.
-  places = model.wander(each(8, 1600))
-  expected = model.simplified_csv(places, 100)
-  with_track(model.csv(places), () => {
-    first = simulate(() => run_command("run track job --within 1"))
-    published = read_file("job/simplified.csv")
-    expect published == expected or (published is none and first.exit_code != 0)
-
-    expect run_command("run track job --within 1").exit_code == 0
-    power_loss()
-    expect read_file("job/simplified.csv") == expected
-  })
 }
 
 test "--verbose describes each step" with scenarios {
@@ -218,21 +186,6 @@ test "a track with no line feed is refused in those words, however long it is" w
     ran = run_command(run_walk)
     expect ran.exit_code == 1 and ran.stderr.contains("line feed")
     expect read_file("job/simplified.csv") is none
-  })
-}
-
-test "of equally far points the one nearest the middle stays, but a farther one wins"
-    with scenarios {
-  (between, within, kept) = each(
-    ("2,10,10\n3,50,10\n4,90,10\n", 8, "3,50,10\n"),
-    ("2,10,10.01\n3,50,10\n4,90,10\n", 8, "2,10,10.01\n4,90,10\n"),
-    ("2,10,10\n3,50,10\n", 6, "2,10,10\n"),
-  )
-  with_track("time,x,y\n1,0,0\n{between}5,100,0\n", () => {
-    counts = "{kept.count("\n") + 2} of {between.count("\n") + 2}"
-    expect run_command("run track job --within {within}")
-      == CommandResult { stdout: "kept {counts} points, after 4 steps and 0 deaths\n" }
-    expect read_file("job/simplified.csv") == "time,x,y\n1,0,0\n{kept}5,100,0\n"
   })
 }
 
@@ -564,23 +517,6 @@ test "zeros at the start of a line aren't published, and take none of the budget
   with_track(csv, () => {
     expect run_command("run track job {options}") == CommandResult { stdout: "{summary}\n" }
     expect read_file("job/simplified.csv") == published
-  })
-}
-
-test "distance is to the segment, so a point beyond its end stays" with scenarios {
-  with_track("time,x,y\n1,0,0\n2,60,0\n3,100,0\n4,10,0\n", () => {
-    expect run_command("run track job --within 50")
-      == CommandResult { stdout: "kept 3 of 4 points, after 4 steps and 0 deaths\n" }
-    expect read_file("job/simplified.csv") == "time,x,y\n1,0,0\n3,100,0\n4,10,0\n"
-  })
-}
-
-test "a point at exactly the distance is dropped, however that's spelled" with scenarios {
-  with_track("time,x,y\n1,-10000000,10000000\n2,-9999997,9999996\n3,-10000000,10000000\n", () => {
-    for within in ["5", "5.00"] {
-      expect run_command("run track job --within {within}")
-        == CommandResult { stdout: "kept 2 of 3 points, after 4 steps and 0 deaths\n" }
-    }
   })
 }
 

@@ -5,7 +5,7 @@ import ./model { Miss, Small, Symbol }
 
 with Fs, Disk, FileInfo, FileControl = FakeDisk.new()
 
-fn work_on(csv: Str, options: Options = :plain(0)) -> Work {
+pub fn work_on(csv: Str, options: Options = :plain(0)) -> Work {
   io.save("track", csv)
   io.make_folders("job")
   Work { track: track.open("track"), options, folder: job_folder() }
@@ -15,27 +15,27 @@ fn fitting(max_bytes: Int, coarsest: Tolerance) -> Options {
   :fitted(Budget { max_bytes, coarsest })
 }
 
-data Outcome { progress: Progress, published: Text? }
+pub data Outcome { progress: Progress, published: Text? }
 
 // Takes steps of this length until the job is published or found too big.
-fn finish(work: Work, length: StepPoints, take progress: Progress = Progress {}) -> Outcome {
+pub fn finish(work: Work, length: StepPoints, take progress: Progress = Progress {}) -> Outcome {
   while not progress.stage.is_final() { progress = work.take_step(progress, length) }
   published = if progress.stage is :published { io.read_text("job/simplified.csv") } else { none }
   Outcome { progress, published }
 }
 
-fn after_steps(work: Work, count: Int, length: StepPoints) -> Progress {
+pub fn after_steps(work: Work, count: Int, length: StepPoints) -> Progress {
   var progress = Progress {}
   for _ in 0..count { progress = work.take_step(progress, length) }
   progress
 }
 
-type Short = Int where 1 <= it <= 9
+pub type Short = Int where 1 <= it <= 9
 
 // The lengths of some steps that are lost, and then of one that's saved.
-data Attempt { lost: List<Short>, saved: Short }
+pub data Attempt { lost: List<Short>, saved: Short }
 
-fn after_attempts(work: Work, attempts: [Attempt]) -> Progress {
+pub fn after_attempts(work: Work, attempts: [Attempt]) -> Progress {
   var progress = Progress {}
   for attempt in attempts {
     for length in attempt.lost { _ = work.take_step(progress, length) }
@@ -43,26 +43,6 @@ fn after_attempts(work: Work, attempts: [Attempt]) -> Progress {
   }
 
   progress
-}
-
-test "the result doesn't depend on the steps' lengths, or on which were lost" (
-  small: List<(Small, Small)>,
-  tolerance: Short,
-  attempts: List<Attempt>,
-  last_length: Short,
-) {
-  places = model.places(small)
-  work = work_on(model.csv(places), :plain(tolerance - 1))
-  progress = after_attempts(work, attempts)
-  expect finish(work, last_length, progress).published
-    == model.simplified_csv(places, tolerance - 1)
-}
-
-test "steps that span several blocks agree with the model" {
-  places = model.wander(2 * block_points + 5)
-  length = each(block_points, block_points + 1, 1_000_000)
-  expect finish(work_on(model.csv(places), :plain(500)), length).published
-    == model.simplified_csv(places, 500)
 }
 
 test "a step of one point handles one point, even in the middle of a search" {
@@ -81,11 +61,6 @@ test "a step of one point handles one point, even in the middle of a search" {
 
   expect seen.join(" ") == "r0 r1 r2 r3 r4 s1 s2 s3 w0 w1 w2 w3 w4"
   expect progress.point_count == 5 and progress.kept_count == 2
-}
-
-test "lines are copied as they're written" {
-  work = work_on("time,x,y,volts\r\na, 0,0,3.7\r\nb,1,0,3.6\r\nc,2.0,0,3.5\n")
-  expect finish(work, each(1, 2, 3, 4)).published == "time,x,y,volts\r\na, 0,0,3.7\r\nc,2.0,0,3.5\n"
 }
 
 test "a bad line is named, whichever step meets it" {
@@ -115,16 +90,6 @@ test "a finished draft that's cut short before its rename isn't published" {
   io.open_to_write("job/draft").resize(15)
   expect finish(work, 9, progress) fails Damaged { .. }
   expect not io.exists("job/simplified.csv")
-}
-
-test "what a lost step added is cut off" {
-  work = work_on("time,x,y\na,0,0\nb,1,0\n")
-  progress = after_steps(work, each(1, 4), 1)
-  io.open_to_write("job/{if progress.stage is :reading(_) { "points" } else { "draft" }}")
-    .add([0; 99])
-  next = work.take_step(progress, 1)
-  expect Fs.files["job/points"].size == 18
-  expect finish(work, 1, next).published == "time,x,y\na,0,0\nb,1,0\n"
 }
 
 test "a stray file with the result's name isn't taken for the result" {
@@ -278,8 +243,8 @@ test "a point that moves after it was read isn't dropped for where it used to be
   expect not io.exists("job/simplified.csv")
 }
 
-type Few = List<(Small, Small)> where it.size <= 12
-type StepCount = Int where 0 <= it <= 20
+pub type Few = List<(Small, Small)> where it.size <= 12
+pub type StepCount = Int where 0 <= it <= 20
 
 test "whenever the track is replaced, what's published is all from the old one or the new one" (
   before: Few,
@@ -338,23 +303,6 @@ test "wherever after its header a track is cut off, the result is that of its wh
   cut = csv.first_bytes(each("time,x,y{ending}".size..=csv.size))
   expect finish(work_on(cut, :plain(1)), length).published
     == model.simplified_csv(places[..cut.count("\n") - 1], 1).replace("\n", ending)
-}
-
-test "a job that starts over keeps nothing that it marked or wrote by other rules" (
-  small: Few,
-  length: Short,
-  steps_before: StepCount,
-) {
-  // A smaller distance stands in for the other rules, since it marks other points.
-  places = model.places(small)
-  earlier = work_on(model.csv(places))
-  var progress = Progress {}
-  for _ in 0..steps_before {
-    if progress.stage is not :publishing { progress = earlier.take_step(progress, length) }
-  }
-
-  work = Work { track: track.open("track"), options: :plain(4), folder: job_folder() }
-  expect finish(work, length).published == model.simplified_csv(places, 4)
 }
 
 type Reach = Int where 0 <= it <= 9
