@@ -7,7 +7,7 @@ import server/scenarios {
 }
 import ./model { Small }
 
-const walk = "time,x,y\na,0,0\nb,10,1\nc,20,0\nd,20,30\ne,21,60\n"
+pub const walk = "time,x,y\na,0,0\nb,10,1\nc,20,0\nd,20,30\ne,21,60\n"
 const simplified_walk = "time,x,y\na,0,0\nc,20,0\ne,21,60\n"
 pub const run_walk = "run track job --within 2"
 
@@ -15,7 +15,7 @@ pub fn with_track(csv: Str, scene: fn()) {
   scenarios.run(main, autostart: false, files: [("track", csv)], scene)
 }
 
-fn refusal(message: Str) -> CommandResult {
+pub fn refusal(message: Str) -> CommandResult {
   CommandResult { exit_code: 1, stderr: "brownout: {message}\n" }
 }
 
@@ -109,19 +109,6 @@ test "status says when there's no job, and when it's published" with scenarios {
   })
 }
 
-test "a run that's watched, or has a rival, isn't taken for dead" with scenarios {
-  with_track(walk, () => {
-    commands: [Str] = [run_walk, run_walk, "status job"]
-    results = simulate(only: [], () => tasks.map_index(3, index => run_command(commands[index])))
-    for result in results[..2] {
-      expect result == CommandResult { stdout: "kept 3 of 5 points, after 4 steps and 0 deaths\n" }
-    }
-
-    expect results[2].stdout.contains(" 0 deaths")
-      or results[2] == refusal("no job has begun in that folder")
-  })
-}
-
 test "a line with more columns than the header isn't read as some other position" with scenarios {
   // The time has a comma, the numbers do, or the logger died in a line and went on to the next.
   line = each("06:00:01,5,0,1000", "1,0,5,900,5", "1,5123502,512360.5,4649776.25")
@@ -189,71 +176,7 @@ test "a track with no line feed is refused in those words, however long it is" w
   })
 }
 
-const plateau = "time,x,y\n1,0,0\n2,10,10\n3,50,10\n4,90,10\n5,100,0\n"
-
-test "the smallest distance that fits is chosen, and a plain job with it gives the same track"
-    with scenarios {
-  (options, kept, within, sizes) = each(
-    ("--max-bytes 46", 3, "7.85", "31 of 46"),
-    ("--max-bytes 47", 5, "0.00", "47 of 47"),
-    ("--max-bytes 1960 --finest 9 --within 50", 3, "9.00", "31 of 1,960"),
-    ("--max-bytes 31 --finest 7.85 --within 7.85", 3, "7.85", "31 of 31"),
-    ("--max-bytes 1000000000 --finest 10000000", 2, "10000000.00", "23 of 1,000,000,000"),
-  )
-  summary = "kept {kept} of 5 points within {within} m, in {sizes} bytes, after 0 deaths\n"
-  with_track(plateau, () => {
-    expect run_command("run track plain --within {within}").exit_code == 0
-    for _ in 0..2 {
-      expect run_command("run track job {options}") == CommandResult { stdout: summary }
-      expect run_command("status job") == CommandResult { stdout: "published: {summary}" }
-      expect read_file("job/simplified.csv") == read_file("plain/simplified.csv")
-    }
-
-    expect read_file("job/points") is none and read_file("job/ranks") is none
-  })
-}
-
-test "other columns and line endings count toward the budget, and an unfinished line doesn't"
-    with scenarios {
-  csv = "time,x,y,note\r\n1,0,0\r\n2,1000,3000,crossed the river\r\n3,2000,-2900\r\n4,6000,200\r\n5,9000,0\r\n6,91"
-  summary = "kept 2 of 5 points within 3000.00 m, in 32 of 70 bytes, after 0 deaths; ignored unfinished line 7\n"
-  with_track(csv, () => {
-    expect run_command("run track job --max-bytes 70") == CommandResult { stdout: summary }
-    expect run_command("status job") == CommandResult { stdout: "published: {summary}" }
-    expect read_file("job/simplified.csv") == "time,x,y,note\r\n1,0,0\r\n5,9000,0\r\n"
-  })
-}
-
-test "a track with nothing to drop fits in its own size" with scenarios {
-  (csv, kept) = each(("time,x,y\n", "0 of 0 points"), ("time,x,y\na,1,1\n", "1 of 1 point"))
-  with_track(csv, () => {
-    expect run_command("run track job --max-bytes {csv.size}").stdout
-      == "kept {kept} within 0.00 m, in {csv.size} of {csv.size} bytes, after 0 deaths\n"
-    expect read_file("job/simplified.csv") == csv
-  })
-}
-
-test "if nothing fits, every run says what's needed, and only the first does any work"
-    with scenarios {
-  (csv, options, size) = each(
-    (plateau, "--max-bytes 46 --within 7.84", "47"),
-    (plateau, "--max-bytes 22", "23"),
-    ("time,x,y\n", "--max-bytes 1", "9"),
-    ("time,x,y\na,0,-1\nb,0,10000000\nc,0,-1\n", "--max-bytes 35", "36"),
-    ("time,x,y\n{"a".repeat(1000)},0,0\n", "--max-bytes 1000", "1,014"),
-  )
-  answer = "too big: needs at least {size} bytes"
-  with_track(csv, () => {
-    expect run_command("run track job {options}") == refusal(answer)
-    noted = read_file_bytes("job/notes")
-    expect run_command("run track job {options} -v") == refusal(answer)
-    expect run_command("status job") == CommandResult { stdout: "{answer}\n" }
-    expect read_file_bytes("job/notes") == noted
-    for name in ["simplified.csv", "draft", "points", "ranks"] {
-      expect read_file_bytes("job/{name}") is none
-    }
-  })
-}
+pub const plateau = "time,x,y\n1,0,0\n2,10,10\n3,50,10\n4,90,10\n5,100,0\n"
 
 test "a wrong budget starts no job" with scenarios {
   options = each(
@@ -324,20 +247,6 @@ test "two runs at once with a budget act as if one ran after the other" with sce
     plateau,
     () => check_concurrent("run track job --max-bytes 46", "run track job {rival}"),
   )
-}
-
-test "after any kill, power cut or disk fault, the next run makes the same choice" with scenarios {
-  expected = "time,x,y\n1,0,0\n3,50,10\n5,100,0\n"
-  with_track(plateau, () => {
-    first = simulate(() => run_command("run track job --max-bytes 46"))
-    published = read_file("job/simplified.csv")
-    expect published == expected or (published is none and first.exit_code != 0)
-
-    expect run_command("run track job --max-bytes 46").stdout
-      .starts_with("kept 3 of 5 points within 7.85 m, in 31 of 46 bytes, after ")
-    power_loss()
-    expect read_file("job/simplified.csv") == expected
-  })
 }
 
 test "skipped lines are counted in the summary, and aren't published" with scenarios {

@@ -11,7 +11,7 @@ pub fn work_on(csv: Str, options: Options = :plain(0)) -> Work {
   Work { track: track.open("track"), options, folder: job_folder() }
 }
 
-fn fitting(max_bytes: Int, coarsest: Tolerance) -> Options {
+pub fn fitting(max_bytes: Int, coarsest: Tolerance) -> Options {
   :fitted(Budget { max_bytes, coarsest })
 }
 
@@ -43,24 +43,6 @@ pub fn after_attempts(work: Work, attempts: [Attempt]) -> Progress {
   }
 
   progress
-}
-
-test "a step of one point handles one point, even in the middle of a search" {
-  work = work_on("time,x,y\na,0,0\nb,1,0\nc,2,0\nd,3,0\ne,4,0\n")
-  var progress = Progress {}, seen = List<Text>()
-  while progress.stage is not :publishing {
-    seen.push(match progress.stage {
-      :reading(from) => "r{from.index}"
-      :searching(search) => "s{search.scan?.next else 0}"
-      :writing(from, _) => "w{from.index}"
-      else => never
-    })
-
-    progress = work.take_step(progress, 1)
-  }
-
-  expect seen.join(" ") == "r0 r1 r2 r3 r4 s1 s2 s3 w0 w1 w2 w3 w4"
-  expect progress.point_count == 5 and progress.kept_count == 2
 }
 
 test "a bad line is named, whichever step meets it" {
@@ -99,7 +81,7 @@ test "a stray file with the result's name isn't taken for the result" {
 }
 
 // Fills a line out with a further column, to this size with its line feed.
-fn padded(line: Str, size: Size) -> Text { "{line},".pad_end(size - 1, '.') + "\n" }
+pub fn padded(line: Str, size: Size) -> Text { "{line},".pad_end(size - 1, '.') + "\n" }
 
 test "the longest lines are copied whole" {
   csv = ["time,x,y", "a,0,0", "b,1,0"].map(line => padded(line, track.max_line_bytes)).join("")
@@ -305,65 +287,7 @@ test "wherever after its header a track is cut off, the result is that of its wh
     == model.simplified_csv(places[..cut.count("\n") - 1], 1).replace("\n", ending)
 }
 
-type Reach = Int where 0 <= it <= 9
-
-test "the choice doesn't depend on skipped lines, the steps' lengths, or which were lost" (
-  small: List<(Small, Small)>,
-  misses: List<(u8, Miss)>,
-  reaches: [Reach; 3],
-  spare: Small,
-  attempts: List<Attempt>,
-  last_length: Short,
-) {
-  (places, finest, within) = (model.places(small), reaches[0] / 2, reaches[0] / 2 + reaches[1])
-  max_bytes = model.simplified_csv(places, reaches[2]).size + spare
-  csv = each(model.csv(places), model.with_misses(model.csv(places), misses))
-  work = work_on(csv, :fitted(Budget { max_bytes, finest, coarsest: within }))
-  progress = finish(work, last_length, after_attempts(work, attempts)).progress
-  if model.fitting_tolerance(places, max_bytes, finest, within) is some(tolerance) {
-    expected = model.simplified_csv(places, tolerance)
-    expect progress.chosen == Trial { tolerance, size: expected.size }
-    expect io.read_text("job/simplified.csv") == expected
-    expect io.list_names("job") == ["simplified.csv"]
-  } else {
-    expect progress.stage == :too_big(model.simplified_csv(places, within).size)
-    expect io.list_names("job").is_empty()
-  }
-}
-
-test "choosing in steps that span several blocks agrees with the model" {
-  places = model.wander(2 * block_points + 5)
-  work = work_on(model.csv(places), :fitted(Budget { max_bytes: 1960 }))
-  length = each(block_points + 1, 1_000_000)
-  chosen = finish(work, length).progress.chosen else panic("the endpoints fit")
-  expect io.read_text("job/simplified.csv") == model.simplified_csv(places, chosen.tolerance)
-  expect chosen.size <= 1960 < model.simplified_csv(places, chosen.tolerance - 1).size
-}
-
-test "a step of one point handles one point while choosing, too" {
-  work = work_on("time,x,y\na,0,0\nb,1,0.4\nc,2,0\nd,3,0\n", fitting(21, 64))
-
-  var progress = work.take_step(Progress {}, 9), seen = List<Text>()
-  while progress.stage is not :searching(_) {
-    seen.push(match progress.stage {
-      :measuring(from, _) => "m{from.index}"
-      :ranking(ranking) => "r{ranking.search.scan?.next else 0}"
-      :choosing(choice) => "c{choice.next}"
-      else => never
-    })
-
-    progress = work.take_step(progress, 1)
-  }
-
-  expect seen.join(" ") == "m0 m1 m2 m3 r1 r2 r2 c0 c1 c2 c3 c0 c1 c2 c3"
-  expect progress.chosen == Trial { tolerance: 40, size: 21 }
-}
-
-test "every byte of the longest lines counts" {
-  csv = ["time,x,y", "a,0,0", "b,1,0"].map(line => padded(line, track.max_line_bytes)).join("")
-  work = work_on(csv, fitting(csv.size - 1, 0))
-  expect finish(work, each(1, 9)).progress.stage == :too_big(csv.size)
-}
+pub type Reach = Int where 0 <= it <= 9
 
 test "a track that changes after it was read isn't called too big" {
   work = work_on(disguised("time,x,y\na,0,0\nb,1,9\nc,2,0\n"), fitting(1, 0))
@@ -410,20 +334,6 @@ test "skipped lines are counted and change no result, whichever steps were lost"
   progress = finish(work, last_length, after_attempts(work, attempts)).progress
   expect io.read_text("job/simplified.csv") == model.simplified_csv(places, tolerance)
   expect progress.point_count == places.size and progress.skipped_count == misses.size
-}
-
-test "a step of one point handles one skipped line" {
-  work = work_on("time,x,y\n\na,0,0\nb,,\nc,2,0\nd,,\n", fitting(21, 0))
-  var progress = Progress {}, seen = List<Text>()
-  while progress.stage is not :publishing {
-    if progress.stage is :reading(from) | :measuring(from, _) | :writing(from, _) {
-      seen.push("{from.index}+{from.skipped} ")
-    }
-
-    progress = work.take_step(progress, 1)
-  }
-
-  expect seen.join("") == "0+0 0+1 1+1 1+2 2+2 ".repeat(3)
 }
 
 test "runs of skipped lines that span several blocks change no result" {
