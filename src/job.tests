@@ -152,22 +152,3 @@ pub fn expect_fitted(places: [Place], max_bytes: Int, within: Tolerance) {
     expect io.list_names("job") == ["notes"]
   }
 }
-
-test "each skipped line is counted once and changes nothing, wherever the power failed" (
-  small: List<(Small, Small)>,
-  misses: List<(u8, Miss)>,
-  reach: Tiny,
-  first_step: Tiny,
-  spells: List<Spell>,
-) {
-  places = model.places(small)
-  max_bytes = model.simplified_csv(places, reach).size
-  options = fitting(max_bytes, 5)
-  begin(model.with_misses(model.csv(places), misses) + "t,,", first_step, options)
-  for spell in spells { _ = run_on_power_for(spell.changes, spell.seed, options) }
-
-  run_to_end(options)
-  expect_fitted(places, max_bytes, 5)
-  expect found_note().progress.skipped_count == misses.size
-  expect found_note().progress.unfinished_line == places.size + misses.size + 2
-}

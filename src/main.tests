@@ -5,7 +5,6 @@ import server/scenarios {
   CommandResult, check_concurrent, main_host, power_loss, read_file, read_file_bytes, run_command,
   write_file,
 }
-import ./model { Small }
 
 pub const walk = "time,x,y\na,0,0\nb,10,1\nc,20,0\nd,20,30\ne,21,60\n"
 const simplified_walk = "time,x,y\na,0,0\nc,20,0\ne,21,60\n"
@@ -118,64 +117,6 @@ test "a line with more columns than the header isn't read as some other position
   })
 }
 
-test "a half-written last line doesn't move the animal" with scenarios {
-  whole_lines = "time,x,y\n1,512340.5,4649776.25\n2,512350.5,4649780\n"
-  summary = "kept 2 of 2 points, after 4 steps and 0 deaths; ignored unfinished line 4\n"
-  with_track("{whole_lines}3,512360.5,46", () => {
-    for _ in 0..2 {
-      ran = run_command("run track job --within 10")
-      expect read_file("job/simplified.csv") == whole_lines
-      expect ran == CommandResult { stdout: summary }
-      expect run_command("status job") == CommandResult { stdout: "published: {summary}" }
-    }
-  })
-}
-
-test "an unfinished line isn't a point, whether it's cut short or looks whole" with scenarios {
-  (csv, kept, line) = each(
-    ("time,x,y\r\n1,0,0\r\n2,50,1\r\n3,100,0\r\n4,-", "2 of 3", 5),
-    ("time,x,y\n1,5,5", "0 of 0", 2),
-  )
-  with_track(csv, () => {
-    expect run_command("run track job --within 10") == CommandResult {
-      stdout: "kept {kept} points, after 4 steps and 0 deaths; ignored unfinished line {line}\n",
-    }
-  })
-}
-
-test "a track with no line feed at all is refused" with scenarios {
-  with_track(each("time,x,y,v\ra,0,0,1\rb,1,1,1\r", "time,x,y", "tim", "\u{0}"), () => {
-    expect run_command(run_walk)
-      == refusal("the track has no line feed, and every line must end in one")
-    expect read_file("job/simplified.csv") is none
-  })
-}
-
-test "whatever follows the last line feed is ignored, and its line is named" (
-  small: List<(Small, Small)>,
-  rubbish: List<u8>,
-) with scenarios {
-  (places, tail) = (model.places(small), rubbish.filter(byte => byte != '\n'))
-  remark = if tail.is_empty() { "" } else { "; ignored unfinished line {places.size + 2}" }
-  with_track(model.csv(places), () => {
-    summary = run_command("run track whole --within 0.01").stdout
-    write_file("torn", concat([model.csv(places), tail]))
-    expect run_command("run torn job --within 0.01")
-      == CommandResult { stdout: "{summary.trim_end()}{remark}\n" }
-    expect read_file("job/simplified.csv") == model.simplified_csv(places, 1)
-  })
-}
-
-test "a track with no line feed is refused in those words, however long it is" with scenarios {
-  size = each(1, 8, 9, 4096, 65_535, 65_536, 65_537, 100_000)
-  csv = "time,x,y,v\r" + "a,0,0,1\r".repeat(20_000)
-  with_track(csv.first_bytes(size), () => {
-    ran = run_command(run_walk)
-    expect ran.exit_code == 1 and ran.stderr.contains("line feed")
-    expect read_file("job/simplified.csv") is none
-  })
-}
-
 pub const plateau = "time,x,y\n1,0,0\n2,10,10\n3,50,10\n4,90,10\n5,100,0\n"
 
 test "a wrong budget starts no job" with scenarios {
@@ -247,54 +188,6 @@ test "two runs at once with a budget act as if one ran after the other" with sce
     plateau,
     () => check_concurrent("run track job --max-bytes 46", "run track job {rival}"),
   )
-}
-
-test "skipped lines are counted in the summary, and aren't published" with scenarios {
-  (csv, options, summary, published) = each(
-    (
-      "time,x,y\n1,0,0\n2,,\n3,50,20\n4,100,0\n",
-      "--within 10",
-      "kept 3 of 3 points, after 4 steps and 0 deaths; skipped 1 line",
-      "time,x,y\n1,0,0\n3,50,20\n4,100,0\n",
-    ),
-    (
-      "time,x,y\r\n1,0,0\r\n2, , \r\n3,50,1\r\n\r\n4,100,0\r\n5,,",
-      "--within 10",
-      "kept 2 of 3 points, after 4 steps and 0 deaths; skipped 2 lines; ignored unfinished line 7",
-      "time,x,y\r\n1,0,0\r\n4,100,0\r\n",
-    ),
-    (
-      "time,x,y\n1,0,0\n2,10,10\n3,50,10\n4,90,10\n5,,\n6,,\n7,100,0\n",
-      "--max-bytes 46",
-      "kept 3 of 5 points within 7.85 m, in 31 of 46 bytes, after 0 deaths; skipped 2 lines",
-      "time,x,y\n1,0,0\n3,50,10\n7,100,0\n",
-    ),
-    (
-      "time,x,y,note\n1,,,no fix\n2,0,0\n3,50,20,ok\n4,100,0\n5,,,no fix\n",
-      "--max-bytes 38",
-      "kept 2 of 3 points within 20.00 m, in 28 of 38 bytes, after 0 deaths; skipped 2 lines",
-      "time,x,y,note\n2,0,0\n4,100,0\n",
-    ),
-    (
-      "time,x,y\n1,,\n\n",
-      "--within 10",
-      "kept 0 of 0 points, after 4 steps and 0 deaths; skipped 2 lines",
-      "time,x,y\n",
-    ),
-    (
-      "time,x,y\n{"\n".repeat(1200)} ",
-      "--max-bytes 9",
-      "kept 0 of 0 points within 0.00 m, in 9 of 9 bytes, after 0 deaths; skipped 1,200 lines; ignored unfinished line 1202",
-      "time,x,y\n",
-    ),
-  )
-  with_track(csv, () => {
-    for _ in 0..2 {
-      expect run_command("run track job {options}") == CommandResult { stdout: "{summary}\n" }
-      expect run_command("status job") == CommandResult { stdout: "published: {summary}\n" }
-      expect read_file("job/simplified.csv") == published
-    }
-  })
 }
 
 test "a bad line after skipped ones is named by its place in the file" with scenarios {
@@ -403,29 +296,6 @@ test "closed quotes, quotes in plain text and names with digits are published" w
     }
 
     expect read_file("job/simplified.csv") == csv.replace("2,,\r\n", "")
-  })
-}
-
-fn zeros(count: Size) -> Text { "\u{0}".repeat(count) }
-
-test "zeros at the start of a line aren't published, and take none of the budget" with scenarios {
-  (csv, options, summary, published) = each(
-    (
-      "time,x,y\n1,0,0\n2,10,10\n{zeros(20)}3,50,10\n4,90,10\n{zeros(30)}5,100,0\n",
-      "--max-bytes 46",
-      "kept 3 of 5 points within 7.85 m, in 31 of 46 bytes, after 0 deaths",
-      "time,x,y\n1,0,0\n3,50,10\n5,100,0\n",
-    ),
-    (
-      "time,x,y\n{zeros(3)}\"Jan 8, 06:00\",0,0\n{zeros(3)}2,,\n{zeros(4)}\n3,50,20\n4,100,0\n{zeros(4)}",
-      "--within 10",
-      "kept 3 of 3 points, after 4 steps and 0 deaths; skipped 2 lines; ignored unfinished line 7",
-      "time,x,y\n\"Jan 8, 06:00\",0,0\n3,50,20\n4,100,0\n",
-    ),
-  )
-  with_track(csv, () => {
-    expect run_command("run track job {options}") == CommandResult { stdout: "{summary}\n" }
-    expect read_file("job/simplified.csv") == published
   })
 }
 

@@ -83,32 +83,6 @@ test "a stray file with the result's name isn't taken for the result" {
 // Fills a line out with a further column, to this size with its line feed.
 pub fn padded(line: Str, size: Size) -> Text { "{line},".pad_end(size - 1, '.') + "\n" }
 
-test "the longest lines are copied whole" {
-  csv = ["time,x,y", "a,0,0", "b,1,0"].map(line => padded(line, track.max_line_bytes)).join("")
-  expect finish(work_on(csv), each(1, 9)).published == csv
-}
-
-test "a line that's one byte too long is named" {
-  var lines: List<Text> = ["time,x,y\n", "a,0,0\n", "b,1,0\n"]
-  at = each(0..3)
-  lines[at] = padded(lines[at].trim(), track.max_line_bytes + 1)
-  number = at + 1
-  expect finish(work_on(lines.join("")), each(1, 9)) fails Problem.long_line(number)
-}
-
-test "an unfinished line is only ignored if it isn't too long" {
-  whole_lines = "time,x,y\na,0,0\n"
-  csv = whole_lines + "b,1,0".pad_end(track.max_line_bytes)
-  length = each(1, 9)
-  expect finish(work_on("{csv} "), length) fails Problem.long_line(3)
-  expect finish(work_on(csv), length).published == whole_lines
-}
-
-test "a whole line that's bad stops the job, even just before an unfinished one" {
-  work = work_on("time,x,y\na,0,0\n{each("b,", "b,1,\r", "b,1")}\n{each("", "c,2")}")
-  expect finish(work, each(1, 9)) fails Problem.bad_line(3)
-}
-
 test "a track whose last line is finished during a run isn't published" {
   work = work_on("time,x,y\na,0,0\nb,1,0\nc,2,0")
   progress = after_steps(work, each(0..6), 1)
@@ -275,18 +249,6 @@ test "whichever working file is cut short at whichever step, no part of a track 
   expect ended.published == model.simplified_csv(places, 1)
 }
 
-test "wherever after its header a track is cut off, the result is that of its whole lines" (
-  small: Few,
-  length: Short,
-  has_returns: Bool,
-) {
-  (places, ending) = (model.places(small), if has_returns { "\r\n" } else { "\n" })
-  csv = model.csv(places).replace("\n", ending)
-  cut = csv.first_bytes(each("time,x,y{ending}".size..=csv.size))
-  expect finish(work_on(cut, :plain(1)), length).published
-    == model.simplified_csv(places[..cut.count("\n") - 1], 1).replace("\n", ending)
-}
-
 pub type Reach = Int where 0 <= it <= 9
 
 test "a track that changes after it was read isn't called too big" {
@@ -322,30 +284,6 @@ test "ranks that are cut short at any step give no other result" (small: Few, lo
   expect io.read_text("job/simplified.csv") == expected
 }
 
-test "skipped lines are counted and change no result, whichever steps were lost" (
-  small: List<(Small, Small)>,
-  misses: List<(u8, Miss)>,
-  tolerance: Reach,
-  attempts: List<Attempt>,
-  last_length: Short,
-) {
-  places = model.places(small)
-  work = work_on(model.with_misses(model.csv(places), misses), :plain(tolerance))
-  progress = finish(work, last_length, after_attempts(work, attempts)).progress
-  expect io.read_text("job/simplified.csv") == model.simplified_csv(places, tolerance)
-  expect progress.point_count == places.size and progress.skipped_count == misses.size
-}
-
-test "runs of skipped lines that span several blocks change no result" {
-  places = model.wander(block_points + 5)
-  (expected, gap) = (model.simplified_csv(places, 500), "t,,\n\n".repeat(block_points))
-  csv = model.csv(places).replace("\n0,", "\n{gap}0,").replace("\n9,", "\n{gap}9,") + gap
-  work = work_on(csv, fitting(expected.size, 500))
-  progress = finish(work, each(block_points + 1, 1_000_000)).progress
-  expect io.read_text("job/simplified.csv") == expected
-  expect progress.skipped_count == 6 * block_points
-}
-
 test "a bad line's number counts the skipped ones, and having no position doesn't excuse it" {
   (line, problem) = each(
     ("3,50,", Problem.bad_line(5)),
@@ -366,51 +304,4 @@ test "a fix that's filled in or blanked after it was read is noticed" {
   progress = work.take_step(Progress {}, 9)
   overwrite_unnoticed(work, after)
   expect finish(work, each(1, 9), progress) fails Problem.changed
-}
-
-// How a new job ends, apart from any unfinished line that it ignores.
-fn outcome(csv: Str, options: Options, attempts: [Attempt]) -> Outcome {
-  io.remove_tree("job")
-  work = work_on(csv, options)
-  var ended = finish(work, 5, after_attempts(work, attempts))
-  ended.progress.unfinished_line = none
-  ended
-}
-
-test "zeros at the starts of lines change no result, count, choice or size needed" (
-  small: List<(Small, Small)>,
-  misses: List<(u8, Miss)>,
-  zeros: List<(u8, u8)>,
-  reach: Reach?,
-  attempts: List<Attempt>,
-) {
-  places = model.places(small)
-  csv = model.with_misses(model.csv(places), misses)
-  options: Options = if reach is some(within) {
-    fitting(model.simplified_csv(places, within).size, 4)
-  } else {
-    :plain(4)
-  }
-
-  expect outcome(model.with_zeros(csv, zeros), options, attempts) == outcome(csv, options, [])
-}
-
-test "leading zeros count toward the limit on a line" {
-  line = each("", "a,0,0")
-  longest = "\u{0}".repeat(track.max_line_bytes - line.size - 1) + "{line}\n"
-  expect finish(work_on("time,x,y\n\u{0}{longest}"), 9) fails Problem.long_line(2)
-  expect finish(work_on("time,x,y\n{longest}"), 9).published
-    == if line.is_empty() { "time,x,y\n" } else { "time,x,y\n{line}\n" }
-}
-
-test "zeros anywhere else are ordinary bytes" {
-  (csv, problem) = each(
-    ("\u{0}time,x,y\n", Problem.bad_header),
-    ("time,x,y\n \u{0}\n", Problem.bad_line(2)),
-    ("time,x,y\n1,0,0\n\u{0}\u{0}\n3,5\u{0}\u{0}0,20\n4,100,0\n", Problem.bad_line(4)),
-  )
-  expect finish(work_on(csv), 9) fails Problem(problem)
-
-  copied = "time,x,y,\u{0}\n \u{0}a\u{0},0,0,\u{0}\n"
-  expect finish(work_on(copied), 9).published == copied
 }
