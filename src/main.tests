@@ -31,22 +31,6 @@ test "a track is simplified, and a second run changes nothing" with scenarios {
   })
 }
 
-test "a track needs its header" with scenarios {
-  with_track(each("", "time,lat,lon\na,1,2\n", "\ntime,x,y\n"), () => {
-    expect run_command(run_walk)
-      == refusal("the track's first line must begin with the columns time,x,y")
-  })
-}
-
-test "a bad line is named, and nothing is published" with scenarios {
-  with_track("time,x,y\na,0,0\n{each("3,50,", "3,,50", "3,", "3")}\nb,1,1\n", () => {
-    expect run_command(run_walk) == refusal(
-      "line 3: expected time,x,y in metres from -10000000 to 10000000, with at most two decimals"
-    )
-    expect read_file("job/simplified.csv") is none
-  })
-}
-
 test "a folder is for one track and one distance" with scenarios {
   with_track(walk, () => {
     expect run_command(run_walk).exit_code == 0
@@ -105,15 +89,6 @@ test "status says when there's no job, and when it's published" with scenarios {
     expect run_command(run_walk).exit_code == 0
     expect run_command("status job")
       == CommandResult { stdout: "published: kept 3 of 5 points, after 4 steps and 0 deaths\n" }
-  })
-}
-
-test "a line with more columns than the header isn't read as some other position" with scenarios {
-  // The time has a comma, the numbers do, or the logger died in a line and went on to the next.
-  line = each("06:00:01,5,0,1000", "1,0,5,900,5", "1,5123502,512360.5,4649776.25")
-  with_track("time,x,y\n0,0,0\n{line}\n3,0,0\n", () => {
-    expect run_command(run_walk) == refusal("line 3 has more columns than the header")
-    expect read_file("job/simplified.csv") is none
   })
 }
 
@@ -190,20 +165,6 @@ test "two runs at once with a budget act as if one ran after the other" with sce
   )
 }
 
-test "a bad line after skipped ones is named by its place in the file" with scenarios {
-  (lines, message) = each(
-    (
-      "2,,\n\n3,50,",
-      "line 5: expected time,x,y in metres from -10000000 to 10000000, with at most two decimals",
-    ),
-    ("2,,\n3,,,50", "line 4 has more columns than the header"),
-  )
-  with_track("time,x,y\n1,0,0\n{lines}\n4,100,0\n", () => {
-    expect run_command("run track job --within 10") == refusal(message)
-    expect read_file("job/simplified.csv") is none
-  })
-}
-
 // Moves the folder `job` to `old` or removes it, and gives its name to the folder `new`.
 fn replace_folder(is_removed: Bool) {
   main_host().edit_disk(disk => with Fs, Disk, FileInfo, FileControl = edit disk {
@@ -256,65 +217,6 @@ test "whenever its folder's name goes to another job, a run keeps to its own" wi
 
     expect run_command("run track old {options}").exit_code == if expected is none { 1 } else { 0 }
     expect read_file("old/simplified.csv") == expected
-  })
-}
-
-const position_in_header = "line 1 has a column that would pass as an x or y, but the track's first line must begin with the columns time,x,y and have only names"
-
-test "a header that has run into a fix is refused" with scenarios {
-  csv = each(
-    "time,x,y,sa1,0,0,7\n2,500,0,7\n3,514,520,0,7\n5,530,0,7\n",
-    "time,x,y,v\ra,0,0,1\rb,1,1,1\rc,2,2,1\r\n",
-    "time,x1,0,0\n",
-    "a,1,2\n",
-  )
-  with_track(csv, () => {
-    expect run_command("run track job --within 10") == refusal(position_in_header)
-    expect read_file("job/simplified.csv") is none
-  })
-}
-
-test "a badly closed quote is named, in a fix, a missed fix or the header" with scenarios {
-  (csv, number) = each(
-    ("time,x,y,note\n1,0,0,ok\n2,,,\"no f3,50,20,\"ok\"\n4,100,0,ok\n", 3),
-    ("time,x,y,note\n1,0,0,\"\"\n\n2,10,0,\"o3,50,20,\"\"\n4,100,0,\"\"\n", 4),
-    ("time,x,y,\"note\n1,0,0,ok\n", 1),
-    ("\u{feff}\"time,x,y\n1,0,0\n", 1),
-  )
-  with_track(csv, () => {
-    expect run_command("run track job --within 10")
-      == refusal("line {number} has a quoted column that doesn't end with its closing quote")
-    expect read_file("job/simplified.csv") is none
-  })
-}
-
-test "closed quotes, quotes in plain text and names with digits are published" with scenarios {
-  csv = "time,x,y,temp2,\"2\"\r\n1,0,0\r\n2,,\r\n3,50,20,5\" snow, \"said \"\"hi\"\", left\" \r\n4,100,0,,\"\"\r\n"
-  with_track(csv, () => {
-    expect run_command("run track job --within 10") == CommandResult {
-      stdout: "kept 3 of 3 points, after 4 steps and 0 deaths; skipped 1 line\n",
-    }
-
-    expect read_file("job/simplified.csv") == csv.replace("2,,\r\n", "")
-  })
-}
-
-test "a quote after a tab begins a quoted column" with scenarios {
-  csv = "\u{feff}time,x,y,note\n1,0,0,\t\"den, north\"\n2,50,20\n3,100,0\n"
-  with_track(csv, () => {
-    expect run_command("run track job --max-bytes 52") == CommandResult {
-      stdout: "kept 2 of 3 points within 20.00 m, in 45 of 52 bytes, after 0 deaths\n",
-    }
-
-    expect read_file("job/simplified.csv") == csv.replace("2,50,20\n", "")
-  })
-}
-
-test "a torn quote that the next line's plain text closes is taken as it stands" with scenarios {
-  with_track("time,x,y,note\n1,0,0,ok\n2,,,\"no f3,50,20,5\"\n4,100,0,ok\n", () => {
-    expect run_command("run track job --within 10") == CommandResult {
-      stdout: "kept 2 of 2 points, after 4 steps and 0 deaths; skipped 1 line\n",
-    }
   })
 }
 

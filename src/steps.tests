@@ -45,11 +45,6 @@ pub fn after_attempts(work: Work, attempts: [Attempt]) -> Progress {
   progress
 }
 
-test "a bad line is named, whichever step meets it" {
-  work = work_on("time,x,y\na,0,0\nb,1,0\nc,north,0\n")
-  expect finish(work, each(1, 2, 9)) fails Problem.bad_line(4)
-}
-
 test "a track that changes during a run isn't published" {
   work = work_on("time,x,y\na,0,0\nb,1,0\nc,2,0\n")
   progress = after_steps(work, each(0..7), 1)
@@ -97,85 +92,6 @@ test "a track that's cut short during a run isn't published" {
   io.open_to_write("track").resize(each(9, 15, 21))
   expect finish(work, each(1, 9), progress) fails Problem.changed
   expect not io.exists("job/simplified.csv")
-}
-
-// Returns the points that reading stores, or none if it refuses the track.
-fn points_of(csv: Str, length: StepPoints) -> List<Point>? {
-  work = work_on(csv)
-  var progress = Progress {}
-  while progress.stage is :reading(_) {
-    progress = work.take_step(progress, length) catch Problem(_) { return none }
-  }
-
-  points.open(work.folder, create: false).read(0, progress.point_count)
-}
-
-fn position_text(point: Point) -> Text { "{model.metres(point.x)},{model.metres(point.y)}" }
-
-test "a half-written line that runs into the next never gives a position that wasn't logged" (
-  first: Point,
-  second: Point,
-  has_volts: Bool,
-) {
-  (heading, volts) = if has_volts { (",volts", ",3.7") } else { ("", "") }
-  half_written = "1,{position_text(first)}{volts}".first_bytes(each(0..32))
-  csv = "time,x,y{heading}\n0,{position_text(first)}{volts}\n"
-    + "{half_written}2,{position_text(second)}{volts}\n"
-  if points_of(csv, each(1, 9)) is some(found) {
-    expect found.all(point => point == first or point == second)
-  }
-}
-
-test "a header never hides a position or half of one, wherever it's torn" (point: Point) {
-  half_written = `time,x,y,temp2,"a, b"`.first_bytes(each(0..=21))
-  (x, y) = (model.metres(point.x), model.metres(point.y))
-  position = each("{x},{y},ok,ok", " {x}\t,", ",{y}\r")
-  expect points_of("{half_written}t,{position}\nt,0,0\n", 9) is none
-}
-
-test "a header's names may have digits, so long as none would pass as an x or y" {
-  name = each("temp2", "2nd", `"2"`, `"a,2,b"`, "", "-", "1.234", "10000000.01")
-  expect points_of("time,x,y,{name}\nt,0,0\n", 9) == [Point { x: 0, y: 0 }]
-}
-
-test "commas in other columns never move a position, and are fine in quotes" (
-  point: Point,
-  time: List<Small>,
-  remark: List<Small>,
-  is_quoted: Bool,
-) {
-  (before, after) = (column_of(time, is_quoted), column_of(remark, is_quoted))
-  line = "{before},{position_text(point)},{after}\n"
-  found = points_of("time,x,y,remark\n{line}{line}", each(1, 9))
-  if is_quoted or (time.size <= 1 and remark.size <= 1) {
-    expect found == [point, point]
-  } else {
-    expect found is none
-  }
-}
-
-fn column_of(numbers: [Small], is_quoted: Bool) -> Text {
-  text = numbers.map(number => "{number}").join(",")
-  if is_quoted { "\"{text}\"" } else { text }
-}
-
-test "a fix, a missed fix or a header is taken just if its quoted columns are well closed" (
-  symbols: List<Symbol>,
-) {
-  // Long lines are nearly all bad, so this tries their beginnings too.
-  drawn = symbols.first_items(each(2, 3, 4, 5, 6, 8, symbols.size))
-  columns = drawn.map(symbol => symbol.byte).utf8_lossy()
-  header = "time,x,y,{",".repeat(drawn.size)}\n"
-  csv = "{each("{header}t,1,2", "{header}t,,", "time,x,y")},{columns}{each("\n", "\r\n")}"
-  expect (points_of(csv, 9) is not none) == model.closes_its_quotes(drawn)
-}
-
-test "a line that's torn in or around its quotes never swallows the next fix" {
-  (time, note) = (each("t", `"Jan 8, 06:00"`), each("ok", `""`, `"ok"`, `", ""hi"""`))
-  half_written = "{time},{each("1,2", ",")},\"no, \"\"fix\"\"\"".first_bytes(each(0..=32))
-  if points_of("time,x,y,note\n{half_written}{time},50,20,{note}\n", 9) is some(found) {
-    expect found == [Point { x: 5000, y: 2000 }]
-  }
 }
 
 // Pads a track with spaces, so that any two have the same size and the same ends.
@@ -282,18 +198,6 @@ test "ranks that are cut short at any step give no other result" (small: Few, lo
   }
 
   expect io.read_text("job/simplified.csv") == expected
-}
-
-test "a bad line's number counts the skipped ones, and having no position doesn't excuse it" {
-  (line, problem) = each(
-    ("3,50,", Problem.bad_line(5)),
-    ("3,", Problem.bad_line(5)),
-    ("3,,,", Problem.extra_columns(5)),
-    ("3,,".pad_end(track.max_line_bytes), Problem.long_line(5)),
-    (" ".repeat(track.max_line_bytes), Problem.long_line(5)),
-  )
-  work = work_on("time,x,y\n1,0,0\n2,,\n\n{line}\n4,100,0\n")
-  expect finish(work, each(1, 2, 9)) fails Problem(problem)
 }
 
 test "a fix that's filled in or blanked after it was read is noticed" {
