@@ -1,4 +1,5 @@
-// These tests cut the power again and again, on a disk that loses or tears what wasn't synced.
+// Helpers for the tests in rules/ that cut the power again and again, on a disk that loses or tears
+// what wasn't synced.
 import system { FakeDisk }
 import ./geometry { Tolerance, max_centimetres }
 import ./job_files { job_folder }
@@ -46,13 +47,6 @@ pub data Spell { changes: Changes, seed: u8 }
 
 // A run takes two changes to make the old note durable, and two to write and sync the new one.
 pub const changes_before_step = 4
-
-test "a track isn't published a second time" {
-  begin(model.csv(model.wander(5)), 40)
-  _ = run("track", "job", plain)
-  io.remove("job/simplified.csv")
-  expect run("track", "job", plain) fails Refusal.result_gone
-}
 
 pub fn bytes_read() -> Int {
   Disk.read_at.calls.sum(call => if call.result is some(:ok(size)) { size } else { 0 })
@@ -102,40 +96,7 @@ pub fn expect_recovery(first_step: Tiny?, mishaps: [Mishap]) {
   }
 }
 
-// Leaves the track as a logger does that closes it without a sync.
-fn log_without_sync(places: [Place]) {
-  io.save("track", "time,x,y\n")
-  io.open_to_write("track").write_at(0, model.csv(places))
-}
-
-test "a power cut doesn't take the track from under a job that has begun" {
-  places = model.wander(5)
-  log_without_sync(places)
-  expect not run_on_power_for(20, 0)
-  expect found_note().saved_steps > 0
-
-  _ = run("track", "job", plain)
-  expect io.read_text("job/simplified.csv") == model.simplified_csv(places, tolerance)
-}
-
-test "once a job has notes, no power cut stops it, whatever its logger left unsynced" {
-  places = model.wander(5)
-  if each(true, false) {
-    log_without_sync(places)
-  } else {
-    // This name is beside the job's folder, so it's synced when that's made.
-    io.save("logging", model.csv(places))
-    io.rename("logging", "track", durable: false)
-  }
-
-  disk = after_mishap(Mishap { changes: each(0..=36), fault: none, power_cut: u8(each(0..6)) })
-  if not disk.files.has("job/notes") { return }
-  with Fs, Disk, FileInfo, FileControl = take disk {
-    _ = run("track", "job", plain)
-    expect io.read_text("job/simplified.csv") == model.simplified_csv(places, tolerance)
-  }
-}
-
+// The finest tolerance is 1, as `expect_fitted` supposes.
 pub fn fitting(max_bytes: Int, within: Tolerance) -> Options {
   :fitted(Budget { max_bytes, finest: 1, coarsest: within })
 }

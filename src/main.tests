@@ -1,4 +1,5 @@
-// These tests run the real main on a simulated machine.
+// Tests of the command line, which run the real main on a simulated machine. Those of each of a
+// job's rules are in rules/, and share these helpers.
 import sim
 import tasks
 import server/scenarios {
@@ -7,8 +8,9 @@ import server/scenarios {
 }
 
 pub const walk = "time,x,y\na,0,0\nb,10,1\nc,20,0\nd,20,30\ne,21,60\n"
-const simplified_walk = "time,x,y\na,0,0\nc,20,0\ne,21,60\n"
+pub const simplified_walk = "time,x,y\na,0,0\nc,20,0\ne,21,60\n"
 pub const run_walk = "run track job --within 2"
+pub const plateau = "time,x,y\n1,0,0\n2,10,10\n3,50,10\n4,90,10\n5,100,0\n"
 
 pub fn with_track(csv: Str, scene: fn()) {
   scenarios.run(main, autostart: false, files: [("track", csv)], scene)
@@ -31,33 +33,6 @@ test "a track is simplified, and a second run changes nothing" with scenarios {
   })
 }
 
-test "a folder is for one track and one distance" with scenarios {
-  with_track(walk, () => {
-    expect run_command(run_walk).exit_code == 0
-    expect run_command("run track job --within 3")
-      == refusal("this job began with --within 2.00, so keep to that or use a new folder")
-
-    write_file("track", walk.replace("21", "22"))
-    expect run_command(run_walk)
-      == refusal("the track isn't the one that this job began with, so use a new folder")
-    expect read_file("job/simplified.csv") == simplified_walk
-  })
-}
-
-test "other people's files are left alone" with scenarios {
-  name = each("points", "draft", "simplified.csv", "notes")
-  scenarios.run(main, autostart: false, files: [("track", walk), ("job/{name}", "mine")], () => {
-    expect run_command(run_walk) == refusal(
-      if name == "notes" {
-        "\"job/notes\" is damaged, so start again in a new folder"
-      } else {
-        "a new job needs an empty folder"
-      }
-    )
-    expect read_file("job/{name}") == "mine"
-  })
-}
-
 test "a wrong command line starts no job" with scenarios {
   with_track(walk, () => {
     within = each("", "--within -1", "--within 0.001", "--within far", "--within 10000001")
@@ -66,33 +41,6 @@ test "a wrong command line starts no job" with scenarios {
     expect read_file("job/notes") is none
   })
 }
-
-test "two runs at once act as if one ran after the other" with scenarios {
-  with_track(walk, () => check_concurrent(run_walk, each(run_walk, "run track job --within 50")))
-}
-
-test "--verbose describes each step" with scenarios {
-  with_track(walk, () => {
-    expect run_command("{run_walk} -v").stderr == """
-      after 0 steps and 0 deaths: up to 1,000 points, reading from point 1
-      after 1 step and 0 deaths: up to 1,502 points, searching between points 1 and 5, from 2
-      after 2 steps and 0 deaths: up to 2,255 points, writing from point 1
-      after 3 steps and 0 deaths: up to 3,384 points, publishing
-
-      """
-  })
-}
-
-test "status says when there's no job, and when it's published" with scenarios {
-  with_track(walk, () => {
-    expect run_command("status job") == refusal("no job has begun in that folder")
-    expect run_command(run_walk).exit_code == 0
-    expect run_command("status job")
-      == CommandResult { stdout: "published: kept 3 of 5 points, after 4 steps and 0 deaths\n" }
-  })
-}
-
-pub const plateau = "time,x,y\n1,0,0\n2,10,10\n3,50,10\n4,90,10\n5,100,0\n"
 
 test "a wrong budget starts no job" with scenarios {
   options = each(
@@ -115,30 +63,23 @@ test "a wrong budget starts no job" with scenarios {
   })
 }
 
-test "a job keeps to its budget and both its distances" with scenarios {
-  other = each(
-    "--max-bytes 47",
-    "--max-bytes 46 --finest 0.01",
-    "--max-bytes 46 --within 50",
-    "--within 10000000",
-    "--within 7.85",
-  )
-  with_track(plateau, () => {
-    first = run_command("run track job --max-bytes 46")
-    noted = read_file_bytes("job/notes")
-    expect run_command("run track job {other}") == refusal(
-      "this job began with --max-bytes 46 --finest 0.00 --within 10000000.00, so keep to that or use a new folder"
-    )
-    expect read_file_bytes("job/notes") == noted
-    expect run_command("run track job --max-bytes 46 --finest 0 --within 10000000") == first
+test "--finest needs --max-bytes" with scenarios {
+  with_track(walk, () => {
+    ran = run_command("run track job --within 10 --finest 1")
+    expect ran.exit_code == 2 and ran.stdout.is_empty()
+    expect ran.stderr.contains("--finest needs --max-bytes")
   })
 }
 
-test "a plain job can't be given a budget" with scenarios {
+test "--verbose describes each step" with scenarios {
   with_track(walk, () => {
-    expect run_command(run_walk).exit_code == 0
-    expect run_command("{run_walk} --max-bytes 1000")
-      == refusal("this job began with --within 2.00, so keep to that or use a new folder")
+    expect run_command("{run_walk} -v").stderr == """
+      after 0 steps and 0 deaths: up to 1,000 points, reading from point 1
+      after 1 step and 0 deaths: up to 1,502 points, searching between points 1 and 5, from 2
+      after 2 steps and 0 deaths: up to 2,255 points, writing from point 1
+      after 3 steps and 0 deaths: up to 3,384 points, publishing
+
+      """
   })
 }
 
@@ -157,81 +98,11 @@ test "--verbose describes each step of choosing" with scenarios {
   })
 }
 
-test "two runs at once with a budget act as if one ran after the other" with scenarios {
-  rival = each("--max-bytes 46", "--max-bytes 22", "--within 8")
-  with_track(
-    plateau,
-    () => check_concurrent("run track job --max-bytes 46", "run track job {rival}"),
-  )
-}
-
-// Moves the folder `job` to `old` or removes it, and gives its name to the folder `new`.
-fn replace_folder(is_removed: Bool) {
-  main_host().edit_disk(disk => with Fs, Disk, FileInfo, FileControl = edit disk {
-    expect Fs.rename(:path("job"), :path("old")) is :done | :failed(:missing)
-    expect Fs.rename(:path("new"), :path("job")) is :done
-  })
-
-  if is_removed {
-    main_host().edit_disk(disk => {
-      disk.files.retain((path, _) => not path.starts_with("old/"))
-      _ = disk.folders.swap_remove("old")
-    })
-  }
-}
-
-const job_files: List<Text> = ["notes", "points", "ranks", "draft", "simplified.csv"]
-
-fn contents_of(folder: Str) -> List<List<u8>?> {
-  job_files.map(name => read_file_bytes("{folder}/{name}"))
-}
-
-test "whenever its folder's name goes to another job, a run keeps to its own" with scenarios {
-  (options, expected) = each(
-    ("--within 8", some("time,x,y\n1,0,0\n3,50,10\n5,100,0\n")),
-    ("--max-bytes 47", some(plateau)),
-    ("--max-bytes 22", none),
-  )
-  (is_removed, last_operation) = (each(false, true), 150)
-  operation = each(1..=last_operation)
-  with_track(plateau, () => {
-    // The other job has a file of every name that a run uses.
-    expect run_command("run track new --within 100").exit_code == 0
-    for name in ["points", "ranks", "draft"] { write_file("new/{name}", "the other job's") }
-    others = contents_of("new")
-
-    (ran, replaced) = sim.pause_at_file_operation(
-      operation,
-      1m,
-      () => run_command("run track job {options}"),
-      _ => replace_folder(is_removed),
-    )
-    if replaced is none { return }
-    expect operation < last_operation  // So no operation was left out.
-
-    expect contents_of("job") == others
-    if ran.exit_code != 1 {
-      expect ran.exit_code == 0 and expected is not none
-      expect read_file("old/simplified.csv") == expected
-    }
-
-    expect run_command("run track old {options}").exit_code == if expected is none { 1 } else { 0 }
-    expect read_file("old/simplified.csv") == expected
-  })
-}
-
-test "a folder that only has a result holds no job" with scenarios {
+test "status says when there's no job, and when it's published" with scenarios {
   with_track(walk, () => {
-    write_file("job/simplified.csv", "time,x,y\n")
-    expect run_command(run_walk) == refusal("a new job needs an empty folder")
     expect run_command("status job") == refusal("no job has begun in that folder")
-  })
-}
-
-test "--finest needs --max-bytes" with scenarios {
-  with_track(walk, () => {
-    ran = run_command("run track job --within 10 --finest 1")
-    expect ran.exit_code == 2 and ran.stdout.is_empty()
-    expect ran.stderr.contains("--finest needs --max-bytes")
+    expect run_command(run_walk).exit_code == 0
+    expect run_command("status job")
+      == CommandResult { stdout: "published: kept 3 of 5 points, after 4 steps and 0 deaths\n" }
   })
 }
