@@ -1,9 +1,9 @@
 // Helpers for the tests in rules/ that cut the power again and again, on a disk that loses or tears
 // what wasn't synced.
 import system { FakeDisk }
-import ./geometry { Tolerance, max_centimetres }
+import ./geometry { Tolerance }
 import ./job_files { job_folder }
-import ./model { Miss, Place, Small }
+import ./model { Place }
 import ./options { Budget }
 import ./pace { Pace, StepPoints }
 

@@ -1,11 +1,6 @@
 // Tests of the command line, which run the real main on a simulated machine. Those of each of a
 // job's rules are in rules/, and share these helpers.
-import sim
-import tasks
-import server/scenarios {
-  CommandResult, check_concurrent, main_host, power_loss, read_file, read_file_bytes, run_command,
-  write_file,
-}
+import server/scenarios { CommandResult, read_file, read_file_bytes, run_command }
 
 pub const walk = "time,x,y\na,0,0\nb,10,1\nc,20,0\nd,20,30\ne,21,60\n"
 pub const simplified_walk = "time,x,y\na,0,0\nc,20,0\ne,21,60\n"

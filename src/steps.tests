@@ -1,6 +1,6 @@
 // Helpers for the tests in rules/ that take a job's steps one by one, with no notes.
 import ./job_files { job_folder }
-import ./model { Miss, Small, Symbol }
+import ./model { Small }
 
 pub fn work_on(csv: Str, options: Options = :plain(0)) -> Work {
   io.save("track", csv)

@@ -1,7 +1,7 @@
 // A bad position, an extra column, a torn header or a badly closed quote stops the job.
 import server/scenarios { CommandResult, read_file, run_command }
 import ../geometry { Point }
-import ../job { begin }
+import ../job
 import ../main { refusal, run_walk, with_track }
 import ../model { Small, Symbol }
 import ../pace { StepPoints }
