@@ -13,12 +13,16 @@ pub data Bookmark {
 }
 
 // Whether even the header is still to be read.
-pub fn Bookmark.is_start(self) -> Bool { @offset == 0 }
+pub fn Bookmark.is_start(self) -> Bool {
+  claim result == (@offset == 0)  // The claims about the header rely on this.
+
+  @offset == 0
+}
 
 // This leaves out the header.
 pub fn Bookmark.lines_passed(self) -> Int { @index + @skipped }
 
-// The number of the next line after the header, which is line 1.
+// The header is line 1, so the first point or skipped line is line 2.
 pub fn Bookmark.line_number(self) -> Size { @lines_passed() + 2 }
 
 // Returns the header as it's written, without its line feed.

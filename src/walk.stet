@@ -56,6 +56,12 @@ pub fn Walk.read_block(edit self, max_columns: Int) -> List<Point> {
       and (@has_track_ended or read_stripped.calls.size == lines_read())
   }
 
+  // It only stops short if no whole line is left, and returns each point that it read.
+  claim if succeeds {
+    read_stripped returned none
+      or read_stripped.calls.size == lines_read() >= (old self).block_size()
+  }
+
   claim if succeeds {
     every read_stripped(_, place) returned line {
       if line is some(whole) { is_skipped(whole) or place.index < @place.index }
@@ -66,8 +72,8 @@ pub fn Walk.read_block(edit self, max_columns: Int) -> List<Point> {
     every offset, point in result { was_read_as(old @place.index + offset, point) }
   }
 
-  // Any other line stops the job, and so does one with too many columns or a badly closed quote,
-  // even if it has no position.
+  // A line that's neither a point nor skipped stops the job. So does one with too many columns or a
+  // badly closed quote, even if it has no position.
   claim if succeeds {
     every read_stripped(_, _) returned line {
       if line is some(whole) {
