@@ -28,6 +28,18 @@ test "a track is simplified, and a second run changes nothing" with scenarios {
   })
 }
 
+test "README.md's examples run as shown" with scenarios {
+  with_track("time,x,y\n06:00,0,0\n06:05,40,1\n06:10,80,0\n06:15,82,30\n06:20,80,60\n", () => {
+    expect run_command("run track job --within 5").stdout
+      == "kept 3 of 5 points, after 4 steps and 0 deaths\n"
+    expect read_file("job/simplified.csv") == "time,x,y\n06:00,0,0\n06:10,80,0\n06:20,80,60\n"
+    expect run_command("run track upload --max-bytes 50").stdout
+      == "kept 3 of 5 points within 2.00 m, in 42 of 50 bytes, after 0 deaths\n"
+    expect run_command("run track tiny --max-bytes 20")
+      == refusal("too big: needs at least 31 bytes")
+  })
+}
+
 test "a wrong command line starts no job" with scenarios {
   with_track(walk, () => {
     within = each("", "--within -1", "--within 0.001", "--within far", "--within 10000001")
