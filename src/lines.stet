@@ -13,11 +13,7 @@ pub data Bookmark {
 }
 
 // Whether even the header is still to be read.
-pub fn Bookmark.is_start(self) -> Bool {
-  claim result == (@offset == 0)  // The claims about the header rely on this.
-
-  @offset == 0
-}
+pub fn Bookmark.is_start(self) -> Bool { @offset == 0 }
 
 // This leaves out the header.
 pub fn Bookmark.lines_passed(self) -> Int { @index + @skipped }
@@ -72,6 +68,9 @@ fn read_raw(edit reader: io.Reader, number: Size) -> List<u8>? {
   has_line_feed = reader.position() > start + line.size
   if has_line_feed { line } else { none }
 }
+
+// The header is the line at the file's first byte.
+pub spec fn Bookmark.is_at_header(self) -> Bool { @offset == 0 }
 
 // The line with this index has been read, and gives this point.
 pub spec fn was_read_as(index: Int, point: Point) -> Bool {

@@ -65,18 +65,6 @@ fn Progress.line_count(self) -> Int { @point_count + @skipped_count }
 pub data Work { track: Track, options: Options, folder: io.Folder }
 
 pub fn Work.take_step(self, progress: Progress, length: StepPoints) -> Progress {
-  // A step is one call of its stage's function, so what's claimed there holds for the whole step.
-  claim stage_calls() <= 1
-  claim has_called_stage(progress, length)
-  claim if succeeds { has_stage_returned(progress.stage, result) }
-  claim never uses lines.read_stripped except [
-    Work.read_points,
-    Work.measure_lines,
-    Work.write_points,
-  ]
-  claim never uses PointFile.keep except [Work.search_points]
-  claim never uses Draft.save except [Work.write_points]
-
   // A step that succeeds does all the points that its note announced, or finishes its stage.
   claim if succeeds and not progress.stage.is_final() {
     result.stage.is_ahead_of(progress.stage, length)
@@ -119,6 +107,18 @@ pub fn Work.take_step(self, progress: Progress, length: StepPoints) -> Progress 
   claim before Work.remove_working_files(_) {
     progress.stage is :publishing | :published | :giving_up(_) | :too_big(_)
   }
+
+  // A step is one call of its stage's function, so what's claimed there holds for the whole step.
+  claim stage_calls() <= 1
+  claim has_called_stage(progress, length)
+  claim if succeeds { has_stage_returned(progress.stage, result) }
+  claim never uses lines.read_stripped except [
+    Work.read_points,
+    Work.measure_lines,
+    Work.write_points,
+  ]
+  claim never uses PointFile.keep except [Work.search_points]
+  claim never uses Draft.save except [Work.write_points]
 
   match progress.stage {
     :reading(from) => @read_points(progress, from, length)
