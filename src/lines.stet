@@ -69,8 +69,10 @@ fn read_raw(edit reader: io.Reader, number: Size) -> List<u8>? {
   if has_line_feed { line } else { none }
 }
 
-// The header is the line at the file's first byte.
-pub spec fn Bookmark.is_at_header(self) -> Bool { @offset == 0 }
+// The claims about the header use `is_start`, as the code does, so this pins down what it means.
+pub proof fn pass_starts_at_first_byte(place: Bookmark) {
+  claim place.is_start() == (place.offset == 0)
+}
 
 // The line with this index has been read, and gives this point.
 pub spec fn was_read_as(index: Int, point: Point) -> Bool {

@@ -38,7 +38,7 @@ fn Work.measure_lines(
   }
 
   claim if succeeds {
-    if from.is_at_header() {
+    if from.is_start() {
       last lines.read_header returned header and result.header_size == header.size + 1
     } else {
       result.header_size == progress.header_size

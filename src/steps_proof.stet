@@ -193,7 +193,7 @@ spec fn is_part_of_result(bytes: [u8], from: Bookmark, end: Int, progress: Progr
             and reads_gave_marks(marks)
             and marks.size == progress.point_count {
           bytes
-            == (if from.is_at_header() { header + ['\n'] } else { [] })
+            == (if from.is_start() { header + ['\n'] } else { [] })
               + kept_lines(texts, marks, from.index, end)
         }
       }

@@ -24,7 +24,7 @@ pub fn Walk.new(source: Track, from: Bookmark, checksum: u32, end: Size) -> Walk
 
   claim if succeeds { result.end == end and not result.has_track_ended }
   claim if succeeds {
-    if from.is_at_header() {
+    if from.is_start() {
       last read_header returned header and result.header == header
     } else {
       result.header is none
