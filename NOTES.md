@@ -53,6 +53,8 @@
 
 ### Steps and deaths
 - A job's first step is 1,000 points. Every job learns its pace afresh.
+- A saved step makes the next one half as long again. A death halves it, or takes off a quarter if
+  that run had saved something.
 - A skipped line counts as one point toward a step's length, so it can add to a job's steps. The
   point that `status` and `--verbose` name stays the same through a run of them.
 - Any signal that ends a step counts as a death. An error doesn't, unless it's in writing a note,
@@ -66,7 +68,7 @@
   names the defaults too.
 - Running a published job again changes nothing.
 - A job that's too big removes its working files and keeps its notes, so that later runs can say the
-  same. The size that it needs has commas, like other counts.
+  same. The size that it needs is the one at the greatest distance, and has commas, like other counts.
 - A job from a build with other rules for ties or lines starts over by itself, and keeps its counts
   of steps and deaths. If its writing was over, or it had been found too big, its answer stays the
   old one, and only a new folder gives today's.
